@@ -1,0 +1,100 @@
+// Divides a line into hills, and decides what each one needs.
+import ./energy { crawl }
+
+// A dip that's shallower than this is a wobble of the pen, and doesn't part two hills.
+const least_dip = 1500
+
+pub type Fix = leave | lower | chain
+
+// A hill has the points after `from`, up to and including `to`.
+pub data Hill {
+  from: Size,
+  crest: Size,
+  to: Size,
+  // How far the crest would have to come down for the car to crawl over it. It's negative if the
+  // car has more than enough.
+  needed: Int,
+}
+
+pub fn Hill.fix(self, limit: Size) -> Fix {
+  if @needed <= 0 { :leave } else if @needed <= limit { :lower } else { :chain }
+}
+
+// Follows the car's energy from hill to hill, starting with `launch`.
+pub fn survey(effort: [Int], launch: Int, limit: Size) -> List<Hill> {
+  require effort.size >= 2
+  claim is_survey(result, effort, launch, limit)
+
+  var hills = List<Hill>(), given = launch
+  var from: Size = 0
+  while from < effort.size - 1 {
+    invariant if hills.is_empty() {
+      from == 0 and given == launch
+    } else {
+      hills[0].given_before(effort) == launch
+        and given == hills[hills.size - 1].given_after(effort, limit)
+    }
+
+    to = next_valley(effort, from)
+    crest = highest(effort, from, to)
+    hill = Hill { from, crest, to, needed: effort[crest] + crawl - given }
+    if hill.fix(limit) == :chain { given += hill.needed }
+    hills.push(hill)
+    from = to
+  }
+
+  hills
+}
+
+// The bottom of the next real dip, or else the end of the line.
+fn next_valley(effort: [Int], from: Size) -> Size {
+  require from < effort.size - 1
+  claim from < result < effort.size
+
+  var top = effort[from]
+  var bottom: Size = from + 1
+  for i in from + 1..effort.size {
+    if min(top, effort[i]) - effort[bottom] >= least_dip { return bottom }
+    if effort[i] > top or effort[i] < effort[bottom] { bottom = i }
+    top = max(top, effort[i])
+  }
+
+  effort.size - 1
+}
+
+fn highest(effort: [Int], from: Size, to: Size) -> Size {
+  require from < to < effort.size
+  claim from < result <= to
+  claim every i in from + 1..=to { effort[i] <= effort[result] }
+
+  var best: Size = from + 1
+  for i in from + 1..=to {
+    if effort[i] > effort[best] { best = i }
+  }
+
+  best
+}
+
+// The energy that the car has been given when it comes to this hill, and when it leaves.
+pub spec fn Hill.given_before(self, effort: [Int]) -> Int { effort[@crest] + crawl - @needed }
+
+pub spec fn Hill.given_after(self, effort: [Int], limit: Size) -> Int {
+  @given_before(effort) + (if @needed > limit { @needed } else { 0 })
+}
+
+pub spec fn Hill.has_true_crest(self, effort: [Int]) -> Bool {
+  @from < @crest <= @to < effort.size and every i in @from + 1..=@to { effort[i] <= effort[@crest] }
+}
+
+// The hills cover the whole line, and each takes up the place and the energy that the last left.
+pub spec fn is_survey(hills: [Hill], effort: [Int], launch: Int, limit: Size) -> Bool {
+  hills.size > 0
+    and every hill in hills { hill.has_true_crest(effort) }
+    and hills[0].from == 0
+    and hills[0].given_before(effort) == launch
+    and hills[hills.size - 1].to == effort.size - 1
+    and every k in 1..hills.size {
+      hills[k].from == hills[k - 1].to
+        and hills[k].given_before(effort) == hills[k - 1].given_after(effort, limit)
+    }
+}

@@ -1,0 +1,31 @@
+// With this much, the car crawls over a crest whose effort is 10 m.
+const launch = 10_000 + crawl
+
+fn fixes(effort: [Int], limit: Size) -> List<Fix> {
+  survey(effort, launch, limit).map(hill => hill.fix(limit))
+}
+
+test "a hill gets a chain only if it needs more than the limit" {
+  expect fixes([0, 10_000, 0], 5000) == [:leave]
+  expect fixes([0, 10_001, 0], 5000) == [:lower]
+  expect fixes([0, 15_000, 0], 5000) == [:lower]
+  expect fixes([0, 15_001, 0], 5000) == [:chain]
+  expect fixes([0, 10_001, 0], 0) == [:chain]
+}
+
+test "a chain helps with the hills after it, and lowering doesn't" {
+  hills = survey([0, 13_000, 0, 30_000, 5000, 32_000, 0, 20_000, 0], launch, 5000)
+  expect hills == [
+    Hill { from: 0, crest: 1, to: 2, needed: 3000 },
+    Hill { from: 2, crest: 3, to: 4, needed: 20_000 },
+    Hill { from: 4, crest: 5, to: 6, needed: 2000 },
+    Hill { from: 6, crest: 7, to: 8, needed: -10_000 },
+  ]
+}
+
+test "a wobble on the way up, on top or on the way down doesn't make another hill" {
+  wobbly = [0, 6000, 5500, 12_000, 11_000, 12_500, 7000, 7500, 0]
+  expect survey(wobbly, launch, 5000) == [Hill { from: 0, crest: 5, to: 8, needed: 2500 }]
+}
+
+test "a level line is one hill, which needs nothing" { expect fixes([0, 0, 0, 0], 0) == [:leave] }
