@@ -35,6 +35,13 @@ pub fn toll(from: Point, to: Point) -> Int { to.height - from.height + friction(
 // the first point whose effort is more than the energy that it has been given.
 pub fn efforts(line: [Point]) -> List<Int> {
   claim are_efforts(result, line)
+  claim if line.size > 0 { result[0] == line[0].height }
+
+  // No part of the way loses more to friction than the whole of it.
+  spec last = line.size - 1
+  claim every i in 0..line.size {
+    result[i] - line[i].height <= result[last] - line[last].height
+  }
 
   var found = List<Int>(), lost = 0
   for i, point in line {

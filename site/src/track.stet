@@ -1,0 +1,138 @@
+// Lays a track along a line, lowering its hills or chaining them so that the car gets to the end.
+import ./energy { Coordinate, Point, are_efforts, chain_pull, crawl, efforts, toll }
+import ./hills { Hill, is_survey, survey }
+import ./lowering
+
+// The station's push pays for a lap's friction, and would then lift the car this much more.
+const spare_push = 6000
+
+pub data Rail {
+  point: Point,
+  // The energy that the car has to spare as it passes.
+  spare: Int,
+  // Whether a chain pulls the car here from the rail before.
+  is_chained: Bool = false,
+}
+
+pub type Track {
+  // The line before any hill was lowered. It has a point for each rail.
+  pub readonly line: List<Point>,
+  pub readonly limit: Size,
+  pub readonly hills: List<Hill>,
+  pub readonly rails: List<Rail>,
+}
+  claim @rails.size == @line.size and @rails.size >= 2
+  claim is_rideable(@rails)
+  claim is_faithful(@rails, @line, @limit)
+  claim every hill in @hills { is_corrected(hill, @rails, @line, @limit) }
+
+// The car never stalls, and only a chain ever gives it energy.
+spec fn is_rideable(rails: [Rail]) -> Bool {
+  every rail in rails { rail.spare >= crawl }
+    and every i in 1..rails.size { follows(rails[i - 1], rails[i]) }
+}
+
+spec fn follows(before: Rail, rail: Rail) -> Bool {
+  coasting = before.spare - toll(before.point, rail.point)
+  if rail.is_chained { coasting < rail.spare <= chain_pull } else { rail.spare == coasting }
+}
+
+// No point is raised, moved sideways, lowered by more than the limit or sunk below the station.
+spec fn is_faithful(rails: [Rail], line: [Point], limit: Size) -> Bool {
+  rails.size <= line.size and every i, rail in rails {
+    rail.point.x == line[i].x
+      and 0 <= line[i].height - rail.point.height <= limit
+      and rail.point.height >= min(line[i].height, line[0].height)
+  }
+}
+
+spec fn is_corrected(hill: Hill, rails: [Rail], line: [Point], limit: Size) -> Bool {
+  hill.from < hill.crest <= hill.to < rails.size <= line.size
+    // A chain is only on the way up a hill that would have to be lowered by more than the limit.
+    and every i in hill.from + 1..=hill.to {
+      if rails[i].is_chained { hill.needed > limit and i <= hill.crest }
+    }
+    // Any other crest comes down by exactly what it needs.
+    and line[hill.crest].height - rails[hill.crest].point.height
+      == (if 0 < hill.needed <= limit { hill.needed } else { 0 })
+    // Either way, the car only just gets over it.
+    and rails[hill.crest].spare == crawl + max(0, -hill.needed)
+}
+
+// The first point of the line is the station, and so is the last.
+pub fn Track.new(take line: List<Point>, limit: Size) -> Track {
+  require line.size >= 2 and line[0] == line[line.size - 1]
+  claim result.line == line and result.limit == limit
+  claim result.rails[0].point == line[0] and result.rails[line.size - 1].point == line[0]
+  claim not result.rails[0].is_chained
+  claim is_survey(result.hills, efforts(line), line[0].height + result.rails[0].spare, limit)
+
+  effort = efforts(line)
+  launch = effort[line.size - 1] + spare_push
+  found = survey(effort, launch, limit)
+  drops = lowering.suggested_drops(line, effort, found, limit)
+
+  var rails: List<Rail> = [Rail { point: line[0], spare: launch - effort[0] }]
+  spec station = rails[0]
+  for k, hill in found {
+    invariant rails.size == 1 + (if k == 0 { 0 } else { found[k - 1].to }) and rails[0] == station
+    invariant is_rideable(rails) and is_faithful(rails, line, limit)
+    invariant every j in 0..k { is_corrected(found[j], rails, line, limit) }
+    invariant given(rails, line, effort) >= launch
+    invariant given(rails, line, effort)
+      == (if k == 0 { launch } else { found[k - 1].given_after(effort, limit) })
+
+    lay_hill(edit rails, hill, line, effort, drops, limit)
+  }
+
+  Track { line, limit, hills: found, rails }
+}
+
+// All the energy that the station and the chains have given the car, by the last of these rails.
+spec fn given(rails: [Rail], line: [Point], effort: [Int]) -> Int {
+  last = rails.size - 1
+  rails[last].spare + rails[last].point.height + effort[last] - line[last].height
+}
+
+fn lay_hill(
+  edit rails: List<Rail>,
+  hill: Hill,
+  line: [Point],
+  effort: [Int],
+  drops: [Int],
+  limit: Size,
+) {
+  proved require are_efforts(effort, line) and hill.has_true_crest(effort)
+  proved require rails.size == hill.from + 1 and drops.size == line.size
+  proved require is_rideable(rails) and is_faithful(rails, line, limit)
+  proved require given(rails, line, effort) == hill.given_before(effort)
+  proved require every i in 0..line.size {
+    effort[i] - line[i].height + line[0].height + crawl <= hill.given_before(effort)
+  }
+
+  claim rails.size == hill.to + 1 and every i in 0..=hill.from { rails[i] == old rails[i] }
+  claim is_rideable(rails) and is_faithful(rails, line, limit)
+  claim is_corrected(hill, rails, line, limit)
+  claim given(rails, line, effort) == hill.given_after(effort, limit)
+
+  // This is the greatest effort that the car can crawl over on this hill.
+  has_chain = hill.fix(limit) == :chain
+  ceiling = effort[hill.crest] - (if has_chain { 0 } else { hill.needed })
+  for i in hill.from + 1..=hill.to {
+    invariant rails.size == i and is_faithful(rails, line, limit)
+    invariant given(rails, line, effort) <= ceiling + crawl
+    invariant (has_chain and i <= hill.crest) or given(rails, line, effort) == ceiling + crawl
+    invariant has_chain or every j in hill.from + 1..i { not rails[j].is_chained }
+    invariant if i > hill.crest { is_corrected(Hill { ..hill, to: i - 1 }, rails, line, limit) }
+
+    least = max(0, effort[i] - ceiling)
+    most = if i == hill.crest { 0 } else { min(limit, line[i].height - line[0].height) }
+    drop = max(least, min(drops[i], most))
+    point = Point { ..line[i], height: line[i].height - drop }
+
+    // The chain eases off near the top, so that it gives no more than the crest takes.
+    pull = min(chain_pull, ceiling + crawl - (effort[i] - drop))
+    coasting = rails[i - 1].spare - toll(rails[i - 1].point, point)
+    rails.push(Rail { point, spare: max(coasting, pull), is_chained: pull > coasting })
+  }
+}
