@@ -1,0 +1,31 @@
+import ./circuit { Circuit }
+import ./sketch { Dot, Sketch, sketch_of }
+
+fn tightest(ring: [Vector]) -> F64 {
+  List.filled_by(ring.size, i => radius_at(ring, i)).min() else panic("the ring is empty")
+}
+
+test "a box gets round corners, and keeps its sides" {
+  ring = Circuit(sketch_of([(20, 10), (40, 10), (40, 30), (10, 30), (10, 10), (20, 10)])).ring
+  smooth = rounded(ring)
+  expect tightest(ring) < 1.0 and tightest(smooth) >= 2.5
+  for side in [5, 30, 55, 80] { expect smooth[side] == ring[side] }
+  expect rounded(smooth) == smooth
+}
+
+test "a narrow spike keeps most of its height" {
+  spike = sketch_of([(10, 10), (50, 10), (52, 60), (54, 10), (90, 10), (50, 5), (10, 10)])
+  smooth = rounded(Circuit(spike).ring)
+  expect tightest(smooth) >= 2.5
+  expect smooth.any(point => point.y > 54.0)
+}
+
+test "a straight line opens out at its ends, even along the park's edge" {
+  height = each(4, 30, 63)
+  expect tightest(rounded(Circuit(sketch_of([(4, height), (each(16, 116), height)])).ring)) >= 2.5
+}
+
+test "no harsh bend is left in a scribble" (dots: [Dot]) {
+  drawing = Sketch(dots)
+  if drawing.is_big_enough() { expect tightest(rounded(Circuit(drawing).ring)) >= 2.5 }
+}
