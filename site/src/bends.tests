@@ -25,6 +25,11 @@ test "a straight line opens out at its ends, even along the park's edge" {
   expect tightest(rounded(Circuit(sketch_of([(4, height), (each(16, 116), height)])).ring)) >= 2.5
 }
 
+test "a knot in the park's corner opens out" {
+  dots = [(160, 40), (40, 40), (97, 40), (40, 51)].map(((x, height)) => Dot { x, height })
+  expect tightest(rounded(Circuit(Sketch(dots)).ring)) >= 2.5
+}
+
 test "no harsh bend is left in a scribble" (dots: [Dot]) {
   drawing = Sketch(dots)
   if drawing.is_big_enough() { expect tightest(rounded(Circuit(drawing).ring)) >= 2.5 }

@@ -25,7 +25,8 @@ pub data Point { x: Coordinate, height: Coordinate }
 pub fn friction(from: Point, to: Point) -> Int {
   claim result >= 0
 
-  (to.x - from.x).abs() / glide
+  // Dividing first keeps the rounding from adding up over a long run.
+  (to.x / glide - from.x / glide).abs()
 }
 
 // The energy that it takes to roll from one point to the next. It's negative down a slope.

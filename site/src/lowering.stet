@@ -1,54 +1,68 @@
 // Suggests how far to lower each point, so that a lowered hill keeps its shape.
 //
 // This is only about looks. The track takes a suggestion as far as the rules allow, and no further.
+import ./bends
 import ./energy { Point }
 import ./hills { Hill }
+import ./meters { ring_of }
 
-// A slope may lose or gain this much of its height before the valley at its foot has to move too.
-const give_percent = 35
+// A bend of this radius or less, in meters, moves down in one piece.
+const rigid_radius = 3.5
 
-pub fn suggested_drops(line: [Point], effort: [Int], hills: [Hill], limit: Size) -> List<Int> {
+// A slope may use this share of its give before the valley at its foot has to move too.
+const easy_share = 0.5
+
+// Starts from the drops in `draft`, and spreads out whatever more or less each crest needs.
+pub fn suggested_drops(line: [Point], hills: [Hill], limit: Size, draft: [Int]) -> List<Int> {
   claim result.size == line.size
 
-  var drops = List.filled(line.size, 0)
+  drafted = List.filled_by(line.size, i => Point { ..line[i], height: line[i].height - draft[i] })
+  give = gives(drafted)
+  var drops = List.filled(line.size, 0.0)
   for hill in hills {
-    if hill.fix(limit) == :lower { drops[hill.crest] = hill.needed }
+    drop = if hill.fix(limit) == :lower { hill.needed } else { 0 }
+    drops[hill.crest] = F64(drop - draft[hill.crest])
   }
 
   for k in 1..hills.size {
     valley = hills[k].from
-    room = max(0, line[valley].height - line[0].height)
-    drops[valley] =
-      min(room, valley_drop(drops, effort, hills[k - 1].crest, valley, hills[k].crest))
+    room = F64(max(0, drafted[valley].height - line[0].height))
+    wanted = valley_drop(drops, give, hills[k - 1].crest, valley, hills[k].crest)
+    drops[valley] = min(wanted, room)
   }
 
   for hill in hills {
-    blend(edit drops, effort, hill.from, hill.crest)
-    blend(edit drops, effort, hill.crest, hill.to)
+    blend(edit drops, give, hill.from, hill.crest)
+    blend(edit drops, give, hill.crest, hill.to)
   }
 
-  drops
+  List.filled_by(line.size, i => draft[i] + drops[i].round().to_int_clamped())
+}
+
+// How much height each step of the line could lose. Steep, straight track has the most to give. A
+// tight bend has next to none, since squashing would make it harsh.
+fn gives(line: [Point]) -> List<F64> {
+  ring = ring_of(line)
+  ease = List.filled_by(ring.size, i => max(0.05, 1.0 - rigid_radius / bends.radius_at(ring, i)))
+  List.filled_by(ring.size, i => {
+    nearby = List.filled_by(6, step => ease[(i + step - 2).floor_mod(ring.size)]).sum() / 6.0
+    F64((line[i + 1].height - line[i].height).abs()) * nearby * nearby
+  })
 }
 
 // A valley goes down with the crests beside it, rather than let either slope be squashed flat.
-fn valley_drop(drops: [Int], effort: [Int], before: Size, valley: Size, after: Size) -> Int {
-  var unsquashed = 0, unstretched = Int.max_value()
-  for crest in [before, after] {
-    give = (effort[crest] - effort[valley]) * give_percent / 100
-    unsquashed = max(unsquashed, drops[crest] - give)
-    unstretched = min(unstretched, drops[crest] + give)
-  }
-
-  if unsquashed <= unstretched { unsquashed } else { (unsquashed + unstretched) / 2 }
+fn valley_drop(drops: [F64], give: [F64], before: Size, valley: Size, after: Size) -> F64 {
+  down = give[before..valley].sum() * easy_share
+  up = give[valley..after].sum() * easy_share
+  unsquashed = max(0.0, max(drops[before] - down, drops[after] - up))
+  unstretched = min(drops[before] + down, drops[after] + up)
+  if unsquashed <= unstretched { unsquashed } else { (unsquashed + unstretched) / 2.0 }
 }
 
-// Fills in the drops along a slope in proportion to height, which scales it and leaves no kink.
-fn blend(edit drops: [Int], effort: [Int], from: Size, to: Size) {
-  (first, last) = (drops[from], drops[to])
-  rise = effort[to] - effort[from]
-  if rise == 0 { return }
-  for i in from + 1..to {
-    scaled = first + (last - first) * (effort[i] - effort[from]) / rise
-    drops[i] = scaled.clamp(min(first, last), max(first, last))
-  }
+// Fills in the drops along a slope, sharing out the change by how much each step can give.
+fn blend(edit drops: [F64], give: [F64], from: Size, to: Size) {
+  total = give[from..to].sum()
+  if total == 0.0 { return }
+  change = drops[to] - drops[from]
+  for i in from + 1..to { drops[i] = drops[i - 1] + change * give[i - 1] / total }
 }

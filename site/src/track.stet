@@ -4,7 +4,7 @@ import ./hills { Hill, is_survey, survey }
 import ./lowering
 
 // The station's push pays for a lap's friction, and would then lift the car this much more.
-const spare_push = 6000
+const spare_push = 9000
 
 pub data Rail {
   point: Point,
@@ -59,8 +59,9 @@ spec fn is_corrected(hill: Hill, rails: [Rail], line: [Point], limit: Size) -> B
     and rails[hill.crest].spare == crawl + max(0, -hill.needed)
 }
 
-// The first point of the line is the station, and so is the last.
-pub fn Track.new(take line: List<Point>, limit: Size) -> Track {
+// The first point of the line is the station, and so is the last. `draft` is a first guess at how
+// far to lower each point.
+pub fn Track.new(take line: List<Point>, limit: Size, draft: List<Int>? = none) -> Track {
   require line.size >= 2 and line[0] == line[line.size - 1]
   claim result.line == line and result.limit == limit
   claim result.rails[0].point == line[0] and result.rails[line.size - 1].point == line[0]
@@ -70,7 +71,7 @@ pub fn Track.new(take line: List<Point>, limit: Size) -> Track {
   effort = efforts(line)
   launch = effort[line.size - 1] + spare_push
   found = survey(effort, launch, limit)
-  drops = lowering.suggested_drops(line, effort, found, limit)
+  drops = lowering.suggested_drops(line, found, limit, draft else List.filled(line.size, 0))
 
   var rails: List<Rail> = [Rail { point: line[0], spare: launch - effort[0] }]
   spec station = rails[0]
@@ -87,6 +88,11 @@ pub fn Track.new(take line: List<Point>, limit: Size) -> Track {
 
   Track { line, limit, hills: found, rails }
 }
+
+pub fn Track.points(self) -> List<Point> { @rails.map(rail => rail.point) }
+
+// How far the rail at this position was lowered.
+pub fn Track.drop_at(self, i: Int) -> Int { @line[i].height - @rails[i].point.height }
 
 // All the energy that the station and the chains have given the car, by the last of these rails.
 spec fn given(rails: [Rail], line: [Point], effort: [Int]) -> Int {

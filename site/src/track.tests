@@ -11,20 +11,20 @@ fn line_over(heights: [u8]) -> List<Point> {
   line
 }
 
-// A lap of [h, 0] loses 4 m, so the push is 10 m, and 9 m are left at the crest.
+// A lap of [h, 0] loses 4 m, so the push is 13 m, and 12 m are left at the crest.
 test "a hill that the car can get over is left alone" {
-  track = Track(line_over([8, 0]), 5000)
+  track = Track(line_over([11, 0]), 5000)
   expect track.rails.map(rail => rail.point) == track.line
-  expect track.rails.map(rail => rail.spare) == [10_000, 1000, 8000, 6000]
+  expect track.rails.map(rail => rail.spare) == [13_000, 1000, 11_000, 9000]
 }
 
 test "a hill that's a little too high is lowered until the car crawls over it" {
-  track = Track(line_over([12, 0]), 3060)
-  expect track.rails[1] == Rail { point: Point { x: 16_000, height: 8940 }, spare: 60 }
+  track = Track(line_over([15, 0]), 3060)
+  expect track.rails[1] == Rail { point: Point { x: 16_000, height: 11_940 }, spare: 60 }
 }
 
 test "a hill that's a millimeter past the limit keeps its height, and gets a chain" {
-  track = Track(line_over([12, 0]), 3059)
+  track = Track(line_over([15, 0]), 3059)
   expect track.rails.map(rail => rail.point) == track.line
   expect track.rails.map(rail => rail.is_chained) == [false, true, false, false]
   expect track.rails[1].spare == 60
@@ -40,7 +40,7 @@ test "a shallow valley goes down with the hills beside it" {
   track = Track(line_over([24, 20, 22, 0]), 20_000)
   [_, first, valley, second, ..] =
     track.rails.map(rail => rail.point.height) else panic("too short")
-  expect first == 12_940 and second == 10_940
+  expect first == 15_940 and second == 13_940
   expect valley < second
 }
 

@@ -1,0 +1,60 @@
+import ./meters { place_of, ring_of }
+import ./sketch { Dot, sketch_of }
+
+pub type Meters = Int where 0 <= it <= 20
+
+// Rolls a car along the track by Newton's laws, in floats, without any of the rules' own code.
+// Returns its speed at each rail in meters a second, or none if it stalls.
+fn rolled_speeds(laid: Track) -> List<F64>? {
+  var squared = 2.0 * 9.81 * F64(laid.rails[0].spare) / 1000.0
+  var speeds: List<F64> = [squared.sqrt()]
+  for i in 1..laid.rails.size {
+    step = place_of(laid.rails[i].point) - place_of(laid.rails[i - 1].point)
+    acceleration = -9.81 * (step.angle().sin() + step.angle().cos().abs() / 16.0)
+    squared += 2.0 * acceleration * step.length()
+    if laid.rails[i].is_chained { squared = 2.0 * 9.81 * F64(laid.rails[i].spare) / 1000.0 }
+    if squared <= 0.0 { return none }
+    speeds.push(squared.sqrt())
+  }
+
+  speeds
+}
+
+test "a car that obeys Newton finishes any scribble" (dots: [Dot], limit: Meters) {
+  if not Sketch(dots).is_big_enough() { return }
+  laid = Coaster(Sketch(dots), limit * 1000).track
+  speeds = rolled_speeds(laid) else panic("the car stalled")
+  for hill in laid.hills {
+    if hill.needed > 0 { expect 1.0 < speeds[hill.crest] < 1.2 }
+  }
+}
+
+fn has_harsh_bend(drawing: Sketch, limit: Meters) -> Bool {
+  ring = ring_of(Coaster(drawing, limit * 1000).track.points())
+
+  // Rounding to whole millimeters can take a few centimeters off a radius.
+  List.filled_by(ring.size, i => bends.radius_at(ring, i)).any(radius => radius < 2.4)
+}
+
+test "lowering leaves no harsh bend in a scribble" (dots: [Dot], limit: Meters) {
+  if Sketch(dots).is_big_enough() { expect not has_harsh_bend(Sketch(dots), limit) }
+}
+
+test "scribbles that once kept a harsh bend now settle" {
+  // This one's hill flipped between a chain and lowering.
+  expect not has_harsh_bend(through([(100, 59), (999, 232)]), each(9..=14))
+
+  // These had a small loop, which was pressed into the ground.
+  expect not has_harsh_bend(through([(639, 310), (623, 120)]), 16)
+  expect not has_harsh_bend(through([(40, 218), (135, 305), (132, 96), (62, 217), (210, 149)]), 11)
+}
+
+fn through(dots: [(Int, Int)]) -> Sketch { Sketch(dots.map(((x, height)) => Dot { x, height })) }
+
+test "the station is at the lowest point, and the car sets off the way that the pen went" {
+  corners = [(60, 50), (90, 30), (70, 11), (60, 10), (50, 11), (30, 30), (60, 50)]
+  clockwise = Coaster(sketch_of(corners), 0).track.rails
+  backward = Coaster(sketch_of(corners.reversed()), 0).track.rails
+  expect place_of(clockwise[0].point).distance(Vector { x: 60.0, y: 10.0 }) < 1.0
+  expect clockwise[1].point.x < clockwise[0].point.x and backward[1].point.x > backward[0].point.x
+}

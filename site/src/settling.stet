@@ -1,0 +1,49 @@
+// Lowering a hill can pinch a bend, and rounding that bend changes the energy a little, so the two
+// take turns. Laying the track always comes last, since that's what keeps the rules.
+import ./bends { Headroom, rounded_within }
+import ./energy { Point, crawl }
+import ./meters { lap_of, meters, ring_of }
+import ./track { Track }
+
+// At first, rounding has to leave each corrected crest at its height. If that leaves a bend no
+// room, it may then go lower. It never goes higher than the car can climb, or a hill could flip
+// between a chain and lowering without end.
+const strict_turns = 4
+const most_turns = 40
+
+pub fn settled(take laid: Track) -> Track {
+  for turn in 0..most_turns {
+    ring = ring_of(laid.points())
+    eased = rounded_within(ring, headroom(laid, is_strict: turn < strict_turns))
+    if eased == ring { break }
+    laid = relaid(laid, lap_of(eased))
+  }
+
+  laid
+}
+
+fn headroom(laid: Track, is_strict: Bool = false) -> List<Headroom> {
+  var rooms = List<Headroom>()
+  for i, rail in laid.rails {
+    height = laid.line[i].height
+    floor = max(height - laid.limit, min(height, laid.line[0].height))
+    roof = rail.point.height + rail.spare - crawl
+    rooms.push(Headroom { floor: meters(floor), roof: meters(roof) })
+  }
+
+  for hill in laid.hills {
+    if hill.needed > 0 { rooms[hill.crest].floor = rooms[hill.crest].roof }
+  }
+
+  if is_strict { rooms } else { rooms.map(room => Headroom { roof: room.roof }) }
+}
+
+// Lays the track again, as near to this shape as the rules allow.
+fn relaid(laid: Track, shape: [Point]) -> Track {
+  draft = List.filled_by(
+    shape.size,
+    i => (laid.line[i].height - shape[i].height).clamp(0, laid.drop_at(i)),
+  )
+  line = List.filled_by(shape.size, i => Point { ..shape[i], height: shape[i].height + draft[i] })
+  Track(line, laid.limit, draft: draft)
+}
