@@ -1,7 +1,8 @@
 // Rounds the harsh bends of a ring, and leaves the rest of it exactly where it was.
 //
-// The ring is treated as a stiff wire. Plain smoothing would melt a narrow spike down to a stump,
-// and shrink a small loop to nothing, but a wire that's bent too hard springs open instead.
+// Corners are cut first, which looks best. But more of that would melt a narrow spike down to a
+// stump, so whatever is still tight is then sprung open, like a wire that was bent too hard.
+import math { pi }
 import ./circuit { inside_park, spacing }
 import ./vector { Vector }
 
@@ -13,6 +14,15 @@ const rounded_radius = 3.0
 
 // Each nudge aims wider than it needs to, which lets the wire settle sooner.
 const aimed_radius = 3.7
+
+// A bend at the park's edge may swell this far past it.
+const edge_room = 3.5
+
+// This is enough to round off a right angle.
+const cutting_sweeps = 50
+
+// What's still tight after this is a tiny loop, which needs more track in it to be round.
+const patient_sweeps = 300
 
 // A tangle that hasn't settled by now is left as it is, so that the page never hangs.
 const most_sweeps = 10_000
@@ -26,15 +36,22 @@ pub fn rounded(ring: [Vector]) -> List<Vector> {
 
 pub fn rounded_within(take ring: List<Vector>, rooms: [Headroom]) -> List<Vector> {
   var is_due = List.filled_by(ring.size, i => radius_at(ring, i) < harsh_radius)
-  for _ in 0..most_sweeps {
+  for sweep in 0..most_sweeps {
     if not is_due.has(true) { break }
     for i in 0..ring.size {
-      if not replace(edit is_due[i], false) { continue }
-      was_respaced = keep_spacing(edit ring, i)
-      if open_bend(edit ring, i) or was_respaced {
-        keep_in_bounds(edit ring, i, rooms)
-        for near in i - 2..=i + 2 { is_due[near.floor_mod(ring.size)] = true }
+      is_due[i] = is_due[i] and radius_at(ring, i) < rounded_radius
+      if not is_due[i] { continue }
+      even_out(edit ring, i)
+      if sweep < cutting_sweeps and not is_loop(ring, i) {
+        cut_corner(edit ring, i)
+      } else {
+        open_bend(edit ring, i)
       }
+
+      if sweep > patient_sweeps { swell(edit ring, i) }
+
+      keep_in_bounds(edit ring, i, rooms)
+      for near in i - 2..=i + 2 { is_due[near.floor_mod(ring.size)] = true }
     }
   }
 
@@ -44,6 +61,9 @@ pub fn rounded_within(take ring: List<Vector>, rooms: [Headroom]) -> List<Vector
 // It's infinite where the ring is straight.
 pub fn radius_at(ring: [Vector], i: Int) -> F64 {
   (arriving, leaving) = arms(ring, i)
+
+  // Two points in the same place could hide a turn between them.
+  if min(arriving.length(), leaving.length()) < 0.02 { return 0.0 }
   turn = arriving.turn_to(leaving).abs()
   if turn == 0.0 { F64.infinity() } else { (arriving.length() + leaving.length()) / 2.0 / turn }
 }
@@ -52,51 +72,60 @@ fn arms(ring: [Vector], i: Int) -> (Vector, Vector) {
   (ring[i] - ring[(i - 1).floor_mod(ring.size)], ring[(i + 1) % ring.size] - ring[i])
 }
 
-// Swings both arms of a tight bend outward a little. Returns whether it had to.
-fn open_bend(edit ring: [Vector], i: Int) -> Bool {
-  if radius_at(ring, i) >= rounded_radius { return false }
+// Whether the ring turns more than halfway round near here. Cutting would only shrink such a loop.
+fn is_loop(ring: [Vector], i: Int) -> Bool {
+  var turn = 0.0
+  for near in i - 6..=i + 6 {
+    (arriving, leaving) = arms(ring, near.floor_mod(ring.size))
+    turn += arriving.turn_to(leaving)
+  }
 
+  turn.abs() > pi
+}
+
+// Moves the tip of a tight bend inward a little.
+fn cut_corner(edit ring: [Vector], i: Int) {
+  (arriving, leaving) = arms(ring, i)
+  nudge(edit ring, i, (leaving - arriving) / 6.0)
+}
+
+// Moves the tip of a tight bend outward a very little.
+fn swell(edit ring: [Vector], i: Int) {
+  (arriving, leaving) = arms(ring, i)
+  nudge(edit ring, i, (arriving.unit() - leaving.unit()) / 200.0)
+}
+
+// Swings both arms of a tight bend outward a little.
+fn open_bend(edit ring: [Vector], i: Int) {
   (arriving, leaving) = arms(ring, i)
   turn = arriving.turn_to(leaving)
   arm = (arriving.length() + leaving.length()) / 2.0
-  excess = min(turn.abs() - arm / aimed_radius, 0.5)
+  excess = (turn.abs() - arm / aimed_radius).clamp(0.0, 0.5)
 
-  // These are the changes to the arms that open the bend fastest. Each swings out, and grows a
-  // little, since a tiny loop hasn't enough track in it to be round.
+  // These are the changes to the arms that open the bend fastest. Each swings out and grows.
   first = swing(arriving) * turn.sign() + arriving.unit() / (2.0 * aimed_radius)
   second = swing(leaving) * -turn.sign() + leaving.unit() / (2.0 * aimed_radius)
 
   // One step of Newton's method then moves the three points as little as it can.
   moves = [first * -1.0, first - second, second]
-  scale = excess / moves.sum(move => move.length() * move.length())
+  scale = excess / max(moves.sum(move => move.length() * move.length()), 0.1)
   for step, move in moves { nudge(edit ring, i - 1 + step, move * scale) }
-  true
 }
 
 fn swing(arm: Vector) -> Vector { arm.unit().turned_left() / max(arm.length(), 0.1) }
 
-// Stops a point from bunching up with the next, or drifting from it. Returns whether it had to.
-fn keep_spacing(edit ring: [Vector], i: Int) -> Bool {
-  (_, step) = arms(ring, i)
-  if 0.5 * spacing <= step.length() <= 2.0 * spacing { return false }
-
-  direction = if step.length() == 0.0 { Vector { x: 1.0 } } else { step.unit() }
-  slack = step.length() - step.length().clamp(0.6 * spacing, 1.8 * spacing)
-  nudge(edit ring, i, direction * (slack / 2.0))
-  nudge(edit ring, i + 1, direction * (-slack / 2.0))
-  true
+// Slides a point along its longer arm, so that points don't bunch up. Pushing them apart instead
+// would add length, and the wire would buckle.
+fn even_out(edit ring: [Vector], i: Int) {
+  (arriving, leaving) = arms(ring, i)
+  longer = if leaving.length() > arriving.length() { leaving } else { arriving }
+  nudge(edit ring, i, longer.unit() * ((leaving.length() - arriving.length()) / 4.0))
 }
 
 fn keep_in_bounds(edit ring: [Vector], i: Int, rooms: [Headroom]) {
-  bend = [(i - 1).floor_mod(ring.size), i, (i + 1) % ring.size]
-
-  // The park's edge pushes the whole bend back, since stopping just one arm would close it again.
-  for at in bend {
-    back = inside_park(ring[at]) - ring[at]
-    for other in bend { nudge(edit ring, other, back) }
-  }
-
-  for at in bend {
+  for near in i - 1..=i + 1 {
+    at = near.floor_mod(ring.size)
+    ring[at] = inside_park(ring[at], room: edge_room)
     ring[at].y = ring[at].y.clamp(rooms[at].floor, rooms[at].roof)
   }
 }

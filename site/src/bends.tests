@@ -30,6 +30,17 @@ test "a knot in the park's corner opens out" {
   expect tightest(rounded(Circuit(Sketch(dots)).ring)) >= 2.5
 }
 
+test "a line that doubles back gets a bulb at each end, and doesn't buckle in between" {
+  smooth = rounded(Circuit(sketch_of([(40, 14), (41, 44)])).ring)
+  expect smooth.filter(point => 25.0 < point.y < 33.0).all(point => 40.0 < point.x < 41.0)
+}
+
+test "a tight coil opens out in the end" {
+  coil = [(54, 57), (41, 59), (99, 113), (121, 59), (129, 128), (128, 59), (256, 106)]
+  expect tightest(rounded(Circuit(Sketch(coil.map(((x, height)) => Dot { x, height }))).ring))
+    >= 2.5
+}
+
 test "no harsh bend is left in a scribble" (dots: [Dot]) {
   drawing = Sketch(dots)
   if drawing.is_big_enough() { expect tightest(rounded(Circuit(drawing).ring)) >= 2.5 }

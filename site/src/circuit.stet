@@ -29,9 +29,8 @@ pub fn Circuit.new(drawing: Sketch) -> Circuit {
   }
 }
 
-pub fn inside_park(place: Vector) -> Vector {
-  // A bend at the very edge needs a little room to swell into.
-  room = 1.5
+// The nearest place that's no more than `room` outside the part that can be drawn on.
+pub fn inside_park(place: Vector, room: F64 = 0.0) -> Vector {
   Vector {
     x: place.x.clamp(F64(sketch.left) / 10.0 - room, F64(sketch.right) / 10.0 + room),
     y: place.y.clamp(F64(sketch.bottom) / 10.0 - room, F64(sketch.top) / 10.0 + room),

@@ -24,8 +24,14 @@ test "a car that obeys Newton finishes any scribble" (dots: [Dot], limit: Meters
   if not Sketch(dots).is_big_enough() { return }
   laid = Coaster(Sketch(dots), limit * 1000).track
   speeds = rolled_speeds(laid) else panic("the car stalled")
+
+  // The rules round friction to whole millimeters, and so can be out by one at each turn back.
+  xs = laid.rails.map(rail => rail.point.x)
+  turns = List.filled_by(xs.size - 2, i => (xs[i] < xs[i + 1]) != (xs[i + 1] < xs[i + 2]))
+  rounding = F64(2 + turns.count(is_turn => is_turn)) / 1000.0
   for hill in laid.hills {
-    if hill.needed > 0 { expect 1.0 < speeds[hill.crest] < 1.2 }
+    spare = speeds[hill.crest].powi(2) / (2.0 * 9.81)
+    if hill.needed > 0 { expect spare.is_near(0.06, rounding) }
   }
 }
 
@@ -43,6 +49,9 @@ test "lowering leaves no harsh bend in a scribble" (dots: [Dot], limit: Meters) 
 test "scribbles that once kept a harsh bend now settle" {
   // This one's hill flipped between a chain and lowering.
   expect not has_harsh_bend(through([(100, 59), (999, 232)]), each(9..=14))
+
+  // This one was torn open between two points.
+  expect not has_harsh_bend(through([(42, 255), (42, 128), (42, 242)]), 0)
 
   // These had a small loop, which was pressed into the ground.
   expect not has_harsh_bend(through([(639, 310), (623, 120)]), 16)

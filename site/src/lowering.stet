@@ -46,7 +46,7 @@ fn gives(line: [Point]) -> List<F64> {
   ease = List.filled_by(ring.size, i => max(0.05, 1.0 - rigid_radius / bends.radius_at(ring, i)))
   List.filled_by(ring.size, i => {
     nearby = List.filled_by(6, step => ease[(i + step - 2).floor_mod(ring.size)]).sum() / 6.0
-    F64((line[i + 1].height - line[i].height).abs()) * nearby * nearby
+    F64((line[i + 1].height - line[i].height).abs()) * nearby
   })
 }
 

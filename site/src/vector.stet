@@ -1,5 +1,3 @@
-import math { pi, tau }
-
 // A place or a direction in the park, in meters, with y pointing up.
 pub data Vector { x: F64 = 0.0, y: F64 = 0.0 }
 pub Vector is vector
@@ -17,5 +15,5 @@ pub fn Vector.unit(self) -> Vector {
 
 // The angle from this direction to another. It's positive for a turn to the left.
 pub fn Vector.turn_to(self, other: Vector) -> F64 {
-  (other.angle() - @angle() + pi).floor_mod(tau) - pi
+  (@x * other.y - @y * other.x).atan2(@x * other.x + @y * other.y)
 }

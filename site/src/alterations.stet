@@ -1,0 +1,88 @@
+// The list of everything that was done to a drawing.
+import ./coaster { Coaster }
+import ./hills { Hill }
+import ./track { Track }
+
+pub type Kind = joined | rounded | chained | lowered
+
+// `at` is the rail where the alteration begins. For a lowered hill, it's the crest.
+pub data Alteration { at: Size, kind: Kind }
+
+pub fn list(built: Coaster) -> List<Alteration> {
+  // The list goes from start to finish, and so strictly that nothing can be in it twice.
+  claim every later in 0..result.size {
+    every earlier in 0..later { comes_before(result[earlier], result[later]) }
+  }
+
+  // It has every alteration that shows in the track, and no others.
+  claim every entry in result { entry.at < built.drawn.size and shows(built, entry) }
+  claim every entry: Alteration {
+    if entry.at < built.drawn.size and shows(built, entry) { result.has(entry) }
+  }
+
+  var found = List<Alteration>()
+  for at in 0..built.drawn.size {
+    if built.joint?.at == at { found.push(Alteration { at, kind: :joined }) }
+    if begins_bend(built, at) { found.push(Alteration { at, kind: :rounded }) }
+    if begins_chain(built.track, at) { found.push(Alteration { at, kind: :chained }) }
+    if is_lowered_crest(built.track, at) { found.push(Alteration { at, kind: :lowered }) }
+  }
+
+  found
+}
+
+pub fn is_rounded(built: Coaster, at: Int) -> Bool { built.track.line[at] != built.drawn[at] }
+
+// A bend that the station stands on counts once, where the car enters it near the end of the lap.
+fn begins_bend(built: Coaster, at: Size) -> Bool {
+  lap = built.drawn.size - 1
+  if at >= lap or not is_rounded(built, at) { return false }
+  if at > 0 { return not is_rounded(built, at - 1) }
+  not is_rounded(built, lap - 1) or is_one_bend(built)
+}
+
+// A very small ring can be rounded all the way round.
+fn is_one_bend(built: Coaster) -> Bool {
+  for at in 0..built.drawn.size {
+    if not is_rounded(built, at) { return false }
+  }
+
+  true
+}
+
+// A hill has one chain, even if the car coasts free of it over a wobble on the way up.
+fn begins_chain(laid: Track, at: Size) -> Bool {
+  laid.rails[at].is_chained and laid.hills.any(hill => is_first_chained(laid, hill, at))
+}
+
+fn is_first_chained(laid: Track, hill: Hill, at: Size) -> Bool {
+  hill.from < at <= hill.to and not laid.rails[hill.from + 1..at].any(rail => rail.is_chained)
+}
+
+fn is_lowered_crest(laid: Track, at: Size) -> Bool {
+  laid.hills.any(hill => hill.crest == at and hill.fix(laid.limit) == :lower)
+}
+
+spec fn comes_before(a: Alteration, b: Alteration) -> Bool {
+  a.at < b.at or (a.at == b.at and Int(a.kind) < Int(b.kind))
+}
+
+// What someone would find by comparing the finished rails with the drawing.
+spec fn shows(built: Coaster, entry: Alteration) -> Bool {
+  (at, laid, lap) = (entry.at, built.track, built.drawn.size - 1)
+  match entry.kind {
+    :joined => built.joint?.at == at
+    :rounded => {
+      before = if at == 0 { lap - 1 } else { at - 1 }
+      is_all_moved = every i in 0..=lap { laid.line[i] != built.drawn[i] }
+      at < lap
+        and laid.line[at] != built.drawn[at]
+        and (laid.line[before] == built.drawn[before] or (at == 0 and is_all_moved))
+    }
+    :chained => laid.rails[at].is_chained and any hill in laid.hills {
+      hill.from < at <= hill.to and every i in hill.from + 1..at { not laid.rails[i].is_chained }
+    }
+    :lowered => laid.rails[at].point.height < laid.line[at].height
+      and any hill in laid.hills { hill.crest == at }
+  }
+}
