@@ -15,8 +15,8 @@ pub fn Sample.drawing(self) -> Sketch {
   match self {
     :loops => curve_through([
       (46, 7), (24, 8), (11, 14), (9, 32), (15, 47), (23, 47), (29, 30), (39, 21), (52, 28),
-      (58, 43), (52, 52), (44, 48), (45, 34), (56, 22), (70, 21), (81, 31), (84, 46), (77, 53),
-      (70, 46), (73, 31), (83, 22), (92, 28), (98, 43), (105, 44), (111, 30), (109, 15), (94, 10),
+      (58, 43), (52, 52), (44, 48), (45, 34), (56, 22), (70, 21), (81, 30), (84, 43), (77, 50),
+      (70, 43), (73, 30), (83, 22), (92, 28), (98, 43), (105, 44), (111, 30), (109, 15), (94, 10),
       (70, 7), (58, 6), (46, 7),
     ])
     :dinosaur => lines_through([

@@ -1,0 +1,46 @@
+/* The page is no wider than lets the park and its controls fit in the window's height. */
+main {
+  display: grid;
+  grid-template-columns: minmax(0, 1fr) 20rem;
+  gap: 0.75rem 1rem;
+  max-width: max(62rem, (100dvh - 15.5rem) * 5 / 3 + 23.5rem);
+  margin: 0 auto;
+  padding: 0.75rem 1.25rem;
+}
+
+header {
+  grid-column: 1 / -1;
+  display: flex;
+  flex-wrap: wrap;
+  align-items: center;
+  justify-content: space-between;
+  gap: 0.5rem 1rem;
+}
+
+h1 { margin: 0; font-size: 1.75rem; line-height: 1.15 }
+h1 span { color: var(--primary-text) }
+hgroup p { margin: 0 }
+
+.samples { display: flex; flex-wrap: wrap; gap: 0.375rem }
+.samples button { border-radius: 2rem }
+
+.stage, aside {
+  overflow: hidden;
+  border: 1px solid var(--border);
+  border-radius: 1rem;
+  background: var(--card);
+}
+
+/* The panel takes its height from the stage beside it, so that a long list scrolls. */
+aside { display: flex; flex-direction: column; contain: size }
+
+.limit { display: grid; gap: 0.25rem; padding: 0.875rem 1rem }
+.limit input { width: 100% }
+.setting { display: flex; align-items: baseline; justify-content: space-between }
+.setting strong { font: 700 1.375rem var(--font-heading) }
+
+@media (max-width: 56rem) {
+  main { grid-template-columns: minmax(0, 1fr); padding: 0.75rem 0.5rem }
+  h1 { font-size: 1.5rem }
+  aside { contain: none }
+}
