@@ -1,11 +1,13 @@
 // Draw any looping line, and it's corrected into a roller coaster that only just works.
 import icons { Icon }
+import widgets/toasts
 import ./park { Park }
+import ./pen
 import ./samples { Sample }
 import ./workshop
 
 view Page() {
-  <main>
+  <main on.keydown.escape={pen.cancel()}>
     <header>
       <hgroup>
         <h1>"Barely Enough " <span>"Coaster"</span></h1>
@@ -19,6 +21,7 @@ view Page() {
     <aside>
       <LimitSlider/>
     </aside>
+    <toasts.ToastList/>
   </main>
 }
 

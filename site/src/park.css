@@ -1,5 +1,25 @@
-.park { position: relative; overflow: hidden }
-svg { display: block; width: 100% }
+.park { position: relative; overflow: hidden; container-type: inline-size; user-select: none }
+.park > svg { display: block; width: 100%; cursor: crosshair; touch-action: none }
 path { fill: none; stroke-linecap: round; stroke-linejoin: round }
 
-.original { stroke: var(--ink); stroke-width: 3; opacity: 0.3 }
+.original { stroke: var(--ink); stroke-width: 3; opacity: 0.33 }
+
+.attraction { transition: opacity 0.2s }
+.drawing .attraction { opacity: 0.08 }
+.ink { stroke: var(--ink); stroke-width: 6 }
+.start { fill: white; fill-opacity: 0.6; stroke: var(--rail); stroke-width: 4 }
+
+.hint {
+  position: absolute;
+  inset: auto 0 0;
+  display: flex;
+  align-items: center;
+  justify-content: center;
+  gap: 0.4em;
+  height: max(3cqw, 1rem);
+  margin: 0;
+  color: #12301a;
+  font-size: max(1.6cqw, 0.7rem);
+  font-weight: 600;
+  pointer-events: none;
+}

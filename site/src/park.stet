@@ -1,18 +1,52 @@
-// The picture of the park.
+// The picture of the park, which is also the paper to draw on.
+import icons { Icon }
 import ./meters { place_of }
+import ./pen
 import ./scenery { Scenery }
-import ./shapes
+import ./shapes { on_screen }
+import ./sketch { Sketch }
 import ./structure { Rails, Station, Trestle }
 import ./workshop
 
 pub view Park() {
-  <div class="park">
-    <svg viewBox="0 0 {shapes.width} {shapes.height}" role="img" aria-label="The park">
+  <div class="park" class.drawing={pen.is_down}>
+    <svg
+      viewBox="0 0 {shapes.width} {shapes.height}"
+      role="img"
+      aria-label="The park"
+      on.pointerdown={pen.press(event)}
+      on.pointermove={pen.move(event)}
+      on.pointerup={pen.lift(event)}
+      on.pointercancel={pen.lose(event)}
+    >
       <Scenery/>
-      <Trestle laid={workshop.built.track}/>
-      <Station laid={workshop.built.track}/>
-      <path class="original" d={shapes.sketch_path(workshop.drawing)}/>
-      <Rails laid={workshop.built.track} places={workshop.built.track.points().map(place_of)}/>
+      <Attraction/>
+      if pen.stroke is some(stroke) { <Ink drawing={stroke.drawing}/> }
     </svg>
+    <p class="hint">
+      <Icon name={icons.pencil}/>
+      if pen.is_down {
+        "Come back to the ring, or just let go"
+      } else {
+        "Draw anywhere to make your own"
+      }
+    </p>
   </div>
+}
+
+view Attraction() {
+  <g class="attraction">
+    <Trestle laid={workshop.built.track}/>
+    <Station laid={workshop.built.track}/>
+    <path class="original" d={shapes.sketch_path(workshop.drawing)}/>
+    <Rails laid={workshop.built.track} places={workshop.built.track.points().map(place_of)}/>
+  </g>
+}
+
+view Ink(drawing: Sketch) {
+  first = drawing.dots.first() else return
+  start = on_screen(first.in_meters())
+
+  <circle class="start" cx={start.x} cy={start.y} r="18"/>
+  <path class="ink" d={shapes.sketch_path(drawing)}/>
 }

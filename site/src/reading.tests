@@ -1,5 +1,5 @@
-// Helpers with which the page tests read the picture back.
-import test_tabs { BrowserTab, css }
+// Helpers with which the page tests draw, and read the picture back.
+import test_tabs { BrowserTab, css, role }
 import ./vector { Vector }
 
 // Reads "x,y" in the picture's units.
@@ -21,3 +21,18 @@ pub fn spots_of(tab: BrowserTab, selector: Str) -> List<Vector> {
 pub fn top_of(tab: BrowserTab, selector: Str) -> F64 {
   68.0 - (spots_of(tab, selector).map(spot => spot.y).min() else panic("the path is empty")) / 10.0
 }
+
+// Puts the pen down, and takes it through these places, which are in meters.
+pub fn start_drawing(tab: BrowserTab, places: [(Int, Int)]) {
+  for i, (x, height) in places {
+    tab.point_at(park(), F64(x) * 10.0, 680.0 - F64(height) * 10.0)
+    if i == 0 { tab.pointer_down() }
+  }
+}
+
+pub fn draw(tab: BrowserTab, places: [(Int, Int)]) {
+  start_drawing(tab, places)
+  tab.pointer_up()
+}
+
+pub fn park() -> Text { role(:img, "The park") }
