@@ -10,12 +10,13 @@
   --ink: #33263f;
   --cream: #fff8e7;
   --rail: #d23b3b;
-
-  /* Each kind of alteration has one color, on the track, in the list and on the chart. */
-  --lowered: #1769b5;
-  --rounded: #14795a;
-  --chained: #ffc22e;
-  --joined: #7b4bc4;
+  --gold: #ffc22e;
 }
+
+/* Each kind of alteration has one color, on the track and in the list. */
+.lowered { --kind: #1769b5; --on-kind: white }
+.rounded { --kind: #14795a; --on-kind: white }
+.chained { --kind: var(--gold); --on-kind: var(--ink) }
+.joined { --kind: #7b4bc4; --on-kind: white }
 
 body { background: light-dark(#fdf6e9, #1e1924) }

@@ -1,6 +1,7 @@
 // Draw any looping line, and it's corrected into a roller coaster that only just works.
 import icons { Icon }
 import widgets/toasts
+import ./ledger { Ledger }
 import ./park { Park }
 import ./pen
 import ./samples { Sample }
@@ -20,6 +21,7 @@ view Page() {
     </div>
     <aside>
       <LimitSlider/>
+      <Ledger/>
     </aside>
     <toasts.ToastList/>
   </main>

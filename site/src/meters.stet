@@ -15,3 +15,13 @@ pub fn lap_of(ring: [Vector]) -> List<Point> {
 }
 
 pub fn ring_of(lap: [Point]) -> List<Vector> { lap[..lap.size - 1].map(place_of) }
+
+// How far along the lap each of its points is.
+pub fn distances_along(lap: [Point]) -> List<F64> {
+  var distances: List<F64> = [0.0]
+  for i in 1..lap.size {
+    distances.push(distances[i - 1] + place_of(lap[i - 1]).distance(place_of(lap[i])))
+  }
+
+  distances
+}

@@ -1,5 +1,6 @@
 // The picture of the park, which is also the paper to draw on.
 import icons { Icon }
+import ./markers { Glow, Markers }
 import ./meters { place_of }
 import ./pen
 import ./scenery { Scenery }
@@ -39,7 +40,9 @@ view Attraction() {
     <Trestle laid={workshop.built.track}/>
     <Station laid={workshop.built.track}/>
     <path class="original" d={shapes.sketch_path(workshop.drawing)}/>
+    if workshop.pointed_note is some(note) { <Glow laid={workshop.built.track} note={note}/> }
     <Rails laid={workshop.built.track} places={workshop.built.track.points().map(place_of)}/>
+    <Markers laid={workshop.built.track} notes={workshop.notes}/>
   </g>
 }
 

@@ -5,10 +5,10 @@ path { fill: none; stroke-linejoin: round }
 .rail { stroke: var(--rail); stroke-width: 8; stroke-linecap: round }
 .shine { stroke: #ff9d8a; stroke-width: 1.6 }
 .chain-bed { stroke: var(--ink); stroke-width: 12; stroke-linecap: round }
-.chain { stroke: var(--chained); stroke-width: 6.5; stroke-linecap: round; stroke-dasharray: 4 9 }
+.chain { stroke: var(--gold); stroke-width: 6.5; stroke-linecap: round; stroke-dasharray: 4 9 }
 
 .posts { stroke: #7a5a44; stroke-width: 3.5 }
 .platform { fill: #7a5a44 }
-.flag { fill: var(--chained) }
+.flag { fill: var(--gold) }
 .awning { fill: #2b8a94 }
 .awning.pale { fill: var(--cream) }

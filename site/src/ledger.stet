@@ -1,0 +1,32 @@
+// The list of alterations.
+import ./workshop
+
+pub view Ledger() {
+  <section aria-labelledby="ledger-title">
+    <h2 id="ledger-title">
+      {workshop.notes.size.with_noun("change", "changes")}
+      <small class="muted">"from start to finish"</small>
+    </h2>
+    if workshop.notes.is_empty() {
+      <p class="muted">"The car can finish this just as you drew it. Try a taller one!"</p>
+    }
+    <ol>
+      for i, note in workshop.notes key i {
+        <li class={note.kind.name}>
+          <button
+            class="plain"
+            on.pointerenter={workshop.point_at(i)}
+            on.pointerleave={workshop.point_at(none)}
+            on.focus={workshop.point_at(i)}
+            on.blur={workshop.point_at(none)}
+          >
+            <span class="count">"{i + 1}"</span>
+            <strong>{note.title}</strong>
+            <small class="along muted">"at {workshop.distances[note.at].to_fixed(0)} m"</small>
+            <small class="detail muted">{note.detail}</small>
+          </button>
+        </li>
+      }
+    </ol>
+  </section>
+}

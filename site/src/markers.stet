@@ -1,0 +1,71 @@
+// The numbers that tie each place on the track to its line in the list.
+import math { tau }
+import ./meters { place_of }
+import ./notes { Note }
+import ./shapes { on_screen, pair, polyline }
+import ./track { Track }
+import ./vector { Vector }
+
+const radius = 15.0
+
+pub view Markers(laid: Track, notes: List<Note>) {
+  live spots = laid.points().map(point => on_screen(place_of(point)))
+  live centers = placed(notes, @spots)
+
+  for i, note in notes key i {
+    center = @centers[i]
+    <g class="marker {note.kind.name}">
+      if note.kind == :lowered {
+        <Arrow from={on_screen(place_of(laid.line[note.at]))} to={@spots[note.at]}/>
+      }
+      <circle cx={center.x} cy={center.y} r={radius}/>
+      <text x={center.x} y={center.y}>"{i + 1}"</text>
+    </g>
+  }
+}
+
+// Points from where a crest was to where it is, if there's room.
+view Arrow(from: Vector, to: Vector) {
+  if to.y - from.y < 20.0 { return }
+  <path class="arrow" d="M{pair(from)} V{to.y - 10.0} m-7,-9 l7,9 l7,-9"/>
+}
+
+// A glow behind the stretch of track that a note is about.
+pub view Glow(laid: Track, note: Note) {
+  lap = laid.rails.size - 1
+  stretch = List.filled_by(note.to - note.from + 1, i => laid.rails[(note.from + i) % lap].point)
+
+  <path class="glow {note.kind.name}" d={shapes.path(stretch.map(place_of))}/>
+}
+
+// Puts each marker beside its rail, on the side that's clearest of the track and of other markers.
+fn placed(notes: [Note], spots: [Vector]) -> List<Vector> {
+  var centers = List<Vector>()
+  for note in notes {
+    target = spots[note.middle() % (spots.size - 1)]
+    var taken = spots.filter(spot => spot.distance(target) < 80.0)
+    if note.kind == :lowered { taken.push(target - Vector { y: 30.0 }) }
+    choices = List.filled_by(24, i => {
+      angle = F64(i) * tau / 24.0
+      in_frame(target + Vector { x: angle.cos(), y: -angle.sin() } * 36.0)
+    })
+
+    centers.push(choices.max_by(choice => clearance(choice, taken, centers)) else target)
+  }
+
+  centers
+}
+
+fn clearance(center: Vector, taken: [Vector], markers: [Vector]) -> F64 {
+  var least = F64.infinity()
+  for spot in taken { least = min(least, center.distance(spot)) }
+  for marker in markers { least = min(least, center.distance(marker) - radius) }
+  least
+}
+
+fn in_frame(center: Vector) -> Vector {
+  Vector {
+    x: center.x.clamp(radius, shapes.width - radius),
+    y: center.y.clamp(radius, shapes.ground - radius),
+  }
+}

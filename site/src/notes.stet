@@ -1,0 +1,87 @@
+// Puts each alteration into words, and finds the stretch of track that it covers.
+import ./alterations { Alteration, Kind, is_rounded }
+import ./coaster { Coaster }
+import ./meters { meters, place_of }
+import ./track { Track }
+
+pub data Note {
+  kind: Kind,
+  at: Size,
+  title: Text,
+  detail: Text,
+  // The first and last rails of the stretch. If it runs through the station, `to` goes on counting.
+  from: Int,
+  to: Int,
+}
+
+// There's one note for each alteration, in the same order.
+pub fn notes_for(built: Coaster) -> List<Note> {
+  alterations.list(built).map(entry => note_for(built, entry))
+}
+
+fn note_for(built: Coaster, entry: Alteration) -> Note {
+  claim result.kind == entry.kind and result.at == entry.at
+
+  match entry.kind {
+    :joined => joint_note(built, entry.at)
+    :rounded => bend_note(built, entry.at)
+    :chained => chain_note(built.track, entry.at)
+    :lowered => lowering_note(built.track, entry.at)
+  }
+}
+
+fn joint_note(built: Coaster, at: Size) -> Note {
+  joint = built.joint else panic("a joint is listed, but there's none")
+  detail = "The line stopped {joint.gap.to_fixed(1)} m from its start."
+  Note { kind: :joined, at, title: "Ends joined", detail, from: at, to: at + joint.rail_count }
+}
+
+fn bend_note(built: Coaster, at: Size) -> Note {
+  lap = built.drawn.size - 1
+  var to: Int = at, moved = 0.1
+  while to < at + lap and is_rounded(built, to % lap) {
+    rail = to % lap
+    moved = max(moved, place_of(built.drawn[rail]).distance(place_of(built.track.line[rail])))
+    to += 1
+  }
+
+  detail = "The track moved by up to {moved.to_fixed(1)} m."
+  Note { kind: :rounded, at, title: "Harsh bend rounded", detail, from: at, to }
+}
+
+fn chain_note(laid: Track, at: Size) -> Note {
+  hill = laid.hills[hill_at(laid, at)]
+  to = laid.rails[..hill.crest + 1].find_last_where(rail => rail.is_chained) else at
+  detail = "The hill was {rounded_up(hill.needed)} m too high."
+  Note { kind: :chained, at, title: "Lifting chain added", detail, from: at - 1, to }
+}
+
+fn lowering_note(laid: Track, at: Size) -> Note {
+  k = hill_at(laid, at)
+  var from: Int = laid.hills[k].from, to: Int = laid.hills[k].to
+
+  // A valley may go down with this hill, and take the near side of the next hill with it.
+  if laid.hills.get(k - 1) is some(before) and before.fix(laid.limit) != :lower {
+    from = before.crest
+  }
+
+  if laid.hills.get(k + 1) is some(after) and after.fix(laid.limit) != :lower { to = after.crest }
+  while from + 1 < at and laid.drop_at(from + 1) == 0 { from += 1 }
+  while to - 1 > at and laid.drop_at(to - 1) == 0 { to -= 1 }
+
+  title = "Hill lowered by {rounded_up(laid.drop_at(at))} m"
+  detail = "Its top is now {meters(laid.rails[at].point.height).to_fixed(1)} m up."
+  Note { kind: :lowered, at, title, detail, from, to }
+}
+
+fn hill_at(laid: Track, rail: Size) -> Int {
+  laid.hills.find_where(hill => rail <= hill.to) else panic("the hills don't cover the track")
+}
+
+// Rounding up means that a hill that's just past a limit of 10 m never reads as 10.0.
+fn rounded_up(millimeters: Int) -> Text { (F64(millimeters.ceil_div(100)) / 10.0).to_fixed(1) }
+
+// The rail that a note's marker points at.
+pub fn Note.middle(self) -> Int {
+  if @kind == :lowered { @at } else { (@from + @to) / 2 }
+}

@@ -1,0 +1,30 @@
+import ./coaster { Meters }
+import ./sketch { Dot, Sketch }
+
+test "an amount is never rounded down to the limit, or to nothing" {
+  expect [1, 10_000, 10_001].map(amount => rounded_up(amount)) == ["0.1", "10.0", "10.1"]
+}
+
+test "wherever the track differs from the drawing, a note covers it" (dots: [Dot], limit: Meters) {
+  if not Sketch(dots).is_big_enough() { return }
+  built = Coaster(Sketch(dots), limit * 1000)
+  notes = notes_for(built)
+  lap = built.drawn.size - 1
+  for rail in 0..lap {
+    kinds = notes
+      .filter(note => note.from <= rail <= note.to or rail + lap <= note.to)
+      .map(note => note.kind)
+    if built.track.drop_at(rail) > 0 { expect kinds.has(:lowered) }
+    if built.track.rails[rail].is_chained { expect kinds.has(:chained) }
+    if built.track.line[rail] != built.drawn[rail] { expect kinds.has(:rounded) }
+  }
+}
+
+test "each hill that's too high has exactly one note" (dots: [Dot], limit: Meters) {
+  if not Sketch(dots).is_big_enough() { return }
+  built = Coaster(Sketch(dots), limit * 1000)
+  listed = notes_for(built).map(note => note.kind).filter(kind => kind is :chained | :lowered)
+  too_high = built.track.hills.filter(hill => hill.needed > 0)
+  expect listed
+    == too_high.map(hill => if hill.needed > limit * 1000 { Kind.chained } else { :lowered })
+}
