@@ -1,10 +1,13 @@
 // When the car passes each rail. The ride just reads this off, so it goes the same way at any frame
 // rate, and no rounding can leave the car short of a crest.
-import ./energy { Point, speed }
+import ./energy { Point, crawl, speed }
 import ./track { Track }
 
-// Times are in microseconds from the launch.
-pub type Timetable { pub readonly times: List<Int> }
+// The station gives its push over several rails, this much on each, and brakes in the same way.
+const station_grip = 2500
+
+// Times are in microseconds from the launch, and speeds are in millimeters a second.
+pub type Timetable { pub readonly times: List<Int>, speeds: List<Int> }
   claim @times.size >= 2 and @times[0] == 0
   claim every later in 0..@times.size {
     every earlier in 0..later { @times[earlier] < @times[later] }
@@ -13,14 +16,20 @@ pub type Timetable { pub readonly times: List<Int> }
 pub fn Timetable.new(laid: Track) -> Timetable {
   claim result.times.size == laid.rails.size
 
+  speeds = List.filled_by(laid.rails.size, i => passing_speed(laid, i))
   var times: List<Int> = [0]
   for i in 1..laid.rails.size {
     (from, to) = (laid.rails[i - 1], laid.rails[i])
-    mean_speed = (speed(from.spare) + speed(to.spare)) / 2
+    mean_speed = (speeds[i - 1] + speeds[i]) / 2
     times.push(times[i - 1] + travel_time(from.point, to.point, mean_speed))
   }
 
-  Timetable { times }
+  Timetable { times, speeds }
+}
+
+fn passing_speed(laid: Track, i: Size) -> Int {
+  from_station = min(i, laid.rails.size - 1 - i)
+  speed(min(laid.rails[i].spare, crawl + from_station * station_grip))
 }
 
 fn travel_time(from: Point, to: Point, mean_speed: Int) -> Int {
@@ -44,9 +53,19 @@ pub fn Timetable.rail_at(self, time: Size) -> Size {
   @times.partition_point(passed => passed <= time) - 1
 }
 
-// How far along the car is, counted in rails, so 2.5 is halfway from the third to the fourth.
-pub fn Timetable.progress_at(self, time: Size) -> F64 {
+pub data Motion {
+  rail: Size,
+  // How much of the way to the next rail the car has gone, from 0 to 1.
+  share: F64 = 0.0,
+  meters_a_second: F64 = 0.0,
+}
+
+// The car's speed changes steadily from one rail to the next. At the end, it stands still.
+pub fn Timetable.motion_at(self, time: Size) -> Motion {
   rail = @rail_at(time)
-  next = @times.get(rail + 1) else return F64(rail)
-  F64(rail) + F64(time - @times[rail]) / F64(next - @times[rail])
+  next = @times.get(rail + 1) else return Motion { rail }
+  elapsed = F64(time - @times[rail]) / F64(next - @times[rail])
+  (first, last) = (F64(@speeds[rail]), F64(@speeds[rail + 1]))
+  now = first + (last - first) * elapsed
+  Motion { rail, share: elapsed * (first + now) / (first + last), meters_a_second: now / 1000.0 }
 }
