@@ -1,6 +1,7 @@
 // Draw any looping line, and it's corrected into a roller coaster that only just works.
 import icons { Icon }
 import widgets/toasts
+import ./dashboard { Dashboard }
 import ./ledger { Ledger }
 import ./park { Park }
 import ./pen
@@ -18,6 +19,7 @@ view Page() {
     </header>
     <div class="stage">
       <Park/>
+      <Dashboard/>
     </div>
     <aside>
       <LimitSlider/>

@@ -18,7 +18,7 @@ button {
   transition: background 0.2s, opacity 0.2s;
 }
 
-button:hover { background: color-mix(in srgb, var(--kind) 12%, transparent) }
+button:hover, button[aria-current] { background: color-mix(in srgb, var(--kind) 16%, transparent) }
 button small { font-size: 0.75rem }
 
 .count {

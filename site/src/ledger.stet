@@ -1,7 +1,11 @@
 // The list of alterations.
+import ./ride
 import ./workshop
 
 pub view Ledger() {
+  live rail = ride.motion.rail
+  live lap = workshop.built.drawn.size - 1
+
   <section aria-labelledby="ledger-title">
     <h2 id="ledger-title">
       {workshop.notes.size.with_noun("change", "changes")}
@@ -15,6 +19,8 @@ pub view Ledger() {
         <li class={note.kind.name}>
           <button
             class="plain"
+            aria-current={if note.covers(@rail, @lap) { "step" } else { none }}
+            on.click={ride.watch(note.at)}
             on.pointerenter={workshop.point_at(i)}
             on.pointerleave={workshop.point_at(none)}
             on.focus={workshop.point_at(i)}
@@ -22,7 +28,7 @@ pub view Ledger() {
           >
             <span class="count">"{i + 1}"</span>
             <strong>{note.title}</strong>
-            <small class="along muted">"at {workshop.distances[note.at].to_fixed(0)} m"</small>
+            <small class="along muted">"at {ride.route.distances[note.at].to_fixed(0)} m"</small>
             <small class="detail muted">{note.detail}</small>
           </button>
         </li>

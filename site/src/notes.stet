@@ -85,3 +85,6 @@ fn rounded_up(millimeters: Int) -> Text { (F64(millimeters.ceil_div(100)) / 10.0
 pub fn Note.middle(self) -> Int {
   if @kind == :lowered { @at } else { (@from + @to) / 2 }
 }
+
+// Whether this rail is in the note's stretch, on a lap of this many rails.
+pub fn Note.covers(self, rail: Int, lap: Int) -> Bool { @from <= rail <= @to or rail + lap <= @to }

@@ -1,8 +1,9 @@
 // The picture of the park, which is also the paper to draw on.
 import icons { Icon }
+import ./car { Car }
 import ./markers { Glow, Markers }
-import ./meters { place_of }
 import ./pen
+import ./ride
 import ./scenery { Scenery }
 import ./shapes { on_screen }
 import ./sketch { Sketch }
@@ -41,8 +42,9 @@ view Attraction() {
     <Station laid={workshop.built.track}/>
     <path class="original" d={shapes.sketch_path(workshop.drawing)}/>
     if workshop.pointed_note is some(note) { <Glow laid={workshop.built.track} note={note}/> }
-    <Rails laid={workshop.built.track} places={workshop.built.track.points().map(place_of)}/>
+    <Rails laid={workshop.built.track} places={ride.route.places}/>
     <Markers laid={workshop.built.track} notes={workshop.notes}/>
+    <Car route={ride.route} distance={ride.distance} feeling={ride.feeling}/>
   </g>
 }
 

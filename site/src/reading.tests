@@ -50,3 +50,17 @@ pub const twin_peaks = [
   (53, 29), (58, 27), (63, 27), (68, 30), (77, 40), (83, 43), (94, 43), (101, 39), (106, 32),
   (108, 25), (107, 19), (103, 13), (96, 10), (60, 6),
 ]
+
+// The middle of the car, which is between its two middle seats.
+pub fn car_spot(tab: BrowserTab) -> Vector {
+  (seat_spot(tab, ".seat.second") + seat_spot(tab, ".seat.third")) / 2.0
+}
+
+fn seat_spot(tab: BrowserTab, selector: Str) -> Vector {
+  transform = tab.attribute(css(selector), "transform") else panic("the seat isn't placed")
+  spot_in(transform.replace("translate(", "").cut(')').0)
+}
+
+pub fn speed_shown(tab: BrowserTab) -> Int {
+  tab.texts(css(".speed strong"))[0].to_int() else panic("the speed isn't a number")
+}

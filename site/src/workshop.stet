@@ -1,7 +1,7 @@
 // The drawing, the limit, and the coaster that follows from them.
 import ./coaster { Coaster }
-import ./meters { distances_along }
 import ./notes { Note, notes_for }
+import ./ride
 import ./samples { Sample }
 import ./sketch { Sketch }
 
@@ -15,7 +15,6 @@ pub var limit: Limit = 10
 
 pub live built = Coaster(@drawing, @limit * 1000)
 pub live notes = notes_for(@built)
-pub live distances = distances_along(@built.track.points())
 
 // The position in the list of the note that the pointer or the focus is on.
 var pointed: Int? = none
@@ -23,6 +22,12 @@ pub live pointed_note: Note? = @notes.get(@pointed else -1)
 
 pub fn point_at(position: Int?) { @pointed = position }
 
-pub fn build(take chosen: Sketch) { @drawing = chosen }
+pub fn build(take chosen: Sketch) {
+  @drawing = chosen
+  ride.restart()
+}
 
-pub fn set_limit(meters: Limit) { @limit = meters }
+pub fn set_limit(meters: Limit) {
+  @limit = meters
+  ride.restart()
+}

@@ -1,0 +1,28 @@
+// How the passengers feel.
+import ./timetable { Timetable }
+import ./track { Track }
+
+pub table Mood | shout: Str | has_arms_up: Bool {
+  calm         | ""         | false
+  worried      | "Come on…" | false
+  relieved     | "Phew!"    | false
+  thrilled     | ""         | true
+  home         | "Again!"   | true
+}
+
+// They hold their breath for this many microseconds before a corrected crest, and let it out after.
+const suspense = 1_200_000
+
+const thrilling_speed = 11.0
+
+pub fn mood_at(laid: Track, schedule: Timetable, time: Size) -> Mood {
+  if time >= schedule.duration() { return :home }
+  for hill in laid.hills {
+    since = time - schedule.times[hill.crest]
+    if hill.needed > 0 and since.abs() < suspense {
+      return if since <= 0 { :worried } else { :relieved }
+    }
+  }
+
+  if schedule.motion_at(time).meters_a_second > thrilling_speed { :thrilled } else { :calm }
+}

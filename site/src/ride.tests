@@ -1,0 +1,70 @@
+import test_tabs { BrowserTab, becomes_true, css, open_tab, wait }
+import ./reading { car_spot, speed_shown, spots_of }
+import ./samples { Sample }
+
+with test_tabs
+
+test "the car crawls over each corrected crest, and comes home to the station" {
+  set_time_limit(120s)
+  tab = open_tab("/")
+  tab.set_frame_rate(10)
+  tab.click(each(Sample.all).label)
+  var crawls = 0, was_worried = false
+  while not tab.is_visible("Ride again") {
+    wait(100ms)
+    if was_worried and tab.is_visible("Phew!") {
+      // It crossed at 4 km/h, and has had up to a tenth of a second to speed up.
+      expect 4 <= speed_shown(tab) <= 5
+      crawls += 1
+    }
+
+    was_worried = tab.is_visible("Come on…")
+  }
+
+  expect crawls == tab.count(css("li.lowered, li.chained")) and crawls >= 2
+  expect tab.is_visible("Again!") and speed_shown(tab) == 0
+  expect car_spot(tab).distance(spots_of(tab, ".rail")[0]) < 5.0
+}
+
+test "Pause holds the car, and Ride lets it go on" {
+  tab = open_tab("/")
+  wait(4s)
+  tab.click("Pause")
+  held = car_spot(tab)
+  wait(1s)
+  expect car_spot(tab) == held
+  tab.click("Ride")
+  wait(100ms)
+  expect 0.0 < car_spot(tab).distance(held) < 30.0
+}
+
+fn ride_to_the_end(tab: BrowserTab) {
+  tab.set_frame_rate(4)
+  expect becomes_true(2m, () => tab.is_visible("Ride again"))
+}
+
+test "Ride again starts from the station" {
+  tab = open_tab("/")
+  ride_to_the_end(tab)
+  tab.click("Ride again")
+  expect tab.is_visible("Pause") and tab.texts(css(".traveled"))[0].starts_with("0 of")
+  ride_to_the_end(tab)
+}
+
+test "changing the limit in the middle of a ride starts it over" {
+  tab = open_tab("/")
+  wait(5s)
+  tab.type("Lower a hill by at most", "3")
+  expect tab.texts(css(".traveled"))[0].starts_with("0 of")
+  ride_to_the_end(tab)
+}
+
+test "clicking a lowered hill in the list shows the car crossing it" {
+  tab = open_tab("/")
+  tab.click("Heart")
+  tab.click(css("li.lowered button"))
+  wait(1s)
+  expect speed_shown(tab) == 4 and tab.count(css("li.lowered [aria-current]")) == 1
+  expect 780.0 < car_spot(tab).x < 820.0
+  expect tab.count(css("li [aria-current]")) == 1
+}
