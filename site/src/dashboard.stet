@@ -1,5 +1,6 @@
 // The controls and the instruments under the park.
 import icons { Icon }
+import ./chart { Chart }
 import ./ride
 
 pub view Dashboard() {
@@ -21,5 +22,6 @@ pub view Dashboard() {
         "{ride.distance.to_fixed(0)} of {ride.route.length().to_fixed(0)} m"
       </p>
     </div>
+    <Chart/>
   </div>
 }

@@ -48,4 +48,20 @@ pub fn watch(rail: Size) {
   @is_playing = true
 }
 
+// Finds the first moment at which the car has gone this many meters, and holds it there.
+pub fn stop_at(meters: F64) {
+  var early = 0, late = @schedule.duration()
+  while early < late {
+    middle = (early + late) / 2
+    if @route.distance_of(@schedule.motion_at(middle)) < meters {
+      early = middle + 1
+    } else {
+      late = middle
+    }
+  }
+
+  @time = early
+  @is_playing = false
+}
+
 fn prefers_stillness() -> Bool { Window.matches_media("(prefers-reduced-motion: reduce)") }

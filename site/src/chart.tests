@@ -1,0 +1,43 @@
+import test_tabs { BrowserTab, css, open_tab, wait }
+import ./reading { car_spot, draw, speed_shown, spots_of, twin_peaks }
+
+with test_tabs
+
+fn heights(tab: BrowserTab, selector: Str) -> List<F64> {
+  spots_of(tab, selector).map(spot => 70.0 - spot.y)
+}
+
+test "the chart shows the drawing, the track, and the energy that just clears it" {
+  tab = open_tab("/")
+  draw(tab, twin_peaks)
+  (drawn, track, reach) =
+    (heights(tab, ".drawn-profile"), heights(tab, ".track-profile"), heights(tab, ".reach-profile"))
+  expect drawn.max() == 43.0 and track.max() == 40.0
+
+  // The push reaches 27.05 m. The chain adds 17.57 m, and the lap loses 12 m.
+  expect reach[0].is_near(27.05, 0.1) and reach[reach.size - 1].is_near(32.62, 0.1)
+  for i, height in track { expect reach[i] >= height }
+}
+
+test "dragging on the chart stops the car there, and the speed is what its energy gives" {
+  tab = open_tab("/")
+  draw(tab, twin_peaks)
+  tab.type("Meters along the track", "30")
+  wait(1s)
+  expect tab.is_visible("Ride") and tab.texts(css(".traveled"))[0].starts_with("30 of")
+
+  // That's 29.8 m across and 9.3 m up, which leaves 27.05 - 1.86 - 9.3 = 15.9 m, or 63.6 km/h.
+  expect car_spot(tab).distance(Vector { x: 302.0, y: 587.0 }) < 2.0
+  expect F64(speed_shown(tab)).is_near(63.6, 0.7)
+}
+
+test "the arrow keys move the car a meter at a time, and End brings it home" {
+  tab = open_tab("/")
+  tab.type("Meters along the track", "160")
+  for _ in 0..9 { tab.press_in("Meters along the track", "right") }
+  expect tab.texts(css(".traveled")) == ["169 of 387 m"]
+  tab.press("end")
+  expect tab.is_visible("Ride again")
+  tab.press("left")
+  expect tab.is_visible("Ride")
+}
