@@ -1,6 +1,7 @@
 // The car and its passengers. It's jointed between its seats, so that it can follow a tight bend.
-import ./course { Course, Pose }
+import ./course { Pose }
 import ./mood { Mood }
+import ./ride
 import ./shapes { on_screen, pair }
 import ./vector { Vector }
 
@@ -12,7 +13,10 @@ table Passenger | ahead: F64 | skin: Literal | hair: Literal | shirt: Literal {
   front         | 3.75       | "#c98d5e"     | "#3a2418"     | "#ff8a2a"
 }
 
-pub view Car(route: Course, distance: F64, feeling: Mood) {
+pub view Car() {
+  route = ride.route
+  (distance, feeling) = (ride.distance, ride.feeling)
+
   <g class="car">
     for passenger in Passenger.all {
       <Seat

@@ -5,12 +5,12 @@ figcaption { display: flex; flex-wrap: wrap; gap: 0 0.75rem; margin: 0; font-siz
 .reach-key, .reach-profile { --line: light-dark(#c98a00, var(--gold)) }
 .track-key, .track-profile { --line: light-dark(var(--rail), #f0685f) }
 .drawn-key, .drawn-profile { --line: light-dark(#b9b2bd, #77707c) }
-.cursor { --line: var(--foreground) }
 
 .plot { position: relative; height: 5.25rem; overflow: hidden; border-radius: 0.5rem; background: light-dark(#fbf6ec, #1e1924) }
 .plot:has(:focus-visible) { outline: 2px solid var(--primary) }
 svg { display: block; width: 100%; height: 100% }
-path, line { fill: none; stroke: var(--line); stroke-width: 2; stroke-linejoin: round; vector-effect: non-scaling-stroke }
+path { fill: none; stroke: var(--line); stroke-width: 2; stroke-linejoin: round; vector-effect: non-scaling-stroke }
+.cursor { position: absolute; inset-block: 0; width: 2px; margin-left: -1px; background: var(--foreground) }
 .spare { fill: var(--gold); stroke: none; opacity: 0.28 }
 
 /* The slider is invisible, and the chart's cursor stands in for its thumb. */

@@ -10,15 +10,6 @@ import ./workshop
 const ceiling = 70.0
 
 pub view Chart() {
-  live laid = workshop.built.track
-  live rails = profile(@laid.rails.map(rail => rail.point.height))
-  live reach = profile(@laid.rails.map(rail => rail.point.height + rail.spare))
-  live drawn = profile(workshop.built.drawn.map(point => point.height))
-  live length = ride.route.length()
-
-  // A very long track gets a push that would take the car above the park.
-  live top = min(0.0, @reach[0].y - 2.0)
-
   <figure>
     <figcaption class="muted">
       <span class="key reach-key">"How high the car could climb"</span>
@@ -26,27 +17,44 @@ pub view Chart() {
       <span class="key drawn-key">"Your line"</span>
     </figcaption>
     <div class="plot">
-      <svg
-        viewBox="0 {@top} {@length} {ceiling - @top}"
-        preserveAspectRatio="none"
-        aria-hidden="true"
-      >
-        <path class="spare" d={polyline(@reach + @rails.reversed())}/>
-        <path class="drawn-profile" d={polyline(@drawn)}/>
-        <path class="track-profile" d={polyline(@rails)}/>
-        <path class="reach-profile" d={polyline(@reach)}/>
-        <line class="cursor" x1={ride.distance} x2={ride.distance} y1={@top} y2={ceiling}/>
-      </svg>
-      <input
-        type="range"
-        aria-label="Meters along the track"
-        min="0"
-        max={@length.ceil().to_int_clamped()}
-        value={ride.distance.round().to_int_clamped()}
-        on.input={ride.stop_at(F64(value))}
-      />
+      <Profiles/>
+      <Cursor/>
     </div>
   </figure>
+}
+
+view Profiles() {
+  laid = workshop.built.track
+  rails = profile(laid.rails.map(rail => rail.point.height))
+  reach = profile(laid.rails.map(rail => rail.point.height + rail.spare))
+  drawn = profile(workshop.built.drawn.map(point => point.height))
+
+  // A very long track gets a push that would take the car above the park.
+  top = min(0.0, reach[0].y - 2.0)
+
+  <svg
+    viewBox="0 {top} {ride.route.length()} {ceiling - top}"
+    preserveAspectRatio="none"
+    aria-hidden="true"
+  >
+    <path class="spare" d={polyline(reach + rails.reversed())}/>
+    <path class="drawn-profile" d={polyline(drawn)}/>
+    <path class="track-profile" d={polyline(rails)}/>
+    <path class="reach-profile" d={polyline(reach)}/>
+  </svg>
+}
+
+// This is a view of its own, so that the profiles aren't drawn again on every frame.
+view Cursor() {
+  <div class="cursor" style.left="{100.0 * ride.distance / ride.route.length()}%"></div>
+  <input
+    type="range"
+    aria-label="Meters along the track"
+    min="0"
+    max={ride.route.length().ceil().to_int_clamped()}
+    value={ride.distance.round().to_int_clamped()}
+    on.input={ride.stop_at(F64(value))}
+  />
 }
 
 fn profile(heights: [Int]) -> List<Vector> {

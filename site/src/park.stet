@@ -44,7 +44,7 @@ view Attraction() {
     if workshop.pointed_note is some(note) { <Glow laid={workshop.built.track} note={note}/> }
     <Rails laid={workshop.built.track} places={ride.route.places}/>
     <Markers laid={workshop.built.track} notes={workshop.notes}/>
-    <Car route={ride.route} distance={ride.distance} feeling={ride.feeling}/>
+    <Car/>
   </g>
 }
 

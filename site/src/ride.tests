@@ -9,19 +9,15 @@ test "the car crawls over each corrected crest, and comes home to the station" {
   tab = open_tab("/")
   tab.set_frame_rate(10)
   tab.click(each(Sample.all).label)
-  var crawls = 0, was_worried = false
-  while not tab.is_visible("Ride again") {
-    wait(100ms)
-    if was_worried and tab.is_visible("Phew!") {
-      // It crossed at 4 km/h, and has had up to a tenth of a second to speed up.
-      expect 4 <= speed_shown(tab) <= 5
-      crawls += 1
-    }
+  for _ in 0..tab.count(css("li.lowered, li.chained")) {
+    expect becomes_true(20s, () => tab.texts(css(".bubble")) == ["Come on…"])
+    expect becomes_true(2s, () => tab.texts(css(".bubble")) == ["Phew!"])
 
-    was_worried = tab.is_visible("Come on…")
+    // It crossed at 4 km/h, and has had up to a tenth of a second to speed up.
+    expect 4 <= speed_shown(tab) <= 5
   }
 
-  expect crawls == tab.count(css("li.lowered, li.chained")) and crawls >= 2
+  ride_to_the_end(tab)
   expect tab.is_visible("Again!") and speed_shown(tab) == 0
   expect car_spot(tab).distance(spots_of(tab, ".rail")[0]) < 5.0
 }
