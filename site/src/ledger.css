@@ -19,6 +19,7 @@ button {
 }
 
 button:hover, button[aria-current] { background: color-mix(in srgb, var(--kind) 16%, transparent) }
+.unreached button { opacity: 0.2 }
 button small { font-size: 0.75rem }
 
 .count {

@@ -1,5 +1,6 @@
 // The list of alterations.
 import ./ride
+import ./unveiling
 import ./workshop
 
 pub view Ledger() {
@@ -16,7 +17,7 @@ pub view Ledger() {
     }
     <ol>
       for i, note in workshop.notes key i {
-        <li class={note.kind.name}>
+        <li class={note.kind.name} class.unreached={i >= unveiling.notes_reached}>
           <button
             class="plain"
             aria-current={if note.covers(@rail, @lap) { "step" } else { none }}

@@ -8,11 +8,13 @@ import ./vector { Vector }
 
 const radius = 15.0
 
-pub view Markers(laid: Track, notes: List<Note>) {
+// Only the first `shown` of them are drawn.
+pub view Markers(laid: Track, notes: List<Note>, shown: Int) {
   live spots = laid.points().map(point => on_screen(place_of(point)))
   live centers = placed(notes, @spots)
 
   for i, note in notes key i {
+    if i >= shown { continue }
     center = @centers[i]
     <g class="marker {note.kind.name}">
       if note.kind == :lowered {

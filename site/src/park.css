@@ -4,6 +4,10 @@ path { fill: none; stroke-linecap: round; stroke-linejoin: round }
 
 .original { stroke: var(--ink); stroke-width: 3; opacity: 0.33 }
 
+.supports { transition: opacity 0.6s }
+.supports.unbuilt { opacity: 0; transition: none }
+.spark { fill: white; stroke: var(--gold); stroke-width: 16; stroke-opacity: 0.7; paint-order: stroke }
+
 .attraction { transition: opacity 0.2s }
 .drawing .attraction { opacity: 0.08 }
 .ink { stroke: var(--ink); stroke-width: 6 }

@@ -3,11 +3,11 @@ import icons { Icon }
 import ./car { Car }
 import ./markers { Glow, Markers }
 import ./pen
-import ./ride
 import ./scenery { Scenery }
 import ./shapes { on_screen }
 import ./sketch { Sketch }
 import ./structure { Rails, Station, Trestle }
+import ./unveiling
 import ./workshop
 
 pub view Park() {
@@ -38,14 +38,23 @@ pub view Park() {
 
 view Attraction() {
   <g class="attraction">
-    <Trestle laid={workshop.built.track}/>
+    <g class="supports" class.unbuilt={not unveiling.is_done}>
+      <Trestle laid={workshop.built.track}/>
+    </g>
     <Station laid={workshop.built.track}/>
     <path class="original" d={shapes.sketch_path(workshop.drawing)}/>
     if workshop.pointed_note is some(note) { <Glow laid={workshop.built.track} note={note}/> }
-    <Rails laid={workshop.built.track} places={ride.route.places}/>
-    <Markers laid={workshop.built.track} notes={workshop.notes}/>
+    <GrowingTrack/>
+    <Markers laid={workshop.built.track} notes={workshop.notes} shown={unveiling.notes_reached}/>
     <Car/>
   </g>
+}
+
+view GrowingTrack() {
+  <Rails laid={workshop.built.track} places={unveiling.places}/>
+  if not unveiling.is_done and unveiling.places.last() is some(tip) {
+    <circle class="spark" cx={on_screen(tip).x} cy={on_screen(tip).y} r="10"/>
+  }
 }
 
 view Ink(drawing: Sketch) {

@@ -1,4 +1,4 @@
-import test_tabs { css, open_tab }
+import test_tabs { css, open_tab, wait }
 import ./reading { draw, park, spots_of, start_drawing, top_of }
 
 with test_tabs
@@ -12,6 +12,7 @@ test "a line shows as it's drawn, and becomes the coaster when the pen lifts" {
   expect tab.attribute(css(".ink"), "d") == line
   tab.pointer_up()
   expect tab.count(css(".ink")) == 0 and tab.attribute(css(".original"), "d") == line
+  wait(2500ms)
   expect 55.0 < top_of(tab, ".rail") < 60.0
 }
 

@@ -1,5 +1,5 @@
 // Helpers with which the page tests draw, and read the picture back.
-import test_tabs { BrowserTab, css, role }
+import test_tabs { BrowserTab, css, role, wait }
 import ./vector { Vector }
 
 // Reads "x,y" in the picture's units.
@@ -30,9 +30,12 @@ pub fn start_drawing(tab: BrowserTab, places: [(Int, Int)]) {
   }
 }
 
+// Draws a line, and waits while it's corrected.
 pub fn draw(tab: BrowserTab, places: [(Int, Int)]) {
   start_drawing(tab, places)
   tab.pointer_up()
+  tab.set_frame_rate(10)
+  wait(2600ms)
 }
 
 pub fn park() -> Text { role(:img, "The park") }

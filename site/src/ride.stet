@@ -3,6 +3,7 @@ import ./course { Course }
 import ./mood { mood_at }
 import ./pen
 import ./timetable { Timetable }
+import ./unveiling
 import ./workshop
 
 // Microseconds since the launch.
@@ -25,27 +26,33 @@ task run_clock {
     now = await Window.next_frame()
 
     // A hidden tab gets no frames, so a long gap counts as a short one.
-    @time += ((now - last_frame) * 1000.0).to_int_clamped(0, 250_000)
+    passed = min(now - last_frame, 250.0)
     last_frame = now
+    if unveiling.is_done {
+      @time += (passed * 1000.0).to_int_clamped(0)
+    } else {
+      unveiling.advance(passed)
+    }
   }
 }
 
 // Puts the car back in the station. It sets off by itself, unless the person has asked for less
 // motion.
-pub fn restart() {
-  @time = 0
-  @is_playing = not prefers_stillness()
+pub fn restart() { go_to(0, plays: not prefers_stillness()) }
+
+// Shows a new coaster being corrected, and then ridden.
+pub fn unveil() {
+  restart()
+  if @is_playing { unveiling.start() }
 }
 
 pub fn play_or_pause() {
-  @is_playing = not @is_moving
-  if @has_arrived { @time = 0 }
+  go_to(if @has_arrived { 0 } else { @time }, plays: not @is_moving)
 }
 
 // Plays the ride from a second before this rail.
 pub fn watch(rail: Size) {
-  @time = max(0, @schedule.times[rail] - 1_000_000)
-  @is_playing = true
+  go_to(max(0, @schedule.times[rail] - 1_000_000), plays: true)
 }
 
 // Finds the first moment at which the car has gone this many meters, and holds it there.
@@ -60,8 +67,13 @@ pub fn stop_at(meters: F64) {
     }
   }
 
-  @time = early
-  @is_playing = false
+  go_to(early, plays: false)
+}
+
+fn go_to(moment: Size, plays: Bool = false) {
+  unveiling.skip()
+  @time = moment
+  @is_playing = plays
 }
 
 fn prefers_stillness() -> Bool { Window.matches_media("(prefers-reduced-motion: reduce)") }

@@ -24,7 +24,7 @@ pub fn point_at(position: Int?) { @pointed = position }
 
 pub fn build(take chosen: Sketch) {
   @drawing = chosen
-  ride.restart()
+  ride.unveil()
 }
 
 pub fn set_limit(meters: Limit) {
