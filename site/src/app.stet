@@ -1,6 +1,7 @@
 // Draw any looping line, and it's corrected into a roller coaster that only just works.
 import icons { Icon }
 import widgets/toasts
+import ./camera { Camera }
 import ./dashboard { Dashboard }
 import ./ledger { Ledger }
 import ./park { Park }
@@ -24,6 +25,7 @@ view Page() {
     <aside>
       <LimitSlider/>
       <Ledger/>
+      <Camera/>
     </aside>
     <toasts.ToastList/>
   </main>

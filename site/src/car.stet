@@ -14,21 +14,10 @@ table Passenger | ahead: F64 | skin: Literal | hair: Literal | shirt: Literal {
 }
 
 pub view Car() {
-  route = ride.route
-  (distance, feeling) = (ride.distance, ride.feeling)
-
-  <g class="car">
-    for passenger in Passenger.all {
-      <Seat
-        passenger={passenger}
-        pose={route.pose_at(distance + passenger.ahead)}
-        feeling={feeling}
-      />
-    }
-    if not feeling.shout.is_empty() {
-      <Bubble spot={on_screen(route.pose_at(distance).place)} words={feeling.shout}/>
-    }
-  </g>
+  for passenger in Passenger.all {
+    pose = ride.route.pose_at(ride.distance + passenger.ahead)
+    <Seat passenger={passenger} pose={pose} feeling={ride.feeling}/>
+  }
 }
 
 view Seat(passenger: Passenger, pose: Pose, feeling: Mood) {
@@ -70,8 +59,13 @@ view Head(passenger: Passenger, feeling: Mood) {
   </g>
 }
 
-// It goes above the car, or below if the sky runs out.
-view Bubble(spot: Vector, words: Str) {
+// What the passengers are shouting. It goes above the car, or below if the sky runs out.
+pub view Bubble() {
+  words = ride.feeling.shout
+
+  if words.is_empty() { return }
+
+  spot = on_screen(ride.route.pose_at(ride.distance).place)
   way = if spot.y < 92.0 { -1.0 } else { 1.0 }
   center = Vector { x: spot.x.clamp(64.0, shapes.width - 64.0), y: spot.y - 72.0 * way }
 

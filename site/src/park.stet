@@ -1,6 +1,6 @@
 // The picture of the park, which is also the paper to draw on.
 import icons { Icon }
-import ./car { Car }
+import ./car { Bubble, Car }
 import ./markers { Glow, Markers }
 import ./pen
 import ./scenery { Scenery }
@@ -21,8 +21,11 @@ pub view Park() {
       on.pointerup={pen.lift(event)}
       on.pointercancel={pen.lose(event)}
     >
-      <Scenery/>
-      <Attraction/>
+      <g id="world">
+        <Scenery/>
+        <Attraction/>
+      </g>
+      if not pen.is_down { <Bubble/> }
       if pen.stroke is some(stroke) { <Ink drawing={stroke.drawing}/> }
     </svg>
     <p class="hint">
