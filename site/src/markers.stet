@@ -11,7 +11,7 @@ const radius = 15.0
 // Only the first `shown` of them are drawn.
 pub view Markers(laid: Track, notes: List<Note>, shown: Int) {
   live spots = laid.points().map(point => on_screen(place_of(point)))
-  live centers = placed(notes, @spots)
+  live centers = placed(notes, @spots, @spots + arrow_spots(laid, notes))
 
   for i, note in notes key i {
     if i >= shown { continue }
@@ -20,7 +20,11 @@ pub view Markers(laid: Track, notes: List<Note>, shown: Int) {
       if note.kind == :lowered {
         <Arrow from={on_screen(place_of(laid.line[note.at]))} to={@spots[note.at]}/>
       }
-      <circle cx={center.x} cy={center.y} r={radius}/>
+      <circle
+        cx={center.x}
+        cy={center.y}
+        r={if note.kind == :rounded { radius - 3.0 } else { radius }}
+      />
       <text x={center.x} y={center.y}>"{i + 1}"</text>
     </g>
   }
@@ -40,13 +44,20 @@ pub view Glow(laid: Track, note: Note) {
   <path class="glow {note.kind.name}" d={shapes.path(stretch.map(place_of))}/>
 }
 
-// Puts each marker beside its rail, on the side that's clearest of the track and of other markers.
-fn placed(notes: [Note], spots: [Vector]) -> List<Vector> {
+// Spots along all the arrows, for the markers to keep clear of.
+fn arrow_spots(laid: Track, notes: [Note]) -> List<Vector> {
+  notes.filter(note => note.kind == :lowered).flat_map(note => {
+    (from, to) = (place_of(laid.line[note.at]), place_of(laid.rails[note.at].point))
+    List.filled_by(6, step => on_screen(from.toward(to, F64(step) / 6.0)))
+  })
+}
+
+// Puts each marker beside its rail, on the side that's clearest of obstacles and of other markers.
+fn placed(notes: [Note], spots: [Vector], obstacles: [Vector]) -> List<Vector> {
   var centers = List<Vector>()
   for note in notes {
     target = spots[note.middle() % (spots.size - 1)]
-    var taken = spots.filter(spot => spot.distance(target) < 80.0)
-    if note.kind == :lowered { taken.push(target - Vector { y: 30.0 }) }
+    taken = obstacles.filter(spot => spot.distance(target) < 80.0)
     choices = List.filled_by(24, i => {
       angle = F64(i) * tau / 24.0
       in_frame(target + Vector { x: angle.cos(), y: -angle.sin() } * 36.0)

@@ -20,10 +20,10 @@ pub fn Sample.drawing(self) -> Sketch {
       (70, 7), (58, 6), (46, 7),
     ])
     :dinosaur => lines_through([
-      (52, 6), (42, 7), (41, 18), (34, 25), (29, 34), (12, 33), (9, 36), (19, 38), (8, 41),
-      (10, 46), (20, 50), (29, 48), (36, 38), (43, 35), (49, 52), (57, 37), (65, 55), (72, 36),
-      (81, 50), (86, 31), (96, 26), (104, 30), (112, 46), (111, 26), (101, 16), (84, 15), (80, 8),
-      (70, 8), (68, 16), (56, 16), (52, 6),
+      (46, 6), (36, 7), (37, 19), (31, 25), (27, 33), (22, 37), (12, 39), (9, 42), (9, 46),
+      (13, 50), (21, 51), (28, 49), (36, 38), (43, 35), (50, 55), (58, 38), (66, 58), (73, 37),
+      (82, 51), (87, 31), (96, 26), (103, 30), (110, 47), (111, 26), (101, 17), (86, 16), (83, 8),
+      (70, 8), (68, 16), (58, 16), (56, 7), (46, 6),
     ])
     :cat => lines_through([
       (60, 6), (46, 8), (35, 14), (30, 24), (32, 35), (33, 54), (48, 43), (60, 44), (72, 43),
