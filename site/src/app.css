@@ -21,8 +21,8 @@ h1 { margin: 0; font-size: 1.75rem; line-height: 1.15 }
 h1 span { color: var(--primary-text) }
 hgroup p { margin: 0 }
 
-.samples { display: flex; flex-wrap: wrap; gap: 0.375rem }
-.samples button { border-radius: 2rem }
+.buttons, .group { display: flex; flex-wrap: wrap; gap: 0.375rem }
+.group button { border-radius: 2rem }
 
 .stage, aside {
   overflow: hidden;

@@ -4,6 +4,7 @@ import widgets/toasts
 import ./camera { Camera }
 import ./dashboard { Dashboard }
 import ./ledger { Ledger }
+import ./link
 import ./park { Park }
 import ./pen
 import ./samples { Sample }
@@ -16,7 +17,7 @@ view Page() {
         <h1>"Barely Enough " <span>"Coaster"</span></h1>
         <p>"Scribble a loop in the sky. We'll change just enough to get the car round."</p>
       </hgroup>
-      <Samples/>
+      <div class="buttons"><Samples/><Tools/></div>
     </header>
     <div class="stage">
       <Park/>
@@ -32,13 +33,21 @@ view Page() {
 }
 
 view Samples() {
-  <div class="samples" role="group" aria-label="Ready-made drawings">
+  <div class="group" role="group" aria-label="Ready-made drawings">
     for sample in Sample.all {
       <button class="small" on.click={workshop.build(sample.drawing())}>{sample.label}</button>
     }
     <button class="small" on.click={workshop.build(samples.doodle(u32(Random.below(1_000_000))))}>
       <Icon name={icons.dices}/>
       "Surprise me"
+    </button>
+  </div>
+}
+
+view Tools() {
+  <div class="group">
+    <button class="small ghost" on.click={workshop.copy_link()}>
+      <Icon name={icons.link}/>"Copy link"
     </button>
   </div>
 }
@@ -53,7 +62,7 @@ view LimitSlider() {
       id="limit"
       type="range"
       min="0"
-      max={workshop.greatest_limit}
+      max={link.greatest_limit}
       value={workshop.limit}
       on.input={workshop.set_limit(value)}
     />

@@ -1,7 +1,6 @@
+import ./link { Limit }
 import ./meters { place_of, ring_of }
 import ./sketch { Dot, sketch_of }
-
-pub type Meters = Int where 0 <= it <= 20
 
 // Rolls a car along the track by Newton's laws, in floats, without any of the rules' own code.
 // Returns its speed at each rail in meters a second, or none if it stalls.
@@ -20,7 +19,7 @@ fn rolled_speeds(laid: Track) -> List<F64>? {
   speeds
 }
 
-test "a car that obeys Newton finishes any scribble" (dots: [Dot], limit: Meters) {
+test "a car that obeys Newton finishes any scribble" (dots: [Dot], limit: Limit) {
   if not Sketch(dots).is_big_enough() { return }
   laid = Coaster(Sketch(dots), limit * 1000).track
   speeds = rolled_speeds(laid) else panic("the car stalled")
@@ -35,14 +34,14 @@ test "a car that obeys Newton finishes any scribble" (dots: [Dot], limit: Meters
   }
 }
 
-fn has_harsh_bend(drawing: Sketch, limit: Meters) -> Bool {
+fn has_harsh_bend(drawing: Sketch, limit: Limit) -> Bool {
   ring = ring_of(Coaster(drawing, limit * 1000).track.points())
 
   // Rounding to whole millimeters can take a few centimeters off a radius.
   List.filled_by(ring.size, i => bends.radius_at(ring, i)).any(radius => radius < 2.4)
 }
 
-test "lowering leaves no harsh bend in a scribble" (dots: [Dot], limit: Meters) {
+test "lowering leaves no harsh bend in a scribble" (dots: [Dot], limit: Limit) {
   if Sketch(dots).is_big_enough() { expect not has_harsh_bend(Sketch(dots), limit) }
 }
 

@@ -1,11 +1,11 @@
-import ./coaster { Meters }
+import ./link { Limit }
 import ./sketch { Dot, Sketch }
 
 test "an amount is never rounded down to the limit, or to nothing" {
   expect [1, 10_000, 10_001].map(amount => rounded_up(amount)) == ["0.1", "10.0", "10.1"]
 }
 
-test "wherever the track differs from the drawing, a note covers it" (dots: [Dot], limit: Meters) {
+test "wherever the track differs from the drawing, a note covers it" (dots: [Dot], limit: Limit) {
   if not Sketch(dots).is_big_enough() { return }
   built = Coaster(Sketch(dots), limit * 1000)
   notes = notes_for(built)
@@ -20,7 +20,7 @@ test "wherever the track differs from the drawing, a note covers it" (dots: [Dot
   }
 }
 
-test "each hill that's too high has exactly one note" (dots: [Dot], limit: Meters) {
+test "each hill that's too high has exactly one note" (dots: [Dot], limit: Limit) {
   if not Sketch(dots).is_big_enough() { return }
   built = Coaster(Sketch(dots), limit * 1000)
   listed = notes_for(built).map(note => note.kind).filter(kind => kind is :chained | :lowered)

@@ -1,14 +1,14 @@
-// The drawing, the limit, and the coaster that follows from them.
+// The drawing, the limit, and the coaster that follows from them. They're kept in the page's
+// address too, so that they outlast a reload and can be sent to a friend.
+import browser
+import router
+import widgets/toasts
 import ./coaster { Coaster }
+import ./link { Design, Limit }
 import ./notes { Note, notes_for }
 import ./ride
 import ./samples { Sample }
 import ./sketch { Sketch }
-
-pub const greatest_limit = 20
-
-// The most that a hill may be lowered, in meters.
-pub type Limit = Int where 0 <= it <= greatest_limit
 
 pub var drawing = Sample.loops.drawing()
 pub var limit: Limit = 10
@@ -20,14 +20,54 @@ pub live notes = notes_for(@built)
 var pointed: Int? = none
 pub live pointed_note: Note? = @notes.get(@pointed else -1)
 
+live code = link.encode(Design { drawing: @drawing, limit: @limit })
+
 pub fn point_at(position: Int?) { @pointed = position }
 
 pub fn build(take chosen: Sketch) {
   @drawing = chosen
-  ride.unveil()
+  present()
 }
 
 pub fn set_limit(meters: Limit) {
   @limit = meters
+  keep_in_address()
   ride.restart()
+}
+
+fn present() {
+  @pointed = none
+  keep_in_address()
+  ride.unveil()
+}
+
+// Browsers limit how often the address may change, so this waits for a slider to come to rest.
+action keep_in_address() {
+  restart if running
+
+  await sleep(300ms)
+  router.replace("#{@code}")
+}
+
+task follow_address {
+  restart on router.url
+
+  if router.fragment().is_empty() or router.fragment() == @code { return }
+  if link.decode(router.fragment()) is some(design) {
+    @limit = design.limit
+    build(design.drawing)
+  } else {
+    toasts.show("That link has no coaster in it. Part of it may be missing.", kind: :warning)
+  }
+}
+
+pub action copy_link() {
+  skip if running
+
+  (page, _) = router.url.cut('#')
+  if await Clipboard.write("{window.origin}{page}#{@code}") {
+    toasts.show("Link copied. Send it to a friend!", kind: :success)
+  } else {
+    toasts.show("This browser wouldn't copy it. Copy the page's address instead.", kind: :warning)
+  }
 }

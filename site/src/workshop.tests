@@ -1,0 +1,31 @@
+import test_tabs { css, open_tab, wait }
+import ./reading { spots_of }
+
+with test_tabs
+
+test "a coaster and its limit outlast a reload" {
+  tab = open_tab("/")
+  tab.click("Cat")
+  tab.type("Lower a hill by at most", "4")
+  cat = spots_of(tab, ".original")
+  wait(400ms)
+  tab.reload()
+  expect spots_of(tab, ".original") == cat and tab.value("Lower a hill by at most") == "4"
+}
+
+test "a friend who opens the link sees the same coaster" {
+  tab = open_tab("/")
+  tab.click("Dinosaur")
+  tab.type("Lower a hill by at most", "3")
+  tab.click("Copy link")
+  expect tab.is_visible("Link copied. Send it to a friend!")
+  (_, some(fragment)) = (tab.copied() else "").cut('#') else panic("the link has no fragment")
+  friend = open_tab("/#{fragment}", browser: "friend")
+  expect friend.texts(css("ol li")) == tab.texts(css("ol li"))
+}
+
+test "a damaged link says so, and shows a sample" {
+  tab = open_tab("/#CgHMAD")
+  expect tab.is_visible("That link has no coaster in it. Part of it may be missing.")
+  expect tab.count(css("ol li")) == 4
+}
