@@ -1,17 +1,40 @@
 // Draw any looping line, and it's corrected into a roller coaster that only just works.
 import icons { Icon }
+import widgets/shortcuts
 import widgets/toasts
+import widgets/tooltips
 import ./camera { Camera }
 import ./dashboard { Dashboard }
 import ./ledger { Ledger }
 import ./link
 import ./park { Park }
 import ./pen
+import ./ride
 import ./samples { Sample }
 import ./workshop
 
+type Shortcut = undo | redo | play | abandon
+
+const commands = [
+  shortcuts.Command { id: Shortcut.undo, label: "Undo", keys: "mod+z" },
+  shortcuts.Command { id: Shortcut.redo, label: "Redo", keys: "mod+shift+z" },
+  shortcuts.Command { id: Shortcut.play, label: "Ride or pause", keys: "p" },
+  shortcuts.Command { id: Shortcut.abandon, label: "Abandon this line", keys: "escape" },
+]
+
+fn run(shortcut: Shortcut) {
+  match shortcut {
+    :undo => workshop.undo_drawing()
+    :redo => workshop.redo_drawing()
+    :play => ride.play_or_pause()
+    :abandon => pen.cancel()
+  }
+}
+
 view Page() {
-  <main on.keydown.escape={pen.cancel()}>
+  var listener = shortcuts.Listener()
+
+  <main on.keydown={if @listener.press(event, commands) is some(shortcut) { run(shortcut) }}>
     <header>
       <hgroup>
         <h1>"Barely Enough " <span>"Coaster"</span></h1>
@@ -29,6 +52,7 @@ view Page() {
       <Camera/>
     </aside>
     <toasts.ToastList/>
+    <tooltips.Tooltips/>
   </main>
 }
 
@@ -46,6 +70,24 @@ view Samples() {
 
 view Tools() {
   <div class="group">
+    <button
+      class="small ghost icon"
+      aria-label="Undo"
+      data-tip="Back to the last drawing"
+      disabled={not workshop.can_undo}
+      on.click={workshop.undo_drawing()}
+    >
+      <Icon name={icons.undo_2}/>
+    </button>
+    <button
+      class="small ghost icon"
+      aria-label="Redo"
+      data-tip="On to the next drawing"
+      disabled={not workshop.can_redo}
+      on.click={workshop.redo_drawing()}
+    >
+      <Icon name={icons.redo_2}/>
+    </button>
     <button class="small ghost" on.click={workshop.copy_link()}>
       <Icon name={icons.link}/>"Copy link"
     </button>

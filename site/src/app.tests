@@ -24,3 +24,27 @@ test "each surprise is another drawing" {
   tab.click("Surprise me")
   expect spots_of(tab, ".original") != first
 }
+
+test "the keys undo, redo and pause" {
+  tab = open_tab("/")
+  tab.click("Cat")
+  tab.press("ctrl+z")
+  expect tab.is_disabled("Undo")
+  tab.press("ctrl+shift+z")
+  expect tab.is_enabled("Undo")
+  tab.press("p")
+  expect tab.is_visible("Ride")
+}
+
+test "the page fits a phone" {
+  tab = open_tab("/")
+  tab.resize(360, 740)
+  expect not tab.overflows_horizontally(css("html"))
+}
+
+test "nothing that's pressed at random breaks the page" {
+  set_time_limit(180s)
+  tab = open_tab("/")
+  tab.set_frame_rate(4)
+  tab.run_random_steps(40)
+}

@@ -2,6 +2,7 @@
 // address too, so that they outlast a reload and can be sent to a friend.
 import browser
 import router
+import extra/undo
 import widgets/toasts
 import ./coaster { Coaster }
 import ./link { Design, Limit }
@@ -12,6 +13,10 @@ import ./sketch { Sketch }
 
 pub var drawing = Sample.loops.drawing()
 pub var limit: Limit = 10
+
+var history = undo.History<Sketch>.new(max_steps: 50)
+pub live can_undo = @history.can_undo()
+pub live can_redo = @history.can_redo()
 
 pub live built = Coaster(@drawing, @limit * 1000)
 pub live notes = notes_for(@built)
@@ -25,8 +30,17 @@ live code = link.encode(Design { drawing: @drawing, limit: @limit })
 pub fn point_at(position: Int?) { @pointed = position }
 
 pub fn build(take chosen: Sketch) {
+  if chosen != @drawing { @history.record(@drawing) }
   @drawing = chosen
   present()
+}
+
+pub fn undo_drawing() {
+  if @history.undo(edit @drawing) { present() }
+}
+
+pub fn redo_drawing() {
+  if @history.redo(edit @drawing) { present() }
 }
 
 pub fn set_limit(meters: Limit) {

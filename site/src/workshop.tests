@@ -29,3 +29,20 @@ test "a damaged link says so, and shows a sample" {
   expect tab.is_visible("That link has no coaster in it. Part of it may be missing.")
   expect tab.count(css("ol li")) == 4
 }
+
+test "Undo brings back a drawing that was replaced, and Redo takes it away again" {
+  tab = open_tab("/")
+  loops = spots_of(tab, ".original")
+  expect tab.is_disabled("Undo") and tab.is_disabled("Redo")
+
+  // The same drawing twice is one step.
+  tab.click("Cat")
+  tab.click("Cat")
+  cat = spots_of(tab, ".original")
+  wait(400ms)
+  tab.click("Undo")
+  wait(400ms)
+  expect spots_of(tab, ".original") == loops and tab.is_disabled("Undo")
+  tab.click("Redo")
+  expect spots_of(tab, ".original") == cat and tab.is_disabled("Redo")
+}
