@@ -1,3 +1,4 @@
+import ./outline { Outline }
 import ./samples { Sample }
 import ./sketch { sketch_of }
 
@@ -5,23 +6,24 @@ fn kinds(built: Coaster) -> List<Kind> { list(built).map(entry => entry.kind) }
 
 test "a box has four rounded corners, and its top is chained or lowered" {
   box = sketch_of([(20, 10), (110, 10), (110, 36), (10, 26), (10, 10), (20, 10)])
-  chained = kinds(Coaster(box, 5000))
+  chained = kinds(Coaster(Outline(box), 5000))
   expect chained == [:rounded, :chained, :rounded, :rounded, :rounded]
-  lowered = kinds(Coaster(box, 20_000))
+  lowered = kinds(Coaster(Outline(box), 20_000))
   expect lowered == [:rounded, :rounded, :lowered, :rounded, :rounded]
 }
 
 test "a corner that the station stands on is listed once" {
   diamond = sketch_of([(40, 15), (50, 20), (30, 30), (10, 20), (30, 10), (40, 15)])
-  expect kinds(Coaster(diamond, 0)).count(kind => kind == :rounded) == 4
+  expect kinds(Coaster(Outline(diamond), 0)).count(kind => kind == :rounded) == 4
 }
 
 test "a gap is listed where the pen stopped" {
-  open = Coaster(sketch_of([(10, 20), (10, 10), (40, 10), (40, 40), (10, 40), (10, 30)]), 0)
+  open =
+    Coaster(Outline(sketch_of([(10, 20), (10, 10), (40, 10), (40, 40), (10, 40), (10, 30)])), 0)
   [joint] = list(open).filter(entry => entry.kind == :joined) else panic("there isn't one joint")
   expect open.drawn[joint.at].x == 10_000 and open.drawn[joint.at].height == 30_000
 }
 
 test "with a limit of nothing, nothing is lowered" {
-  expect not kinds(Coaster(each(Sample.all).drawing(), 0)).has(:lowered)
+  expect not kinds(Coaster(Outline(each(Sample.all).drawing()), 0)).has(:lowered)
 }

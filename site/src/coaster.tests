@@ -1,6 +1,9 @@
 import ./link { Limit }
 import ./meters { place_of, ring_of }
-import ./sketch { Dot, sketch_of }
+import ./outline { Outline }
+import ./sketch { Dot, Sketch, sketch_of }
+import ./bends
+import ./vector
 
 // Rolls a car along the track by Newton's laws, in floats, without any of the rules' own code.
 // Returns its speed at each rail in meters a second, or none if it stalls.
@@ -21,7 +24,7 @@ fn rolled_speeds(laid: Track) -> List<F64>? {
 
 test "a car that obeys Newton finishes any scribble" (dots: [Dot], limit: Limit) {
   if not Sketch(dots).is_big_enough() { return }
-  laid = Coaster(Sketch(dots), limit * 1000).track
+  laid = Coaster(Outline(Sketch(dots)), limit * 1000).track
   speeds = rolled_speeds(laid) else panic("the car stalled")
 
   // The rules round friction to whole millimeters, and so can be out by one at each turn back.
@@ -35,7 +38,7 @@ test "a car that obeys Newton finishes any scribble" (dots: [Dot], limit: Limit)
 }
 
 fn has_harsh_bend(drawing: Sketch, limit: Limit) -> Bool {
-  ring = ring_of(Coaster(drawing, limit * 1000).track.points())
+  ring = ring_of(Coaster(Outline(drawing), limit * 1000).track.points())
 
   // Rounding to whole millimeters can take a few centimeters off a radius.
   List.filled_by(ring.size, i => bends.radius_at(ring, i)).any(radius => radius < 2.4)
@@ -61,8 +64,8 @@ fn through(dots: [(Int, Int)]) -> Sketch { Sketch(dots.map(((x, height)) => Dot 
 
 test "the station is at the lowest point, and the car sets off the way that the pen went" {
   corners = [(60, 50), (90, 30), (70, 11), (60, 10), (50, 11), (30, 30), (60, 50)]
-  clockwise = Coaster(sketch_of(corners), 0).track.rails
-  backward = Coaster(sketch_of(corners.reversed()), 0).track.rails
-  expect place_of(clockwise[0].point).distance(Vector { x: 60.0, y: 10.0 }) < 1.0
+  clockwise = Coaster(Outline(sketch_of(corners)), 0).track.rails
+  backward = Coaster(Outline(sketch_of(corners.reversed())), 0).track.rails
+  expect place_of(clockwise[0].point).distance(vector.Vector { x: 60.0, y: 10.0 }) < 1.0
   expect clockwise[1].point.x < clockwise[0].point.x and backward[1].point.x > backward[0].point.x
 }

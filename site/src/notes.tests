@@ -1,4 +1,5 @@
 import ./link { Limit }
+import ./outline { Outline }
 import ./sketch { Dot, Sketch }
 
 test "an amount is never rounded down to the limit, or to nothing" {
@@ -7,7 +8,7 @@ test "an amount is never rounded down to the limit, or to nothing" {
 
 test "wherever the track differs from the drawing, a note covers it" (dots: [Dot], limit: Limit) {
   if not Sketch(dots).is_big_enough() { return }
-  built = Coaster(Sketch(dots), limit * 1000)
+  built = Coaster(Outline(Sketch(dots)), limit * 1000)
   notes = notes_for(built)
   lap = built.drawn.size - 1
   for rail in 0..lap {
@@ -22,7 +23,7 @@ test "wherever the track differs from the drawing, a note covers it" (dots: [Dot
 
 test "each hill that's too high has exactly one note" (dots: [Dot], limit: Limit) {
   if not Sketch(dots).is_big_enough() { return }
-  built = Coaster(Sketch(dots), limit * 1000)
+  built = Coaster(Outline(Sketch(dots)), limit * 1000)
   listed = notes_for(built).map(note => note.kind).filter(kind => kind is :chained | :lowered)
   too_high = built.track.hills.filter(hill => hill.needed > 0)
   expect listed

@@ -12,6 +12,8 @@ const strict_turns = 4
 const most_turns = 40
 
 pub fn settled(take laid: Track) -> Track {
+  claim result.limit == old laid.limit
+
   for turn in 0..most_turns {
     ring = ring_of(laid.points())
     eased = rounded_within(ring, headroom(laid, is_strict: turn < strict_turns))

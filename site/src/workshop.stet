@@ -7,6 +7,7 @@ import widgets/toasts
 import ./coaster { Coaster }
 import ./link { Design, Limit }
 import ./notes { Note, notes_for }
+import ./outline { Outline }
 import ./ride
 import ./samples { Sample }
 import ./sketch { Sketch }
@@ -18,7 +19,8 @@ var history = undo.History<Sketch>.new(max_steps: 50)
 pub live can_undo = @history.can_undo()
 pub live can_redo = @history.can_redo()
 
-pub live built = Coaster(@drawing, @limit * 1000)
+live shape = Outline(@drawing)
+pub live built = Coaster(@shape, @limit * 1000)
 pub live notes = notes_for(@built)
 
 // The position in the list of the note that the pointer or the focus is on.

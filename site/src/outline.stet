@@ -1,0 +1,52 @@
+// A sketch that has been closed, rounded and given a station. That's the slow part of a correction,
+// and it doesn't depend on the limit, so it's kept while the limit changes.
+import ./bends { rounded }
+import ./circuit { Circuit }
+import ./energy { Point }
+import ./meters { lap_of }
+import ./sketch { Sketch }
+import ./vector { Vector }
+
+// The track that was added between the two ends of the pen's line.
+pub data Joint { at: Size, rail_count: Size, gap: F64 }
+
+pub data Outline {
+  // The lap before and after its bends were rounded, point for point.
+  drawn: List<Point>,
+  line: List<Point>,
+  // It's none if the pen ended where it began.
+  joint: Joint?,
+}
+
+pub fn Outline.new(drawing: Sketch) -> Outline {
+  require drawing.is_big_enough()
+
+  closed = Circuit(drawing)
+  ring = rounded(closed.ring)
+  station = lowest(ring)
+  Outline {
+    drawn: lap_of(starting_at(closed.ring, station)),
+    line: lap_of(starting_at(ring, station)),
+    joint: joint_of(closed, station),
+  }
+}
+
+fn joint_of(closed: Circuit, station: Int) -> Joint? {
+  if closed.gap < circuit.spacing / 2.0 { return none }
+  last_drawn = closed.drawn_count - 1
+  Joint {
+    at: (last_drawn - station).floor_mod(closed.ring.size),
+    rail_count: closed.ring.size - last_drawn,
+    gap: closed.gap,
+  }
+}
+
+// The station goes at the lowest point, where the track is level and near the ground. If several
+// points are as low, it takes the middle one.
+fn lowest(ring: [Vector]) -> Int {
+  floor = ring.map(place => place.y).min() else panic("the ring is empty")
+  ties = List.filled_by(ring.size, i => i).filter(i => ring[i].y < floor + 0.05)
+  ties[ties.size / 2]
+}
+
+fn starting_at(ring: [Vector], first: Int) -> List<Vector> { ring[first..] + ring[..first] }
