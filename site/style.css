@@ -19,4 +19,4 @@
 .chained { --kind: var(--gold); --on-kind: var(--ink) }
 .joined { --kind: #7b4bc4; --on-kind: white }
 
-body { background: light-dark(#fdf6e9, #1e1924) }
+html, body { background: light-dark(#fdf6e9, #14110d) }

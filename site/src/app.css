@@ -42,5 +42,6 @@ aside { display: flex; flex-direction: column; contain: size }
 @media (max-width: 56rem) {
   main { grid-template-columns: minmax(0, 1fr); padding: 0.75rem 0.5rem }
   h1 { font-size: 1.5rem }
-  aside { contain: none }
+  .group { display: contents }
+  aside { max-height: 38rem; contain: none }
 }

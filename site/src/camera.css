@@ -1,5 +1,5 @@
 figure { position: relative; flex: none; margin: 0; border-top: 1px solid var(--border) }
-svg { display: block; width: 100% }
+svg { display: block; width: 100%; --markers: hidden }
 
 figcaption {
   position: absolute;

@@ -6,7 +6,7 @@ figcaption { display: flex; flex-wrap: wrap; gap: 0 0.75rem; margin: 0; font-siz
 .track-key, .track-profile { --line: light-dark(var(--rail), #f0685f) }
 .drawn-key, .drawn-profile { --line: light-dark(#b9b2bd, #77707c) }
 
-.plot { position: relative; height: 5.25rem; overflow: hidden; border-radius: 0.5rem; background: light-dark(#fbf6ec, #1e1924) }
+.plot { position: relative; height: 5.25rem; overflow: hidden; border-radius: 0.5rem; background: light-dark(#fbf6ec, #14110d) }
 .plot:has(:focus-visible) { outline: 2px solid var(--primary) }
 svg { display: block; width: 100%; height: 100% }
 path { fill: none; stroke: var(--line); stroke-width: 2; stroke-linejoin: round; vector-effect: non-scaling-stroke }

@@ -1,5 +1,6 @@
-import test_tabs { css, open_tab }
-import ./reading { draw, spots_of, twin_peaks }
+import test_tabs { BrowserTab, css, open_tab }
+import ./reading { draw, spot_in, spots_of, top_of, twin_peaks }
+import ./vector { Vector }
 
 with test_tabs
 
@@ -47,4 +48,45 @@ test "pointing at a line of the list lights up its stretch of track" {
   expect spots_of(tab, ".glow") == spots_of(tab, ".park .chain")
   tab.hover(css("h1"))
   expect tab.count(css(".glow")) == 0
+}
+
+test "no line is lit while the car waits in the station" {
+  tab = open_tab("/")
+  expect tab.count(css("li [aria-current]")) == 0
+  tab.type("Meters along the track", "70")
+  expect tab.texts(css("li [aria-current] strong")) == ["Lifting chain added"]
+}
+
+test "the chain, the arrow and the markers are where the list says" {
+  tab = open_tab("/")
+  draw(tab, twin_peaks)
+
+  // The chain takes over 3.3 m below where the car would stall, and lets go as far below the crest.
+  chain = spots_of(tab, ".park .chain")
+  expect chain[0].distance(Vector { x: 120.0, y: 473.0 }) < 10.0
+  expect top_of(tab, ".park .chain").is_near(38.0, 0.7)
+
+  // The second crest was drawn at (94, 43), and is now 36.5 m up.
+  arrow = tab.attribute(css(".arrow"), "d") else ""
+  expect spot_in(arrow[1..].cut(' ').0).distance(Vector { x: 940.0, y: 250.0 }) < 10.0
+  expect arrow.contains(" V305.")
+  expect marker_spot(tab, 2).distance(Vector { x: 940.0, y: 315.0 }) < 45.0
+  expect chain.any(link => link.distance(marker_spot(tab, 1)) < 40.0)
+}
+
+fn marker_spot(tab: BrowserTab, number: Int) -> Vector {
+  label = css(".marker text", text: "{number}")
+  spot_in("{tab.attribute(label, "x") else ""},{tab.attribute(label, "y") else ""}")
+}
+
+test "an open box lists its four corners and its gap, in the order that the car meets them" {
+  tab = open_tab("/")
+  draw(tab, [(40, 20), (10, 20), (10, 10), (110, 10), (110, 20), (70, 20)])
+  bend = "Harsh bend rounded"
+  expect tab.texts(css("ol strong")) == [bend, bend, "Ends joined", bend, bend]
+  expect tab.texts(css(".joined .detail")) == ["The line stopped 30.0 m from its start."]
+
+  // Rounding a right angle to just past 3 m moves its tip about 1.3 m, of which steadying did 0.35
+  // m.
+  expect tab.texts(css(".rounded .detail"))[0] == "The track moved by up to 1.0 m."
 }

@@ -86,5 +86,5 @@ pub fn Note.middle(self) -> Int {
   if @kind == :lowered { @at } else { (@from + @to) / 2 }
 }
 
-// Whether this rail is in the note's stretch, on a lap of this many rails.
-pub fn Note.covers(self, rail: Int, lap: Int) -> Bool { @from <= rail <= @to or rail + lap <= @to }
+// Whether a car that has just passed this rail is in the stretch, on a lap of this many rails.
+pub fn Note.covers(self, rail: Int, lap: Int) -> Bool { @from <= rail < @to or rail + lap < @to }

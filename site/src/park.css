@@ -20,8 +20,9 @@ path { fill: none; stroke-linecap: round; stroke-linejoin: round }
   align-items: center;
   justify-content: center;
   gap: 0.4em;
-  height: max(3cqw, 1rem);
+  height: max(2.8cqw, 1rem);
   margin: 0;
+  background: #6fae6c;
   color: #12301a;
   font-size: max(1.6cqw, 0.7rem);
   font-weight: 600;
