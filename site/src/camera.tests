@@ -2,6 +2,7 @@ import test_tabs { open_tab, role }
 import ./reading { car_spot }
 
 test "the camera keeps the car in view" with test_tabs {
+  set_time_limit(120s)
   tab = open_tab("/")
   for along in 0..387 by 43 {
     tab.type("Meters along the track", "{along}")

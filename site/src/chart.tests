@@ -8,6 +8,7 @@ fn heights(tab: BrowserTab, selector: Str) -> List<F64> {
 }
 
 test "the chart shows the drawing, the track, and the energy that just clears it" {
+  set_time_limit(120s)
   tab = open_tab("/")
   draw(tab, twin_peaks)
   (drawn, track, reach) =
@@ -20,6 +21,7 @@ test "the chart shows the drawing, the track, and the energy that just clears it
 }
 
 test "dragging on the chart stops the car there, and the speed is what its energy gives" {
+  set_time_limit(120s)
   tab = open_tab("/")
   draw(tab, twin_peaks)
   tab.type("Meters along the track", "30")

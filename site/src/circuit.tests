@@ -26,3 +26,10 @@ test "a bridge stays in the park" {
   circuit = Circuit(sketch_of([(5, 5), (60, 60), (115, 5)]))
   expect circuit.ring.all(point => point == inside_park(point))
 }
+
+test "steadying moves no point of a scribble by more than half a step" (dots: [sketch.Dot]) {
+  if not Sketch(dots).is_big_enough() { return }
+  stroke = evenly_spaced(Sketch(dots).dots.map(dot => dot.in_meters()))
+  steady = steadied(stroke)
+  for i in 1..stroke.size - 1 { expect steady[i].distance(stroke[i]) < 0.53 }
+}

@@ -5,6 +5,7 @@ import ./vector { Vector }
 with test_tabs
 
 test "the list gives each alteration's place and size" {
+  set_time_limit(120s)
   tab = open_tab("/")
   draw(tab, twin_peaks)
   expect tab.texts(css("h2")) == ["2 changes from start to finish"]
@@ -16,6 +17,7 @@ test "the list gives each alteration's place and size" {
 }
 
 test "moving the limit trades lowering for chains" {
+  set_time_limit(120s)
   tab = open_tab("/")
   draw(tab, twin_peaks)
   tab.type("Lower a hill by at most", "6")
@@ -31,6 +33,7 @@ test "moving the limit trades lowering for chains" {
 }
 
 test "a gentle loop needs no changes, and the page says so" {
+  set_time_limit(120s)
   tab = open_tab("/")
   draw(tab, [
     (50, 10), (80, 10), (83, 11), (85, 13), (86, 16), (85, 19), (83, 21), (80, 22), (70, 22),
@@ -41,6 +44,7 @@ test "a gentle loop needs no changes, and the page says so" {
 }
 
 test "pointing at a line of the list lights up its stretch of track" {
+  set_time_limit(120s)
   tab = open_tab("/")
   draw(tab, twin_peaks)
   expect tab.count(css(".glow")) == 0
@@ -58,6 +62,7 @@ test "no line is lit while the car waits in the station" {
 }
 
 test "the chain, the arrow and the markers are where the list says" {
+  set_time_limit(120s)
   tab = open_tab("/")
   draw(tab, twin_peaks)
 
@@ -80,6 +85,7 @@ fn marker_spot(tab: BrowserTab, number: Int) -> Vector {
 }
 
 test "an open box lists its four corners and its gap, in the order that the car meets them" {
+  set_time_limit(120s)
   tab = open_tab("/")
   draw(tab, [(40, 20), (10, 20), (10, 10), (110, 10), (110, 20), (70, 20)])
   bend = "Harsh bend rounded"

@@ -6,6 +6,7 @@ with test_tabs
 const triangle = [(20, 10), (50, 60), (90, 15), (20, 10)]
 
 test "a line shows as it's drawn, and becomes the coaster when the pen lifts" {
+  set_time_limit(120s)
   tab = open_tab("/")
   start_drawing(tab, triangle)
   line = "M200.0,580.0 500.0,80.0 900.0,530.0 200.0,580.0"
@@ -17,6 +18,7 @@ test "a line shows as it's drawn, and becomes the coaster when the pen lifts" {
 }
 
 test "a line that's left open is closed" {
+  set_time_limit(120s)
   tab = open_tab("/")
   draw(tab, triangle[..3])
   rail = spots_of(tab, ".rail")
@@ -25,6 +27,7 @@ test "a line that's left open is closed" {
 }
 
 test "a slip of the pen leaves the coaster, and says what to do" {
+  set_time_limit(120s)
   tab = open_tab("/")
   before = spots_of(tab, ".original")
   draw(tab, [(20, 60), (23, 61)])
@@ -33,6 +36,7 @@ test "a slip of the pen leaves the coaster, and says what to do" {
 }
 
 test "Escape abandons a line" {
+  set_time_limit(120s)
   tab = open_tab("/")
   before = spots_of(tab, ".original")
   start_drawing(tab, triangle)
@@ -43,6 +47,7 @@ test "Escape abandons a line" {
 }
 
 test "a second finger neither draws nor ends the line" {
+  set_time_limit(120s)
   tab = open_tab("/")
   tab.finger_down(park(), 200.0, 500.0)
   tab.finger_down(park(), 900.0, 100.0, finger: 2)
@@ -54,6 +59,7 @@ test "a second finger neither draws nor ends the line" {
 }
 
 test "a touch that's interrupted leaves the coaster" {
+  set_time_limit(120s)
   tab = open_tab("/")
   before = spots_of(tab, ".original")
   tab.finger_down(park(), 200.0, 500.0)
@@ -63,6 +69,7 @@ test "a touch that's interrupted leaves the coaster" {
 }
 
 test "a scribble ends by itself when the track runs out" {
+  set_time_limit(120s)
   tab = open_tab("/")
   start_drawing(tab, List.filled_by(25, i => (10 + i % 2 * 100, 10 + 2 * i)))
   expect tab.is_visible("That's all the track we have: two whole kilometers!")

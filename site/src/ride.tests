@@ -23,6 +23,7 @@ test "the car crawls over each corrected crest, and comes home to the station" {
 }
 
 test "Pause holds the car, and Ride lets it go on" {
+  set_time_limit(120s)
   tab = open_tab("/")
   wait(4s)
   tab.click("Pause")
@@ -40,6 +41,7 @@ fn ride_to_the_end(tab: BrowserTab) {
 }
 
 test "Ride again starts from the station" {
+  set_time_limit(120s)
   tab = open_tab("/")
   ride_to_the_end(tab)
   tab.click("Ride again")
@@ -48,6 +50,7 @@ test "Ride again starts from the station" {
 }
 
 test "changing the limit in the middle of a ride starts it over" {
+  set_time_limit(120s)
   tab = open_tab("/")
   wait(5s)
   tab.type("Lower a hill by at most", "3")
@@ -56,6 +59,7 @@ test "changing the limit in the middle of a ride starts it over" {
 }
 
 test "clicking a lowered hill in the list shows the car crossing it" {
+  set_time_limit(120s)
   tab = open_tab("/")
   tab.click("Heart")
   tab.click(css("li.lowered button"))

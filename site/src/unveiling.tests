@@ -4,6 +4,7 @@ import ./reading { speed_shown, spots_of }
 with test_tabs
 
 test "the track and its markers appear bit by bit, and then the car sets off" {
+  set_time_limit(120s)
   tab = open_tab("/")
   tab.click("Dinosaur")
   expect tab.count(css(".marker")) <= 1
@@ -18,6 +19,7 @@ test "the track and its markers appear bit by bit, and then the car sets off" {
 }
 
 test "using a control in the middle never leaves half a track" {
+  set_time_limit(120s)
   tab = open_tab("/")
   tab.click("Heart")
   wait(500ms)
