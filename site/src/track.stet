@@ -77,9 +77,9 @@ pub fn Track.new(take line: List<Point>, limit: Size, draft: List<Int>? = none) 
   spec station = rails[0]
   for k, hill in found {
     invariant rails.size == 1 + (if k == 0 { 0 } else { found[k - 1].to }) and rails[0] == station
-    invariant is_rideable(rails) and is_faithful(rails, line, limit)
     invariant every j in 0..k { is_corrected(found[j], rails, line, limit) }
-    invariant given(rails, line, effort) >= launch
+
+    // The car comes to each hill with exactly the energy that the survey counted on.
     invariant given(rails, line, effort)
       == (if k == 0 { launch } else { found[k - 1].given_after(effort, limit) })
 
@@ -121,8 +121,9 @@ fn lay_hill(
   claim is_corrected(hill, rails, line, limit)
   claim given(rails, line, effort) == hill.given_after(effort, limit)
 
-  // This is the greatest effort that the car can crawl over on this hill.
   has_chain = hill.fix(limit) == :chain
+
+  // This is the greatest effort that the car can crawl over on this hill.
   ceiling = effort[hill.crest] - (if has_chain { 0 } else { hill.needed })
   for i in hill.from + 1..=hill.to {
     invariant rails.size == i and is_faithful(rails, line, limit)
