@@ -36,7 +36,26 @@ pub fn suggested_drops(line: [Point], hills: [Hill], limit: Size, draft: [Int]) 
     blend(edit drops, give, hill.crest, hill.to)
   }
 
-  List.filled_by(line.size, i => draft[i] + drops[i].round().to_int_clamped())
+  may_drop = beside_lowered_crests(line.size, hills, limit)
+  List.filled_by(line.size, i => if may_drop[i] {
+    draft[i] + drops[i].round().to_int_clamped()
+  } else {
+    0
+  })
+}
+
+// Marks the points from each lowered crest to the crests on either side. The draft may have lowered
+// others, for a hill that no longer needs it, and the list would have nothing to say about those.
+fn beside_lowered_crests(count: Size, hills: [Hill], limit: Size) -> List<Bool> {
+  var is_beside = List.filled(count, false)
+  for k, hill in hills {
+    if hill.fix(limit) != :lower { continue }
+    from = hills.get(k - 1)?.crest else hill.from
+    to = hills.get(k + 1)?.crest else hill.to
+    is_beside[from..to].fill(true)
+  }
+
+  is_beside
 }
 
 // How much height each step of the line could lose. Steep, straight track has the most to give. A

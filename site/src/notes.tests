@@ -7,7 +7,14 @@ test "an amount is never rounded down to the limit, or to nothing" {
 }
 
 test "wherever the track differs from the drawing, a note covers it" (dots: [Dot], limit: Limit) {
-  if not Sketch(dots).is_big_enough() { return }
+  if Sketch(dots).is_big_enough() { expect_all_covered(dots, limit) }
+}
+
+test "a hill that ends up not being lowered leaves no sag behind" {
+  expect_all_covered([Dot { x: 49, height: 59 }, Dot { x: 999, height: 255 }], 10)
+}
+
+fn expect_all_covered(dots: [Dot], limit: Limit) {
   built = Coaster(Outline(Sketch(dots)), limit * 1000)
   notes = notes_for(built)
   lap = built.drawn.size - 1
