@@ -43,3 +43,10 @@ test "the arrow keys move the car a meter at a time, and End brings it home" {
   tab.press("left")
   expect tab.is_visible("Ride")
 }
+
+test "the cursor is as far across the chart as the car is round the lap" {
+  tab = open_tab("/")
+  tab.type("Meters along the track", "290")
+  (plot, cursor) = (tab.bounding_box(css(".plot")), tab.bounding_box(css(".cursor")))
+  expect ((cursor.x - plot.x) / plot.width).is_near(290.0 / 387.0, 0.005)
+}

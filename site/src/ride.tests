@@ -1,5 +1,5 @@
-import test_tabs { BrowserTab, becomes_true, css, open_tab, wait }
-import ./reading { car_spot, speed_shown, spots_of }
+import test_tabs { BrowserTab, becomes_true, css, open_blank_tab, open_tab, wait }
+import ./reading { car_spot, draw, speed_shown, spots_of, twin_peaks }
 import ./samples { Sample }
 
 with test_tabs
@@ -67,4 +67,24 @@ test "clicking a lowered hill in the list shows the car crossing it" {
   expect speed_shown(tab) == 4 and tab.count(css("li.lowered [aria-current]")) == 1
   expect 780.0 < car_spot(tab).x < 820.0
   expect tab.count(css("li [aria-current]")) == 1
+}
+
+test "the car points along the track, with its passengers on top" {
+  set_time_limit(120s)
+  tab = open_tab("/")
+  draw(tab, twin_peaks)
+  tab.type("Meters along the track", "20")
+
+  // Here it goes left and climbs 4 m in 36, which is 6.3 degrees.
+  seat = tab.attribute(css(".seat.front"), "transform") else ""
+  expect seat.ends_with("rotate(-173.7) scale(1 -1.00)")
+}
+
+test "for someone who wants less motion, a new coaster is whole at once and waits to be ridden" {
+  tab = open_blank_tab()
+  tab.set_reduced_motion(true)
+  tab.visit("/")
+  expect tab.is_visible("Ride")
+  tab.click("Cat")
+  expect tab.is_visible("Ride") and tab.count(css(".marker")) == tab.count(css("ol li"))
 }
