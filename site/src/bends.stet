@@ -15,6 +15,9 @@ const rounded_radius = 3.0
 // Each nudge aims wider than it needs to, which lets the wire settle sooner.
 const aimed_radius = 3.7
 
+// Points that are closer than this many meters are bunched.
+const least_arm = 0.15
+
 // A bend at the park's edge may swell this far past it.
 const edge_room = 3.5
 
@@ -61,11 +64,14 @@ pub fn rounded_within(take ring: List<Vector>, rooms: [Headroom]) -> List<Vector
 // It's infinite where the ring is straight.
 pub fn radius_at(ring: [Vector], i: Int) -> F64 {
   (arriving, leaving) = arms(ring, i)
-
-  // Two points in the same place could hide a turn between them.
-  if min(arriving.length(), leaving.length()) < 0.02 { return 0.0 }
   turn = arriving.turn_to(leaving).abs()
-  if turn == 0.0 { F64.infinity() } else { (arriving.length() + leaving.length()) / 2.0 / turn }
+  arm = (arriving.length() + leaving.length()) / 2.0
+  radius = if turn == 0.0 { F64.infinity() } else { arm / turn }
+
+  // Bunched points could hide a turn, or gain one when they're rounded to whole millimeters.
+  // So they count as a tight bend, and the more so the closer they are.
+  shortest = min(arriving.length(), leaving.length())
+  if shortest < least_arm { min(radius, rounded_radius * shortest / least_arm) } else { radius }
 }
 
 fn arms(ring: [Vector], i: Int) -> (Vector, Vector) {

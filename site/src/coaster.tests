@@ -55,6 +55,12 @@ test "scribbles that once kept a harsh bend now settle" {
   // This one was torn open between two points.
   expect not has_harsh_bend(through([(42, 255), (42, 128), (42, 242)]), 0)
 
+  // This one's points bunched up where the pen went back and forth.
+  expect not has_harsh_bend(through([(40, 55), (278, 40), (296, 297), (294, 254), (296, 294)]), 0)
+
+  // This one kept a step beside the station.
+  expect not has_harsh_bend(through([(1000, 99), (1001, 40), (1001, 256)]), 12)
+
   // These had a small loop, which was pressed into the ground.
   expect not has_harsh_bend(through([(639, 310), (623, 120)]), 16)
   expect not has_harsh_bend(through([(40, 218), (135, 305), (132, 96), (62, 217), (210, 149)]), 11)

@@ -42,10 +42,12 @@ fn headroom(laid: Track, is_strict: Bool = false) -> List<Headroom> {
 
 // Lays the track again, as near to this shape as the rules allow.
 fn relaid(laid: Track, shape: [Point]) -> Track {
-  draft = List.filled_by(
-    shape.size,
-    i => (laid.line[i].height - shape[i].height).clamp(0, laid.drop_at(i)),
-  )
+  draft = List.filled_by(shape.size, i => {
+    // Lowering can't take a point below the station, so there the whole move counts as rounding.
+    most = if shape[i].height < shape[0].height { 0 } else { laid.drop_at(i) }
+    (laid.line[i].height - shape[i].height).clamp(0, most)
+  })
+
   line = List.filled_by(shape.size, i => Point { ..shape[i], height: shape[i].height + draft[i] })
   Track(line, laid.limit, draft: draft)
 }
