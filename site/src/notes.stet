@@ -16,6 +16,8 @@ pub data Note {
 
 // There's one note for each alteration, in the same order.
 pub fn notes_for(built: Coaster) -> List<Note> {
+  claim result.map(note => Alteration { at: note.at, kind: note.kind }) == alterations.list(built)
+
   alterations.list(built).map(entry => note_for(built, entry))
 }
 
