@@ -26,6 +26,20 @@ pub type Track {
   claim is_faithful(@rails, @line, @limit)
   claim every hill in @hills { is_corrected(hill, @rails, @line, @limit) }
 
+  // The track ends where it began, at the station.
+  claim @rails[0].point == @line[0] and @rails[@rails.size - 1].point == @line[0]
+
+  // The hills cover the whole lap, and what each needs follows from the station's push.
+  claim @line[0].height + @rails[0].spare == efforts(@line)[@line.size - 1] + spare_push
+  claim is_survey(@hills, efforts(@line), @line[0].height + @rails[0].spare, @limit)
+
+  // Wherever there's a chain, it climbs a hill that needs more than the limit.
+  claim every i, rail in @rails {
+    if rail.is_chained {
+      any hill in @hills { hill.from < i <= hill.crest and hill.needed > @limit }
+    }
+  }
+
 // The car never stalls, and only a chain ever gives it energy.
 spec fn is_rideable(rails: [Rail]) -> Bool {
   every rail in rails { rail.spare >= crawl }
@@ -64,9 +78,6 @@ spec fn is_corrected(hill: Hill, rails: [Rail], line: [Point], limit: Size) -> B
 pub fn Track.new(take line: List<Point>, limit: Size, draft: List<Int>? = none) -> Track {
   require line.size >= 2 and line[0] == line[line.size - 1]
   claim result.line == line and result.limit == limit
-  claim result.rails[0].point == line[0] and result.rails[line.size - 1].point == line[0]
-  claim not result.rails[0].is_chained
-  claim is_survey(result.hills, efforts(line), line[0].height + result.rails[0].spare, limit)
 
   effort = efforts(line)
   launch = effort[line.size - 1] + spare_push
