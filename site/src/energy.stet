@@ -30,7 +30,13 @@ pub fn friction(from: Point, to: Point) -> Int {
 }
 
 // The energy that it takes to roll from one point to the next. It's negative down a slope.
-pub fn toll(from: Point, to: Point) -> Int { to.height - from.height + friction(from, to) }
+pub fn toll(from: Point, to: Point) -> Int {
+  // The car pays for the whole climb, and loses a meter for every 16 across, to the millimeter.
+  spec lost = result - (to.height - from.height)
+  claim (16 * lost - (to.x - from.x).abs()).abs() < 16
+
+  to.height - from.height + friction(from, to)
+}
 
 // The effort of a point is its height plus all the friction on the way there. A car gets as far as
 // the first point whose effort is more than the energy that it has been given.

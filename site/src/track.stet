@@ -51,6 +51,15 @@ spec fn follows(before: Rail, rail: Rail) -> Bool {
   if rail.is_chained { coasting < rail.spare <= chain_pull } else { rail.spare == coasting }
 }
 
+// However far the car coasts, it never gets as high as the energy that it set out with.
+pub proof fn never_coasts_too_high(laid: Track, from: Size, to: Size) {
+  require from <= to < laid.rails.size
+  require every i in from + 1..=to { not laid.rails[i].is_chained }
+  claim laid.rails[to].point.height < laid.rails[from].point.height + laid.rails[from].spare
+
+  if from < to { never_coasts_too_high(laid, from + 1, to) }
+}
+
 // No point is raised, moved sideways, lowered by more than the limit or sunk below the station.
 spec fn is_faithful(rails: [Rail], line: [Point], limit: Size) -> Bool {
   rails.size <= line.size and every i, rail in rails {
@@ -62,10 +71,13 @@ spec fn is_faithful(rails: [Rail], line: [Point], limit: Size) -> Bool {
 
 spec fn is_corrected(hill: Hill, rails: [Rail], line: [Point], limit: Size) -> Bool {
   hill.from < hill.crest <= hill.to < rails.size <= line.size
-    // A chain is only on the way up a hill that would have to be lowered by more than the limit.
+    // A hill has a chain, on its way up, exactly if it would have to be lowered past the limit.
     and every i in hill.from + 1..=hill.to {
       if rails[i].is_chained { hill.needed > limit and i <= hill.crest }
     }
+    and (if hill.needed > limit {
+      any i in hill.from + 1..=hill.crest { rails[i].is_chained }
+    })
     // Any other crest comes down by exactly what it needs.
     and line[hill.crest].height - rails[hill.crest].point.height
       == (if 0 < hill.needed <= limit { hill.needed } else { 0 })
@@ -141,6 +153,8 @@ fn lay_hill(
     invariant given(rails, line, effort) <= ceiling + crawl
     invariant (has_chain and i <= hill.crest) or given(rails, line, effort) == ceiling + crawl
     invariant has_chain or every j in hill.from + 1..i { not rails[j].is_chained }
+    invariant given(rails, line, effort) == hill.given_before(effort)
+      or any j in hill.from + 1..i { rails[j].is_chained }
     invariant if i > hill.crest { is_corrected(Hill { ..hill, to: i - 1 }, rails, line, limit) }
 
     least = max(0, effort[i] - ceiling)
