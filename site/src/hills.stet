@@ -98,3 +98,15 @@ pub spec fn is_survey(hills: [Hill], effort: [Int], launch: Int, limit: Size) ->
         and hills[k].given_before(effort) == hills[k - 1].given_after(effort, limit)
     }
 }
+
+// Whether this point is between a lowered crest and the crest, or the station, on either side.
+pub spec fn is_beside_lowered_crest(i: Int, hills: [Hill], limit: Size) -> Bool {
+  any k in 0..hills.size { takes_down(hills, k, i, limit) }
+}
+
+spec fn takes_down(hills: [Hill], k: Int, i: Int, limit: Size) -> Bool {
+  0 <= k < hills.size
+    and 0 < hills[k].needed <= limit
+    and i >= (if k == 0 { hills[k].from } else { hills[k - 1].crest })
+    and i <= (if k == hills.size - 1 { hills[k].to } else { hills[k + 1].crest })
+}

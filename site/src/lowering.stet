@@ -3,7 +3,7 @@
 // This is only about looks. The track takes a suggestion as far as the rules allow, and no further.
 import ./bends
 import ./energy { Point }
-import ./hills { Hill }
+import ./hills { Hill, is_beside_lowered_crest }
 import ./meters { ring_of }
 
 // A bend of this radius or less, in meters, moves down in one piece.
@@ -15,6 +15,7 @@ const easy_share = 0.5
 // Starts from the drops in `draft`, and spreads out whatever more or less each crest needs.
 pub fn suggested_drops(line: [Point], hills: [Hill], limit: Size, draft: [Int]) -> List<Int> {
   claim result.size == line.size
+  claim every i, drop in result { drop == 0 or is_beside_lowered_crest(i, hills, limit) }
 
   drafted = List.filled_by(line.size, i => Point { ..line[i], height: line[i].height - draft[i] })
   give = gives(drafted)
@@ -47,6 +48,11 @@ pub fn suggested_drops(line: [Point], hills: [Hill], limit: Size, draft: [Int]) 
 // Marks the points from each lowered crest to the crests on either side. The draft may have lowered
 // others, for a hill that no longer needs it, and the list would have nothing to say about those.
 fn beside_lowered_crests(count: Size, hills: [Hill], limit: Size) -> List<Bool> {
+  claim result.size == count
+  claim every i in 0..count {
+    if result[i] { is_beside_lowered_crest(i, hills, limit) }
+  }
+
   var is_beside = List.filled(count, false)
   for k, hill in hills {
     if hill.fix(limit) != :lower { continue }

@@ -1,6 +1,6 @@
 // Lays a track along a line, lowering its hills or chaining them so that the car gets to the end.
 import ./energy { Coordinate, Point, are_efforts, chain_pull, crawl, efforts, toll }
-import ./hills { Hill, is_survey, survey }
+import ./hills { Hill, is_beside_lowered_crest, is_survey, survey }
 import ./lowering
 
 // The station's push pays for a lap's friction, and would then lift the car this much more.
@@ -38,6 +38,11 @@ pub type Track {
     if rail.is_chained {
       any hill in @hills { hill.from < i <= hill.crest and hill.needed > @limit }
     }
+  }
+
+  // Nothing sags by itself. A rail only comes down with a crest that had to.
+  claim every i, rail in @rails {
+    rail.point.height == @line[i].height or is_beside_lowered_crest(i, @hills, @limit)
   }
 
 // The car never stalls, and only a chain ever gives it energy.
@@ -143,6 +148,9 @@ fn lay_hill(
   claim is_rideable(rails) and is_faithful(rails, line, limit)
   claim is_corrected(hill, rails, line, limit)
   claim given(rails, line, effort) == hill.given_after(effort, limit)
+  claim every i in hill.from + 1..=hill.to {
+    rails[i].point.height == line[i].height or drops[i] > 0 or 0 < hill.needed <= limit
+  }
 
   has_chain = hill.fix(limit) == :chain
 
