@@ -75,3 +75,20 @@ test "the station is at the lowest point, and the car sets off the way that the 
   expect place_of(clockwise[0].point).distance(vector.Vector { x: 60.0, y: 10.0 }) < 1.0
   expect clockwise[1].point.x < clockwise[0].point.x and backward[1].point.x > backward[0].point.x
 }
+
+// The most that rounding moved any rail, in meters.
+fn farthest_rounding(drawing: Sketch, limit: Limit) -> F64 {
+  built = Coaster(Outline(drawing), limit * 1000)
+  var farthest = 0.0
+  for i, point in built.drawn {
+    farthest = max(farthest, place_of(point).distance(place_of(built.track.line[i])))
+  }
+
+  farthest
+}
+
+test "a loop that's lowered just before a chain comes down in one piece" {
+  // With a limit of 20 m it was once squashed flat, and rounding then threw it 78.5 m.
+  drawing = through([(320, 190), (560, 600), (870, 80), (230, 500)])
+  expect farthest_rounding(drawing, each(15..=20)) < 3.0
+}

@@ -76,12 +76,11 @@ fn gives(line: [Point]) -> List<F64> {
 }
 
 // A valley goes down with the crests beside it, rather than let either slope be squashed flat.
+// That may stretch the other slope, which does far less harm.
 fn valley_drop(drops: [F64], give: [F64], before: Size, valley: Size, after: Size) -> F64 {
   down = give[before..valley].sum() * easy_share
   up = give[valley..after].sum() * easy_share
-  unsquashed = max(0.0, max(drops[before] - down, drops[after] - up))
-  unstretched = min(drops[before] + down, drops[after] + up)
-  if unsquashed <= unstretched { unsquashed } else { (unsquashed + unstretched) / 2.0 }
+  max(0.0, max(drops[before] - down, drops[after] - up))
 }
 
 // Fills in the drops along a slope, sharing out the change by how much each step can give.
