@@ -28,7 +28,7 @@ const cutting_sweeps = 50
 const patient_sweeps = 300
 
 // A tangle that hasn't settled by now is left as it is, so that the page never hangs.
-const most_sweeps = 10_000
+pub const most_sweeps = 10_000
 
 // The heights that a point has to stay between, in meters.
 pub data Headroom { floor: F64 = 0.0, roof: F64 = F64.infinity() }
@@ -37,9 +37,9 @@ pub fn rounded(ring: [Vector]) -> List<Vector> {
   rounded_within(ring, List.filled(ring.size, Headroom {}))
 }
 
-pub fn rounded_within(take ring: List<Vector>, rooms: [Headroom]) -> List<Vector> {
+pub fn rounded_within(take ring: List<Vector>, rooms: [Headroom], sweeps: Int = most_sweeps) -> List<Vector> {
   var is_due = List.filled_by(ring.size, i => radius_at(ring, i) < harsh_radius)
-  for sweep in 0..most_sweeps {
+  for sweep in 0..sweeps {
     if not is_due.has(true) { break }
     for i in 0..ring.size {
       is_due[i] = is_due[i] and radius_at(ring, i) < rounded_radius
@@ -59,6 +59,10 @@ pub fn rounded_within(take ring: List<Vector>, rooms: [Headroom]) -> List<Vector
   }
 
   ring
+}
+
+pub fn least_radius(ring: [Vector]) -> F64 {
+  List.filled_by(ring.size, i => radius_at(ring, i)).min() else F64.infinity()
 }
 
 // It's infinite where the ring is straight.

@@ -61,6 +61,9 @@ test "scribbles that once kept a harsh bend now settle" {
   // This one kept a step beside the station.
   expect not has_harsh_bend(through([(1000, 99), (1001, 40), (1001, 256)]), 12)
 
+  // This one jammed, and needed a fresh start.
+  expect not has_harsh_bend(through([(999, 300), (1000, 50), (1001, 300)]), 18)
+
   // These had a small loop, which was pressed into the ground.
   expect not has_harsh_bend(through([(639, 310), (623, 120)]), 16)
   expect not has_harsh_bend(through([(40, 218), (135, 305), (132, 96), (62, 217), (210, 149)]), 11)

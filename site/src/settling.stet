@@ -1,6 +1,6 @@
 // Lowering a hill can pinch a bend, and rounding that bend changes the energy a little, so the two
 // take turns. Laying the track always comes last, since that's what keeps the rules.
-import ./bends { Headroom, rounded_within }
+import ./bends { Headroom, harsh_radius, least_radius, most_sweeps, rounded_within }
 import ./energy { Point, crawl }
 import ./meters { lap_of, meters, ring_of }
 import ./track { Track }
@@ -11,14 +11,39 @@ import ./track { Track }
 const strict_turns = 4
 const most_turns = 40
 
-pub fn settled(take laid: Track) -> Track {
+// A knot can jam in a shape that no more turns will undo. Which shape it takes depends on how long
+// the strict turns work at it, so each fresh start gives them another number of sweeps.
+const fresh_starts = [300, 50, 1000, 150, 600]
+
+// If every start leaves a harsh bend, this gives the track with the mildest.
+pub fn settled(laid: Track) -> Track {
+  claim result.limit == laid.limit
+
+  var best = after_turns(laid, most_sweeps)
+  for strict_sweeps in fresh_starts {
+    if tightest_bend(best) >= harsh_radius { break }
+    other = after_turns(laid, strict_sweeps)
+    if tightest_bend(other) > tightest_bend(best) { best = other }
+  }
+
+  best
+}
+
+fn tightest_bend(laid: Track) -> F64 { least_radius(ring_of(laid.points())) }
+
+fn after_turns(take laid: Track, strict_sweeps: Int) -> Track {
   claim result.limit == old laid.limit
 
   for turn in 0..most_turns {
+    is_strict = turn < strict_turns
+    sweeps = if is_strict { strict_sweeps } else { most_sweeps }
     ring = ring_of(laid.points())
-    eased = rounded_within(ring, headroom(laid, is_strict: turn < strict_turns))
+    eased = rounded_within(ring, headroom(laid, is_strict: is_strict), sweeps: sweeps)
     if eased == ring { break }
     laid = relaid(laid, lap_of(eased))
+
+    is_jammed = not is_strict and least_radius(eased) < harsh_radius
+    if is_jammed { break }
   }
 
   laid
