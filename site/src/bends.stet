@@ -37,7 +37,13 @@ pub fn rounded(ring: [Vector]) -> List<Vector> {
   rounded_within(ring, List.filled(ring.size, Headroom {}))
 }
 
-pub fn rounded_within(take ring: List<Vector>, rooms: [Headroom], sweeps: Int = most_sweeps) -> List<Vector> {
+pub fn rounded_within(
+  take ring: List<Vector>,
+  rooms: [Headroom],
+  sweeps: Int = most_sweeps,
+) -> List<Vector> {
+  claim result.size == old ring.size
+
   var is_due = List.filled_by(ring.size, i => radius_at(ring, i) < harsh_radius)
   for sweep in 0..sweeps {
     if not is_due.has(true) { break }

@@ -79,6 +79,22 @@ test "the station is at the lowest point, and the car sets off the way that the 
   expect clockwise[1].point.x < clockwise[0].point.x and backward[1].point.x > backward[0].point.x
 }
 
+test "lowering a hill doesn't push the track below the station" {
+  // With a limit of 20 m, this once dipped by 4.7 m.
+  drawing = through([(140, 170), (50, 440)])
+  limit = each(10, 15, 20)
+  shape = Outline(drawing)
+  heights = Coaster(shape, limit * 1000).track.points().map(point => point.height)
+  expect heights.min() == heights[0] and heights[0] == shape.line[0].height
+  expect not has_harsh_bend(drawing, limit)
+}
+
+test "of several points that are as low, the station takes the middle one" {
+  box = sketch_of([(20, 36), (10, 36), (10, 10), (110, 10), (110, 36), (20, 36)])
+  station = Coaster(Outline(box), each(0, 20_000)).track.rails[0].point
+  expect station == Point { x: 60_000, height: 10_000 }
+}
+
 // The most that rounding moved any rail, in meters.
 fn farthest_rounding(drawing: Sketch, limit: Limit) -> F64 {
   built = Coaster(Outline(drawing), limit * 1000)

@@ -6,13 +6,13 @@ pub fn meters(millimeters: Int) -> F64 { F64(millimeters) / 1000.0 }
 
 pub fn place_of(point: Point) -> Vector { Vector { x: meters(point.x), y: meters(point.height) } }
 
-// A lap goes once round a ring, and ends on the point that it started from.
-pub fn lap_of(ring: [Vector]) -> List<Point> {
-  List.filled_by(ring.size + 1, i => {
-    place = ring[i % ring.size] * 1000.0
-    Point { x: place.x.round().to_int_clamped(), height: place.y.round().to_int_clamped() }
-  })
+pub fn point_of(place: Vector) -> Point {
+  scaled = place * 1000.0
+  Point { x: scaled.x.round().to_int_clamped(), height: scaled.y.round().to_int_clamped() }
 }
+
+// A lap goes once round a ring, and ends on the point that it started from.
+pub fn lap_of(ring: [Point], first: Size = 0) -> List<Point> { ring[first..] + ring[..=first] }
 
 pub fn ring_of(lap: [Point]) -> List<Vector> { lap[..lap.size - 1].map(place_of) }
 

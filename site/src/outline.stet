@@ -3,30 +3,31 @@
 import ./bends { rounded }
 import ./circuit { Circuit }
 import ./energy { Point }
-import ./meters { lap_of }
+import ./meters { lap_of, point_of }
 import ./sketch { Sketch }
-import ./vector { Vector }
+import ./track { is_lap }
 
 // The track that was added between the two ends of the pen's line.
 pub data Joint { at: Size, rail_count: Size, gap: F64 }
 
-pub data Outline {
+pub type Outline {
   // The lap before and after its bends were rounded, point for point.
-  drawn: List<Point>,
-  line: List<Point>,
+  pub readonly drawn: List<Point>,
+  pub readonly line: List<Point>,
   // It's none if the pen ended where it began.
-  joint: Joint?,
+  pub readonly joint: Joint?,
 }
+  claim is_lap(@line)
 
 pub fn Outline.new(drawing: Sketch) -> Outline {
   require drawing.is_big_enough()
 
   closed = Circuit(drawing)
-  ring = rounded(closed.ring)
+  ring = rounded(closed.ring).map(point_of)
   station = lowest(ring)
   Outline {
-    drawn: lap_of(starting_at(closed.ring, station)),
-    line: lap_of(starting_at(ring, station)),
+    drawn: lap_of(closed.ring.map(point_of), first: station),
+    line: lap_of(ring, first: station),
     joint: joint_of(closed, station),
   }
 }
@@ -43,10 +44,10 @@ fn joint_of(closed: Circuit, station: Int) -> Joint? {
 
 // The station goes at the lowest point, where the track is level and near the ground. If several
 // points are as low, it takes the middle one.
-fn lowest(ring: [Vector]) -> Int {
-  floor = ring.map(place => place.y).min() else panic("the ring is empty")
-  ties = List.filled_by(ring.size, i => i).filter(i => ring[i].y < floor + 0.05)
+fn lowest(ring: [Point]) -> Size {
+  claim result < ring.size and every point in ring { ring[result].height <= point.height }
+
+  floor = ring.map(point => point.height).min() else panic("the ring is empty")
+  ties = List.filled_by(ring.size, i => i).filter(i => ring[i].height == floor)
   ties[ties.size / 2]
 }
-
-fn starting_at(ring: [Vector], first: Int) -> List<Vector> { ring[first..] + ring[..first] }

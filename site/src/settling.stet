@@ -2,7 +2,7 @@
 // take turns. Laying the track always comes last, since that's what keeps the rules.
 import ./bends { Headroom, harsh_radius, least_radius, most_sweeps, rounded_within }
 import ./energy { Point, crawl }
-import ./meters { lap_of, meters, ring_of }
+import ./meters { lap_of, meters, point_of, ring_of }
 import ./track { Track }
 
 // At first, rounding has to leave each corrected crest at its height. If that leaves a bend no
@@ -40,7 +40,7 @@ fn after_turns(take laid: Track, strict_sweeps: Int) -> Track {
     ring = ring_of(laid.points())
     eased = rounded_within(ring, headroom(laid, is_strict: is_strict), sweeps: sweeps)
     if eased == ring { break }
-    laid = relaid(laid, lap_of(eased))
+    laid = relaid(laid, lap_of(eased.map(point_of)))
 
     is_jammed = not is_strict and least_radius(eased) < harsh_radius
     if is_jammed { break }
@@ -49,30 +49,37 @@ fn after_turns(take laid: Track, strict_sweeps: Int) -> Track {
   laid
 }
 
+// The station keeps its height, and nothing may go below it.
 fn headroom(laid: Track, is_strict: Bool = false) -> List<Headroom> {
+  station = laid.line[0].height
   var rooms = List<Headroom>()
   for i, rail in laid.rails {
-    height = laid.line[i].height
-    floor = max(height - laid.limit, min(height, laid.line[0].height))
-    roof = rail.point.height + rail.spare - crawl
+    floor = if is_strict { max(laid.line[i].height - laid.limit, station) } else { station }
+    roof = if i == 0 { station } else { rail.point.height + rail.spare - crawl }
     rooms.push(Headroom { floor: meters(floor), roof: meters(roof) })
   }
 
   for hill in laid.hills {
-    if hill.needed > 0 { rooms[hill.crest].floor = rooms[hill.crest].roof }
+    if is_strict and hill.needed > 0 { rooms[hill.crest].floor = rooms[hill.crest].roof }
   }
 
-  if is_strict { rooms } else { rooms.map(room => Headroom { roof: room.roof }) }
+  rooms
 }
 
 // Lays the track again, as near to this shape as the rules allow.
 fn relaid(laid: Track, shape: [Point]) -> Track {
-  draft = List.filled_by(shape.size, i => {
-    // Lowering can't take a point below the station, so there the whole move counts as rounding.
-    most = if shape[i].height < shape[0].height { 0 } else { laid.drop_at(i) }
-    (laid.line[i].height - shape[i].height).clamp(0, most)
+  proved require shape.size == laid.line.size and shape[0] == shape[shape.size - 1]
+  claim result.limit == laid.limit
+
+  station = laid.line[0].height
+  line = List.filled_by(shape.size, i => {
+    if i == 0 or i == shape.size - 1 { return Point { ..shape[i], height: station } }
+
+    // A lowered point that goes back up is just lowered less. Any other move counts as rounding.
+    height = laid.line[i].height.clamp(shape[i].height, shape[i].height + laid.drop_at(i))
+    Point { ..shape[i], height: max(height, station) }
   })
 
-  line = List.filled_by(shape.size, i => Point { ..shape[i], height: shape[i].height + draft[i] })
+  draft = List.filled_by(shape.size, i => line[i].height - shape[i].height)
   Track(line, laid.limit, draft: draft)
 }

@@ -29,6 +29,10 @@ pub type Track {
   // The track ends where it began, at the station.
   claim @rails[0].point == @line[0] and @rails[@rails.size - 1].point == @line[0]
 
+  // The station is at the lowest point, both before the hills are lowered and after.
+  claim is_lap(@line)
+  claim every rail in @rails { rail.point.height >= @rails[0].point.height }
+
   // The hills cover the whole lap, and what each needs follows from the station's push.
   claim @line[0].height + @rails[0].spare == efforts(@line)[@line.size - 1] + spare_push
   claim is_survey(@hills, efforts(@line), @line[0].height + @rails[0].spare, @limit)
@@ -44,6 +48,13 @@ pub type Track {
   claim every i, rail in @rails {
     rail.point.height == @line[i].height or is_beside_lowered_crest(i, @hills, @limit)
   }
+
+// A lap starts and ends at the station, and never goes below it.
+pub spec fn is_lap(line: [Point]) -> Bool {
+  line.size >= 2
+    and line[0] == line[line.size - 1]
+    and every point in line { point.height >= line[0].height }
+}
 
 // The car never stalls, and only a chain ever gives it energy.
 spec fn is_rideable(rails: [Rail]) -> Bool {
@@ -70,7 +81,7 @@ spec fn is_faithful(rails: [Rail], line: [Point], limit: Size) -> Bool {
   rails.size <= line.size and every i, rail in rails {
     rail.point.x == line[i].x
       and 0 <= line[i].height - rail.point.height <= limit
-      and rail.point.height >= min(line[i].height, line[0].height)
+      and rail.point.height >= line[0].height
   }
 }
 
@@ -90,10 +101,9 @@ spec fn is_corrected(hill: Hill, rails: [Rail], line: [Point], limit: Size) -> B
     and rails[hill.crest].spare == crawl + max(0, -hill.needed)
 }
 
-// The first point of the line is the station, and so is the last. `draft` is a first guess at how
-// far to lower each point.
+// `draft` is a first guess at how far to lower each point.
 pub fn Track.new(take line: List<Point>, limit: Size, draft: List<Int>? = none) -> Track {
-  require line.size >= 2 and line[0] == line[line.size - 1]
+  proved require is_lap(line)
   claim result.line == line and result.limit == limit
 
   effort = efforts(line)
@@ -136,7 +146,7 @@ fn lay_hill(
   drops: [Int],
   limit: Size,
 ) {
-  proved require are_efforts(effort, line) and hill.has_true_crest(effort)
+  proved require is_lap(line) and are_efforts(effort, line) and hill.has_true_crest(effort)
   proved require rails.size == hill.from + 1 and drops.size == line.size
   proved require is_rideable(rails) and is_faithful(rails, line, limit)
   proved require given(rails, line, effort) == hill.given_before(effort)
