@@ -4,6 +4,8 @@
 // stump, so whatever is still tight is then sprung open, like a wire that was bent too hard.
 import math { pi }
 import ./circuit { inside_park, spacing }
+import ./leeway { leeway }
+import ./meters { meters }
 import ./vector { Vector }
 
 // A bend whose radius is less than this many meters is harsh.
@@ -30,16 +32,24 @@ const patient_sweeps = 300
 // A tangle that hasn't settled by now is left as it is, so that the page never hangs.
 pub const most_sweeps = 10_000
 
-// The heights that a point has to stay between, in meters.
-pub data Headroom { floor: F64 = 0.0, roof: F64 = F64.infinity() }
+// The box that a point has to stay in, in meters.
+pub data Room { left: F64, right: F64, floor: F64, roof: F64 }
 
-pub fn rounded(ring: [Vector]) -> List<Vector> {
-  rounded_within(ring, List.filled(ring.size, Headroom {}))
+pub fn room_around(drawn: Vector) -> Room {
+  reach = meters(leeway)
+  Room {
+    left: drawn.x - reach,
+    right: drawn.x + reach,
+    floor: drawn.y - reach,
+    roof: drawn.y + reach,
+  }
 }
+
+pub fn rounded(ring: [Vector]) -> List<Vector> { rounded_within(ring, ring.map(room_around)) }
 
 pub fn rounded_within(
   take ring: List<Vector>,
-  rooms: [Headroom],
+  rooms: [Room],
   sweeps: Int = most_sweeps,
 ) -> List<Vector> {
   claim result.size == old ring.size
@@ -138,10 +148,11 @@ fn even_out(edit ring: [Vector], i: Int) {
   nudge(edit ring, i, longer.unit() * ((leaving.length() - arriving.length()) / 4.0))
 }
 
-fn keep_in_bounds(edit ring: [Vector], i: Int, rooms: [Headroom]) {
+fn keep_in_bounds(edit ring: [Vector], i: Int, rooms: [Room]) {
   for near in i - 1..=i + 1 {
     at = near.floor_mod(ring.size)
     ring[at] = inside_park(ring[at], room: edge_room)
+    ring[at].x = ring[at].x.clamp(rooms[at].left, rooms[at].right)
     ring[at].y = ring[at].y.clamp(rooms[at].floor, rooms[at].roof)
   }
 }

@@ -1,19 +1,29 @@
 // A finished coaster, with what's needed to compare it with its drawing.
 import ./energy { Point }
+import ./leeway { is_near }
 import ./outline { Joint, Outline }
 import ./settling { settled }
 import ./track { Track }
 
-pub data Coaster {
+pub type Coaster {
   // Where each rail was drawn, before anything was rounded or lowered.
-  drawn: List<Point>,
-  track: Track,
-  joint: Joint?,
+  pub readonly drawn: List<Point>,
+  pub readonly track: Track,
+  pub readonly joint: Joint?,
 } where drawn.size == track.rails.size
+  claim is_near(@track.line, @drawn)
+
+  // Whatever a move counts as, the finished track can't stray from the drawing.
+  claim every i, rail in @track.rails {
+    (rail.point.x - @drawn[i].x).abs() <= 7000
+      and -7000 <= @drawn[i].height - rail.point.height <= 7000 + @track.limit
+  }
 
 // The limit is the most that a hill may be lowered, in millimeters.
 pub fn Coaster.new(shape: Outline, limit: Size) -> Coaster {
   claim result.track.limit == limit
+  claim result.drawn == shape.drawn and identical(result.joint, shape.joint)
+  claim result.track.rails[0].point.height == shape.line[0].height
 
-  Coaster { drawn: shape.drawn, track: settled(Track(shape.line, limit)), joint: shape.joint }
+  Coaster { drawn: shape.drawn, track: settled(shape, limit), joint: shape.joint }
 }

@@ -111,3 +111,8 @@ test "a loop that's lowered just before a chain comes down in one piece" {
   drawing = through([(320, 190), (560, 600), (870, 80), (230, 500)])
   expect farthest_rounding(drawing, each(15..=20)) < 3.0
 }
+
+test "a hill that's lowered to a third of its height is rounded without sprawling" {
+  // Rounding once moved this by 22.2 m.
+  expect farthest_rounding(through([(140, 170), (50, 440)]), 20) < 8.0
+}

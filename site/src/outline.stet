@@ -3,6 +3,7 @@
 import ./bends { rounded }
 import ./circuit { Circuit }
 import ./energy { Point }
+import ./leeway { is_near, kept_near }
 import ./meters { lap_of, point_of }
 import ./sketch { Sketch }
 import ./track { is_lap }
@@ -17,16 +18,19 @@ pub type Outline {
   // It's none if the pen ended where it began.
   pub readonly joint: Joint?,
 }
-  claim is_lap(@line)
+  claim is_lap(@line) and is_near(@line, @drawn)
+  claim @drawn[0] == @drawn[@drawn.size - 1]
 
 pub fn Outline.new(drawing: Sketch) -> Outline {
   require drawing.is_big_enough()
 
   closed = Circuit(drawing)
-  ring = rounded(closed.ring).map(point_of)
+  drawn = closed.ring.map(point_of)
+  smooth = rounded(closed.ring)
+  ring = List.filled_by(drawn.size, i => kept_near(point_of(smooth[i]), drawn[i]))
   station = lowest(ring)
   Outline {
-    drawn: lap_of(closed.ring.map(point_of), first: station),
+    drawn: lap_of(drawn, first: station),
     line: lap_of(ring, first: station),
     joint: joint_of(closed, station),
   }

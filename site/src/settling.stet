@@ -1,8 +1,10 @@
 // Lowering a hill can pinch a bend, and rounding that bend changes the energy a little, so the two
 // take turns. Laying the track always comes last, since that's what keeps the rules.
-import ./bends { Headroom, harsh_radius, least_radius, most_sweeps, rounded_within }
+import ./bends { Room, harsh_radius, least_radius, most_sweeps, room_around, rounded_within }
 import ./energy { Point, crawl }
-import ./meters { lap_of, meters, point_of, ring_of }
+import ./leeway { is_near, kept_near, leeway }
+import ./meters { lap_of, meters, place_of, point_of, ring_of }
+import ./outline { Outline }
 import ./track { Track }
 
 // At first, rounding has to leave each corrected crest at its height. If that leaves a bend no
@@ -16,31 +18,37 @@ const most_turns = 40
 const fresh_starts = [300, 50, 1000, 150, 600]
 
 // If every start leaves a harsh bend, this gives the track with the mildest.
-pub fn settled(laid: Track) -> Track {
-  claim result.limit == laid.limit
+pub fn settled(shape: Outline, limit: Size) -> Track {
+  claim result.limit == limit and keeps_to(result, shape)
 
-  var best = after_turns(laid, most_sweeps)
+  laid = Track(shape.line, limit)
+  var best = after_turns(laid, shape, most_sweeps)
   for strict_sweeps in fresh_starts {
     if tightest_bend(best) >= harsh_radius { break }
-    other = after_turns(laid, strict_sweeps)
+    other = after_turns(laid, shape, strict_sweeps)
     if tightest_bend(other) > tightest_bend(best) { best = other }
   }
 
   best
 }
 
+spec fn keeps_to(laid: Track, shape: Outline) -> Bool {
+  is_near(laid.line, shape.drawn) and laid.line[0].height == shape.line[0].height
+}
+
 fn tightest_bend(laid: Track) -> F64 { least_radius(ring_of(laid.points())) }
 
-fn after_turns(take laid: Track, strict_sweeps: Int) -> Track {
-  claim result.limit == old laid.limit
+fn after_turns(take laid: Track, shape: Outline, strict_sweeps: Int) -> Track {
+  proved require keeps_to(laid, shape)
+  claim result.limit == old laid.limit and keeps_to(result, shape)
 
   for turn in 0..most_turns {
     is_strict = turn < strict_turns
     sweeps = if is_strict { strict_sweeps } else { most_sweeps }
     ring = ring_of(laid.points())
-    eased = rounded_within(ring, headroom(laid, is_strict: is_strict), sweeps: sweeps)
+    eased = rounded_within(ring, rooms_for(laid, shape.drawn, is_strict: is_strict), sweeps: sweeps)
     if eased == ring { break }
-    laid = relaid(laid, lap_of(eased.map(point_of)))
+    laid = relaid(laid, shape, lap_of(eased.map(point_of)))
 
     is_jammed = not is_strict and least_radius(eased) < harsh_radius
     if is_jammed { break }
@@ -50,13 +58,17 @@ fn after_turns(take laid: Track, strict_sweeps: Int) -> Track {
 }
 
 // The station keeps its height, and nothing may go below it.
-fn headroom(laid: Track, is_strict: Bool = false) -> List<Headroom> {
+fn rooms_for(laid: Track, drawn: [Point], is_strict: Bool = false) -> List<Room> {
   station = laid.line[0].height
-  var rooms = List<Headroom>()
+  var rooms = List<Room>()
   for i, rail in laid.rails {
     floor = if is_strict { max(laid.line[i].height - laid.limit, station) } else { station }
     roof = if i == 0 { station } else { rail.point.height + rail.spare - crawl }
-    rooms.push(Headroom { floor: meters(floor), roof: meters(roof) })
+    rooms.push(Room {
+      ..room_around(place_of(drawn[i])),
+      floor: meters(max(floor, drawn[i].height - laid.drop_at(i) - leeway)),
+      roof: meters(min(roof, drawn[i].height + leeway)),
+    })
   }
 
   for hill in laid.hills {
@@ -66,20 +78,20 @@ fn headroom(laid: Track, is_strict: Bool = false) -> List<Headroom> {
   rooms
 }
 
-// Lays the track again, as near to this shape as the rules allow.
-fn relaid(laid: Track, shape: [Point]) -> Track {
-  proved require shape.size == laid.line.size and shape[0] == shape[shape.size - 1]
-  claim result.limit == laid.limit
+// Lays the track again, as near to the eased lap as the rules allow.
+fn relaid(laid: Track, shape: Outline, eased: [Point]) -> Track {
+  proved require keeps_to(laid, shape)
+  proved require eased.size == laid.line.size and eased[0] == eased[eased.size - 1]
+  claim result.limit == laid.limit and keeps_to(result, shape)
 
   station = laid.line[0].height
-  line = List.filled_by(shape.size, i => {
-    if i == 0 or i == shape.size - 1 { return Point { ..shape[i], height: station } }
-
+  line = List.filled_by(eased.size, i => {
     // A lowered point that goes back up is just lowered less. Any other move counts as rounding.
-    height = laid.line[i].height.clamp(shape[i].height, shape[i].height + laid.drop_at(i))
-    Point { ..shape[i], height: max(height, station) }
+    unlowered = laid.line[i].height.clamp(eased[i].height, eased[i].height + laid.drop_at(i))
+    height = if i == 0 or i == eased.size - 1 { station } else { max(unlowered, station) }
+    kept_near(Point { ..eased[i], height }, shape.drawn[i])
   })
 
-  draft = List.filled_by(shape.size, i => line[i].height - shape[i].height)
+  draft = List.filled_by(eased.size, i => line[i].height - eased[i].height)
   Track(line, laid.limit, draft: draft)
 }
