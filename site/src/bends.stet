@@ -29,6 +29,11 @@ const cutting_sweeps = 50
 // What's still tight after this is a tiny loop, which needs more track in it to be round.
 const patient_sweeps = 300
 
+// A knot that's still tight after this is short of room. Opening it in full would only roll it
+// about, so it just has to stop being harsh.
+const exacting_sweeps = 1000
+const cramped_radius = 2.6
+
 // A tangle that hasn't settled by now is left as it is, so that the page never hangs.
 pub const most_sweeps = 10_000
 
@@ -57,8 +62,9 @@ pub fn rounded_within(
   var is_due = List.filled_by(ring.size, i => radius_at(ring, i) < harsh_radius)
   for sweep in 0..sweeps {
     if not is_due.has(true) { break }
+    wanted = if sweep > exacting_sweeps { cramped_radius } else { rounded_radius }
     for i in 0..ring.size {
-      is_due[i] = is_due[i] and radius_at(ring, i) < rounded_radius
+      is_due[i] = is_due[i] and radius_at(ring, i) < wanted
       if not is_due[i] { continue }
       even_out(edit ring, i)
       if sweep < cutting_sweeps and not is_loop(ring, i) {

@@ -61,8 +61,13 @@ test "scribbles that once kept a harsh bend now settle" {
   // This one kept a step beside the station.
   expect not has_harsh_bend(through([(1000, 99), (1001, 40), (1001, 256)]), 12)
 
-  // This one jammed, and needed a fresh start.
+  // These jammed, and needed a fresh start.
+  expect not has_harsh_bend(through([(40, 505), (41, 279)]), 15)
   expect not has_harsh_bend(through([(999, 300), (1000, 50), (1001, 300)]), 18)
+
+  // These rolled about, and kinked at the station.
+  expect not has_harsh_bend(through([(40, 206), (40, 329)]), 6)
+  expect not has_harsh_bend(through([(257, 263), (259, 464)]), 15)
 
   // These had a small loop, which was pressed into the ground.
   expect not has_harsh_bend(through([(639, 310), (623, 120)]), 16)
@@ -114,5 +119,5 @@ test "a loop that's lowered just before a chain comes down in one piece" {
 
 test "a hill that's lowered to a third of its height is rounded without sprawling" {
   // Rounding once moved this by 22.2 m.
-  expect farthest_rounding(through([(140, 170), (50, 440)]), 20) < 8.0
+  expect farthest_rounding(through([(140, 170), (50, 440)]), 20) < 5.5
 }
