@@ -68,8 +68,8 @@ fn lowering_note(laid: Track, at: Size) -> Note {
   }
 
   if laid.hills.get(k + 1) is some(after) and after.fix(laid.limit) != :lower { to = after.crest }
-  while from + 1 < at and laid.drop_at(from + 1) == 0 { from += 1 }
-  while to - 1 > at and laid.drop_at(to - 1) == 0 { to -= 1 }
+  while from + 1 < at and laid.drop_at(from) == 0 and laid.drop_at(from + 1) == 0 { from += 1 }
+  while to - 1 > at and laid.drop_at(to) == 0 and laid.drop_at(to - 1) == 0 { to -= 1 }
 
   title = "Hill lowered by {rounded_up(laid.drop_at(at))} m"
   detail = "Its top is now {meters(laid.rails[at].point.height).to_fixed(1)} m up."

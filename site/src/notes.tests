@@ -1,3 +1,4 @@
+import ./energy { Point }
 import ./link { Limit }
 import ./outline { Outline }
 import ./sketch { Dot, Sketch }
@@ -12,6 +13,13 @@ test "wherever the track differs from the drawing, a note covers it" (dots: [Dot
 
 test "a hill that ends up not being lowered leaves no sag behind" {
   expect_all_covered([Dot { x: 49, height: 59 }, Dot { x: 999, height: 255 }], 10)
+}
+
+test "a valley that's lowered by itself belongs to the hills beside it" {
+  line = [0, 12, 6, 3, 6, 12, 0].map(height => Point { x: 0, height: height * 1000 })
+  laid = Track(line, 5000, draft: [0, 3060, 0, 200, 0, 3060, 0])
+  expect [2, 3, 4].map(rail => laid.drop_at(rail)) == [0, 200, 0]
+  expect lowering_note(laid, 1).to == 3 and lowering_note(laid, 5).from == 3
 }
 
 fn expect_all_covered(dots: [Dot], limit: Limit) {
