@@ -68,7 +68,7 @@ spec fn comes_before(a: Alteration, b: Alteration) -> Bool {
 }
 
 // What someone would find by comparing the finished rails with the drawing.
-spec fn shows(built: Coaster, entry: Alteration) -> Bool {
+pub spec fn shows(built: Coaster, entry: Alteration) -> Bool {
   (at, laid, lap) = (entry.at, built.track, built.drawn.size - 1)
   match entry.kind {
     :joined => built.joint?.at == at

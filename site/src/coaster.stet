@@ -11,7 +11,7 @@ pub type Coaster {
   pub readonly track: Track,
   pub readonly joint: Joint?,
 } where drawn.size == track.rails.size
-  claim is_near(@track.line, @drawn)
+  claim is_near(@track.line, @drawn) and @drawn[0] == @drawn[@drawn.size - 1]
 
   // Whatever a move counts as, the finished track can't stray from the drawing.
   claim every i, rail in @track.rails {

@@ -90,6 +90,9 @@ pub spec fn Hill.has_true_crest(self, effort: [Int]) -> Bool {
 pub spec fn is_survey(hills: [Hill], effort: [Int], launch: Int, limit: Size) -> Bool {
   hills.size > 0
     and every hill in hills { hill.has_true_crest(effort) }
+    and every later in 0..hills.size {
+      every earlier in 0..later { hills[earlier].to <= hills[later].from }
+    }
     and hills[0].from == 0
     and hills[0].given_before(effort) == launch
     and hills[hills.size - 1].to == effort.size - 1

@@ -2,6 +2,10 @@
 import ./alterations { Alteration, Kind, is_rounded }
 import ./coaster { Coaster }
 import ./meters { meters, place_of }
+import ./stretches {
+  every_change_has_entry, has_entry, is_below_crest, is_changed, is_in_bend, is_on_climb,
+  is_part_of,
+}
 import ./track { Track }
 
 pub data Note {
@@ -18,11 +22,35 @@ pub data Note {
 pub fn notes_for(built: Coaster) -> List<Note> {
   claim result.map(note => Alteration { at: note.at, kind: note.kind }) == alterations.list(built)
 
+  // No rail is moved, chained or lowered without being in the stretch of a note that says so.
+  claim every rail in 0..built.drawn.size {
+    every kind: Kind {
+      if is_changed(built, rail, kind) {
+        any note in result { note.kind == kind and note.reaches(rail, built) }
+      }
+    }
+  }
+
+  prove every rail in 0..built.drawn.size {
+    every kind: Kind {
+      if is_changed(built, rail, kind) { has_entry(built, rail, kind) }
+    }
+  } by {
+    every_change_has_entry(built, rail, kind)
+  }
+
   alterations.list(built).map(entry => note_for(built, entry))
+}
+
+spec fn Note.reaches(self, rail: Int, built: Coaster) -> Bool {
+  @from <= rail <= @to or rail + built.drawn.size - 1 <= @to
 }
 
 fn note_for(built: Coaster, entry: Alteration) -> Note {
   claim result.kind == entry.kind and result.at == entry.at
+  claim every rail in 0..built.drawn.size {
+    if is_part_of(built, rail, entry) { result.reaches(rail, built) }
+  }
 
   match entry.kind {
     :joined => joint_note(built, entry.at)
@@ -39,6 +67,10 @@ fn joint_note(built: Coaster, at: Size) -> Note {
 }
 
 fn bend_note(built: Coaster, at: Size) -> Note {
+  claim every rail in 0..built.drawn.size - 1 {
+    if is_in_bend(built, rail, at) { result.reaches(rail, built) }
+  }
+
   lap = built.drawn.size - 1
   var to: Int = at, moved = 0.1
   while to < at + lap and is_rounded(built, to % lap) {
@@ -52,6 +84,12 @@ fn bend_note(built: Coaster, at: Size) -> Note {
 }
 
 fn chain_note(laid: Track, at: Size) -> Note {
+  claim every rail in 0..laid.rails.size {
+    if laid.rails[rail].is_chained and is_on_climb(laid, rail, at) {
+      result.from <= rail <= result.to
+    }
+  }
+
   hill = laid.hills[hill_at(laid, at)]
   to = laid.rails[..hill.crest + 1].find_last_where(rail => rail.is_chained) else at
   detail = "The hill was {rounded_up(hill.needed)} m too high."
@@ -59,6 +97,12 @@ fn chain_note(laid: Track, at: Size) -> Note {
 }
 
 fn lowering_note(laid: Track, at: Size) -> Note {
+  claim every rail in 0..laid.rails.size {
+    if laid.drop_at(rail) > 0 and is_below_crest(laid, rail, at) {
+      result.from <= rail <= result.to
+    }
+  }
+
   k = hill_at(laid, at)
   var from: Int = laid.hills[k].from, to: Int = laid.hills[k].to
 

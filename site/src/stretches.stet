@@ -1,0 +1,116 @@
+// Shows that every rail that was changed is part of an alteration in the list. None of this is run.
+import ./alterations { Alteration, Kind, shows }
+import ./coaster { Coaster }
+import ./track { Track }
+
+pub spec fn is_changed(built: Coaster, rail: Int, kind: Kind) -> Bool {
+  0 <= rail < built.drawn.size and match kind {
+    :joined => false
+    :rounded => rail < built.drawn.size - 1 and is_moved(built, rail)
+    :chained => built.track.rails[rail].is_chained
+    :lowered => built.track.rails[rail].point.height < built.track.line[rail].height
+  }
+}
+
+pub spec fn is_part_of(built: Coaster, rail: Int, entry: Alteration) -> Bool {
+  is_changed(built, rail, entry.kind) and match entry.kind {
+    :joined => false
+    :rounded => is_in_bend(built, rail, entry.at)
+    :chained => is_on_climb(built.track, rail, entry.at)
+    :lowered => is_below_crest(built.track, rail, entry.at)
+  }
+}
+
+spec fn is_moved(built: Coaster, i: Int) -> Bool {
+  0 <= i < built.drawn.size and built.track.line[i] != built.drawn[i]
+}
+
+// Every rail from `at` to this one was moved, perhaps by way of the station.
+pub spec fn is_in_bend(built: Coaster, rail: Int, at: Int) -> Bool {
+  every i in 0..built.drawn.size - 1 {
+    is_between = if at <= rail { at <= i <= rail } else { at <= i or i <= rail }
+    if is_between { is_moved(built, i) }
+  }
+}
+
+pub spec fn is_on_climb(laid: Track, rail: Int, at: Int) -> Bool {
+  any hill in laid.hills { hill.from < at <= rail <= hill.crest }
+}
+
+pub spec fn is_below_crest(laid: Track, rail: Int, at: Int) -> Bool {
+  any k, hill in laid.hills { hill.crest == at and goes_with(laid, rail, k) }
+}
+
+// A hill answers for its own rails, and for the near side of a neighbor that isn't lowered itself.
+spec fn goes_with(laid: Track, rail: Int, k: Int) -> Bool {
+  hills = laid.hills
+  0 <= k < hills.size
+    and rail >= (if is_kept(laid, k - 1) { hills[k - 1].crest } else { hills[k].from })
+    and rail <= (if is_kept(laid, k + 1) { hills[k + 1].crest } else { hills[k].to })
+}
+
+spec fn is_kept(laid: Track, k: Int) -> Bool {
+  0 <= k < laid.hills.size and not (0 < laid.hills[k].needed <= laid.limit)
+}
+
+pub spec fn answers_for(built: Coaster, rail: Int, entry: Alteration) -> Bool {
+  entry.at < built.drawn.size and shows(built, entry) and is_part_of(built, rail, entry)
+}
+
+pub spec fn has_entry(built: Coaster, rail: Int, kind: Kind) -> Bool {
+  any entry: Alteration { entry.kind == kind and answers_for(built, rail, entry) }
+}
+
+pub proof fn every_change_has_entry(built: Coaster, rail: Size, kind: Kind) {
+  require is_changed(built, rail, kind)
+  claim has_entry(built, rail, kind)
+
+  if kind == :rounded { bend_has_entry(built, rail, rail) }
+  if kind == :chained { chain_has_entry(built, rail, rail) }
+  if kind == :lowered { drop_has_entry(built, rail) }
+}
+
+// This walks back from `at` to where the bend begins.
+proof fn bend_has_entry(built: Coaster, rail: Size, at: Size) {
+  require is_changed(built, rail, :rounded)
+  require at < built.drawn.size - 1 and is_in_bend(built, rail, at)
+  claim has_entry(built, rail, :rounded)
+  decreases if at <= rail { at + built.drawn.size } else { at }
+
+  before = if at == 0 { built.drawn.size - 2 } else { at - 1 }
+  if not is_moved(built, before) {
+    prove answers_for(built, rail, Alteration { at, kind: :rounded })
+  } else if before == rail {
+    prove answers_for(built, rail, Alteration { at: 0, kind: :rounded })
+  } else {
+    bend_has_entry(built, rail, before)
+  }
+}
+
+// This walks back from `at` to the hill's first chained rail.
+proof fn chain_has_entry(built: Coaster, rail: Size, at: Size) {
+  require is_changed(built, rail, :chained) and is_changed(built, at, :chained)
+  require is_on_climb(built.track, rail, at)
+  claim has_entry(built, rail, :chained)
+  decreases at
+
+  if built.track.rails[..at].find_last_where(other => other.is_chained) is some(before)
+      and is_on_climb(built.track, rail, before) {
+    chain_has_entry(built, rail, before)
+  } else {
+    prove answers_for(built, rail, Alteration { at, kind: :chained })
+  }
+}
+
+proof fn drop_has_entry(built: Coaster, rail: Size) {
+  require is_changed(built, rail, :lowered)
+  claim has_entry(built, rail, :lowered)
+
+  laid = built.track
+  prove any k in 0..laid.hills.size { not is_kept(laid, k) and goes_with(laid, rail, k) }
+  prove every k, hill in laid.hills {
+    if not is_kept(laid, k) and goes_with(laid, rail, k) { has_entry(built, rail, :lowered) }
+  } by {
+    prove answers_for(built, rail, Alteration { at: hill.crest, kind: :lowered })
+  }
+}
