@@ -45,3 +45,49 @@ test "no harsh bend is left in a scribble" (dots: [Dot]) {
   drawing = Sketch(dots)
   if drawing.is_big_enough() { expect tightest(rounded(Circuit(drawing).ring)) >= 2.5 }
 }
+
+fn circle(radius: F64) -> List<Vector> {
+  List.filled_by(16, i => {
+    angle = F64(i) * pi / 8.0
+    Vector { x: 50.0 + radius * angle.cos(), y: 30.0 + radius * angle.sin() }
+  })
+}
+
+// The other tests judge a bend by the code's own measure.
+test "a circle's radius is measured truly, whichever way it goes" {
+  radius = each(1.0, 2.5, 20.0)
+  expect tightest(each(circle(radius), circle(radius).reversed())).is_near(radius, radius / 100.0)
+}
+
+test "a circle is only rounded if its radius is under 2.5 m" {
+  expect rounded(circle(2.55)) == circle(2.55)
+  expect tightest(rounded(circle(2.45))) > 2.9
+}
+
+test "each stretch that rounding moves had a harsh bend in it" (dots: [Dot]) {
+  if Sketch(dots).is_big_enough() { expect_only_harsh_bends_moved(Sketch(dots)) }
+}
+
+test "a bend that's nearly harsh may be eased along with a harsh one beside it" {
+  dots = [(40, 223), (215, 40), (260, 42)].map(((x, height)) => Dot { x, height })
+  expect_only_harsh_bends_moved(Sketch(dots))
+}
+
+fn expect_only_harsh_bends_moved(drawing: Sketch) {
+  ring = Circuit(drawing).ring
+  smooth = rounded(ring)
+
+  // Rounding spreads two points at a time, so a single point that it skips doesn't end a stretch.
+  is_moved = List.filled_by(ring.size, i => [i, (i + 1) % ring.size].any(j => smooth[j] != ring[j]))
+  start = is_moved.find(false) else return
+
+  var least: F64? = none
+  for step in 1..=ring.size {
+    i = (start + step) % ring.size
+    if is_moved[i] {
+      least = min(least else F64.infinity(), radius_at(ring, i))
+    } else if least.take() is some(radius) {
+      expect radius < 2.5
+    }
+  }
+}

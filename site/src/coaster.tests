@@ -1,6 +1,7 @@
 import ./link { Limit }
 import ./meters { place_of, ring_of }
 import ./outline { Outline }
+import ./samples { Sample }
 import ./sketch { Dot, Sketch, sketch_of }
 import ./bends
 import ./vector
@@ -120,4 +121,9 @@ test "a loop that's lowered just before a chain comes down in one piece" {
 test "a hill that's lowered to a third of its height is rounded without sprawling" {
   // Rounding once moved this by 22.2 m.
   expect farthest_rounding(through([(140, 170), (50, 440)]), 20) < 5.5
+}
+
+// The proved bound has to allow for knots. An ordinary drawing should stay well inside it.
+test "rounding moves no sample by as much as 4 m, whatever the limit" {
+  expect farthest_rounding(each(Sample.all).drawing(), each(0..=20)) < 4.0
 }
