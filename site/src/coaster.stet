@@ -24,6 +24,7 @@ pub fn Coaster.new(shape: Outline, limit: Size) -> Coaster {
   claim result.track.limit == limit
   claim result.drawn == shape.drawn and identical(result.joint, shape.joint)
   claim result.track.rails[0].point.height == shape.line[0].height
+  claim terminates
 
   Coaster { drawn: shape.drawn, track: settled(shape, limit), joint: shape.joint }
 }

@@ -23,6 +23,7 @@ pub type Outline {
 
 pub fn Outline.new(drawing: Sketch) -> Outline {
   require drawing.is_big_enough()
+  claim terminates
 
   closed = Circuit(drawing)
   drawn = closed.ring.map(point_of)

@@ -14,7 +14,13 @@ pub type Timetable { pub readonly times: List<Int>, speeds: List<Int> }
   }
 
 pub fn Timetable.new(laid: Track) -> Timetable {
-  claim result.times.size == laid.rails.size
+  claim result.times.size == laid.rails.size and result.speeds.size == laid.rails.size
+
+  // The car passes every rail at 1 m/s or more, and each corrected crest at under 4 km/h.
+  claim every passing in result.speeds { passing >= 1000 }
+  claim every hill in laid.hills {
+    if hill.needed > 0 { result.speeds[hill.crest] <= 1111 }
+  }
 
   speeds = List.filled_by(laid.rails.size, i => passing_speed(laid, i))
   var times: List<Int> = [0]
