@@ -29,3 +29,32 @@ test "a wobble on the way up, on top or on the way down doesn't make another hil
 }
 
 test "a level line is one hill, which needs nothing" { expect fixes([0, 0, 0, 0], 0) == [:leave] }
+
+test "a dip of 1.5 m parts two hills, and one that's a millimeter shallower doesn't" {
+  expect fixes([0, 12_000, 10_500, 30_000, 0], 5000) == [:lower, :chain]
+  expect fixes([0, 12_000, 10_501, 30_000, 0], 5000) == [:chain]
+  expect fixes([0, 30_000, 10_500, 12_000, 0], 5000) == [:chain, :leave]
+  expect fixes([0, 30_000, 10_501, 12_000, 0], 5000) == [:chain]
+}
+
+// With so few heights, ties and dips of exactly 1.5 m are common.
+type HalfMeters = Int where 0 <= it <= 8
+type Profile = List<HalfMeters> where 2 <= it.size <= 40
+
+// How deep water would stand at this point.
+fn depth(effort: [Int], at: Int) -> Int {
+  min(effort[..=at].max() else 0, effort[at..].max() else 0) - effort[at]
+}
+
+// If two hills were taken for one, the smaller could get a chain and keep every claim true.
+test "hills are parted at every real dip, and nowhere else" (profile: Profile) {
+  effort = profile.map(height => height * 500)
+  hills = survey(effort, launch, 0)
+  for k, hill in hills {
+    own = effort[hill.from..=hill.to]
+    for at in 0..own.size { expect depth(own, at) < 1500 }
+    if hills.get(k + 1) is some(next) {
+      expect depth(effort[hill.from..=next.to], own.size - 1) >= 1500
+    }
+  }
+}

@@ -1,6 +1,7 @@
 import ./energy { Point }
 import ./link { Limit }
 import ./outline { Outline }
+import ./samples { Sample }
 import ./sketch { Dot, Sketch }
 
 test "an amount is never rounded down to the limit, or to nothing" {
@@ -43,4 +44,53 @@ test "each hill that's too high has exactly one note" (dots: [Dot], limit: Limit
   too_high = built.track.hills.filter(hill => hill.needed > 0)
   expect listed
     == too_high.map(hill => if hill.needed > limit * 1000 { Kind.chained } else { :lowered })
+}
+
+fn figure_in(text: Str) -> F64 {
+  [figure] = text.words().list().filter_map(word => word.to_float()) else panic("not one figure")
+  figure
+}
+
+// The claims would let a stretch be too long, and say nothing of the figures.
+fn expect_exact_notes(built: Coaster) {
+  (laid, lap) = (built.track, built.drawn.size - 1)
+  for note in notes_for(built) {
+    match note.kind {
+      :joined => expect figure_in(note.detail).is_near(built.joint?.gap else -1.0, 0.051)
+      :rounded => {
+        moves = List.filled_by(note.to - note.from, step => {
+          rail = (note.from + step) % lap
+          place_of(built.drawn[rail]).distance(place_of(laid.line[rail]))
+        })
+
+        expect moves.all(move => move > 0.0)
+        expect figure_in(note.detail).is_near(max(0.1, moves.max() else -1.0), 0.051)
+      }
+      :chained => {
+        [hill] = laid.hills.filter(hill => hill.from <= note.from and note.to <= hill.crest)
+          else panic("the stretch isn't on one climb")
+        expect laid.rails[note.from + 1].is_chained and laid.rails[note.to].is_chained
+        expect figure_in(note.detail) > meters(laid.limit)
+        expect 0.0 <= figure_in(note.detail) - meters(hill.needed) < 0.1
+      }
+      :lowered => {
+        top = laid.rails[note.at].point.height
+        expect figure_in(note.title) <= meters(laid.limit)
+        expect 0.0 <= figure_in(note.title) - meters(laid.line[note.at].height - top) < 0.1
+        expect figure_in(note.detail).is_near(meters(top), 0.051)
+        expect laid.drop_at(note.from) > 0 or laid.drop_at(note.from + 1) > 0
+        expect laid.drop_at(note.to) > 0 or laid.drop_at(note.to - 1) > 0
+      }
+    }
+  }
+}
+
+test "each note's figures and ends are those of the track" (dots: [Dot], limit: Limit) {
+  if Sketch(dots).is_big_enough() {
+    expect_exact_notes(Coaster(Outline(Sketch(dots)), limit * 1000))
+  }
+}
+
+test "the samples' notes have the track's figures and ends" {
+  expect_exact_notes(Coaster(Outline(each(Sample.all).drawing()), each(0, 10_000, 20_000)))
 }

@@ -1,5 +1,5 @@
 import test_tabs { css, open_tab, wait }
-import ./reading { spots_of }
+import ./reading { spot_in, spots_of }
 
 with test_tabs
 
@@ -45,4 +45,25 @@ test "Undo brings back a drawing that was replaced, and Redo takes it away again
   expect spots_of(tab, ".original") == loops and tab.is_disabled("Undo")
   tab.click("Redo")
   expect spots_of(tab, ".original") == cat and tab.is_disabled("Redo")
+}
+
+test "a link whose loop was once thrown across the park keeps it where it was drawn" {
+  set_time_limit(120s)
+  tab = open_tab("/#FAFAAL4CMAJYA2YAUADmAfQ")
+  tab.click("Pause")
+  expect tab.texts(css(".rounded .detail"))
+    == ["2.9", "2.4", "2.4"].map(move => "The track moved by up to {move} m.")
+  expect spots_of(tab, ".rail").all(spot => spot.x < 900.0)
+}
+
+test "a link whose track once dipped below the station has the station at the bottom" {
+  set_time_limit(120s)
+  tab = open_tab("/#FACMAKoAMgG4")
+  tab.click("Pause")
+  rail = spots_of(tab, ".rail")
+  station = (tab.attribute(css(".station"), "transform") else "").replace("translate(", "")
+  expect spot_in(station.cut(')').0) == rail[0] and rail.last() == rail[0]
+
+  // The picture's y points down.
+  expect rail.size > 50 and rail.all(spot => spot.y <= rail[0].y)
 }
