@@ -22,13 +22,33 @@ pub fn list(built: Coaster) -> List<Alteration> {
 
   var found = List<Alteration>()
   for at in 0..built.drawn.size {
-    if built.joint?.at == at { found.push(Alteration { at, kind: :joined }) }
-    if begins_bend(built, at) { found.push(Alteration { at, kind: :rounded }) }
-    if begins_chain(built.track, at) { found.push(Alteration { at, kind: :chained }) }
-    if is_lowered_crest(built.track, at) { found.push(Alteration { at, kind: :lowered }) }
+    for rank, kind in Kind.all {
+      invariant every entry in found {
+        entry.at < at or (entry.at == at and Int(entry.kind) < rank)
+      }
+
+      invariant every entry: Alteration {
+        is_passed = entry.at < at or (entry.at == at and Int(entry.kind) < rank)
+        if is_passed and shows(built, entry) { found.has(entry) }
+      }
+
+      if begins(built, at, kind) { found.push(Alteration { at, kind }) }
+    }
   }
 
   found
+}
+
+fn begins(built: Coaster, at: Size, kind: Kind) -> Bool {
+  proved require at < built.drawn.size
+  claim result == shows(built, Alteration { at, kind })
+
+  match kind {
+    :joined => built.joint?.at == at
+    :rounded => begins_bend(built, at)
+    :chained => begins_chain(built.track, at)
+    :lowered => is_lowered_crest(built.track, at)
+  }
 }
 
 pub fn is_rounded(built: Coaster, at: Int) -> Bool { built.track.line[at] != built.drawn[at] }
