@@ -60,3 +60,9 @@ test "two tails that cross are cut back to the crossing, and listed as the joint
   expect place_of(shape.drawn[joint.at]).distance(Vector { x: 20.0, y: 20.0 }) < 1.5
   expect ring_of(shape.drawn).all(place => place.x >= 20.0 and place.y >= 20.0)
 }
+
+test "tails of more than 20 m are kept" {
+  drawing = sketch_of([(10, 35), (115, 35), (115, 62), (35, 62), (35, 10)])
+  lap = Outline(drawing).drawn.map(place_of)
+  for dot in drawing.dots { expect distance_from(lap, dot.in_meters()) < 0.6 }
+}
