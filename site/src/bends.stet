@@ -34,6 +34,9 @@ const patient_sweeps = 300
 const exacting_sweeps = 1000
 const cramped_radius = 2.6
 
+// By now a loop has filled its room, and more swelling would only press it into a corner.
+const swelling_sweeps = 5000
+
 // A tangle that hasn't settled by now is left as it is, so that the page never hangs.
 pub const most_sweeps = 10_000
 
@@ -73,7 +76,7 @@ pub fn rounded_within(
         open_bend(edit ring, i)
       }
 
-      if sweep > patient_sweeps { swell(edit ring, i) }
+      if patient_sweeps < sweep < swelling_sweeps { swell(edit ring, i) }
 
       keep_in_bounds(edit ring, i, rooms)
       for near in i - 2..=i + 2 { is_due[near.floor_mod(ring.size)] = true }

@@ -70,6 +70,12 @@ test "scribbles that once kept a harsh bend now settle" {
   expect not has_harsh_bend(through([(40, 206), (40, 329)]), 6)
   expect not has_harsh_bend(through([(257, 263), (259, 464)]), 15)
 
+  // This one swelled until it was pressed against the end of its leeway.
+  knot = [
+    (725, 360), (754, 235), (768, 196), (729, 211), (706, 198), (732, 203), (692, 202), (542, 147),
+  ]
+  expect not has_harsh_bend(through(knot), 16)
+
   // These had a small loop, which was pressed into the ground.
   expect not has_harsh_bend(through([(639, 310), (623, 120)]), 16)
   expect not has_harsh_bend(through([(40, 218), (135, 305), (132, 96), (62, 217), (210, 149)]), 11)
