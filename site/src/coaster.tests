@@ -133,3 +133,16 @@ test "a hill that's lowered to a third of its height is rounded without sprawlin
 test "rounding moves no sample by as much as 4 m, whatever the limit" {
   expect farthest_rounding(each(Sample.all).drawing(), each(0..=20)) < 4.0
 }
+
+test "a long, gentle dip parts a hill that can be lowered from one that needs a chain" {
+  // The first hill is about 6 m too high. The car gains speed on the way to a dip at 26 m, and
+  // loses it on the way to one at 28 m.
+  drawing = sketch_of([
+    (50, 5), (10, 7), (6, 20), (12, 30), (20, 31), (85, each(26, 28)), (100, 55), (108, 55),
+    (114, 10), (50, 5),
+  ])
+  rails = Coaster(Outline(drawing), 10_000).track.rails
+  first_hill = rails.filter(rail => rail.point.x < 80_000)
+  expect not first_hill.any(rail => rail.is_chained)
+  expect first_hill.all(rail => rail.point.height < 26_000) and rails.any(rail => rail.is_chained)
+}
