@@ -1,5 +1,5 @@
 // Divides a line into hills, and decides what each one needs.
-import ./energy { crawl }
+import ./energy { Point, crawl }
 
 // A dip that's shallower than this is a wobble of the pen, and doesn't part two hills.
 const least_dip = 1500
@@ -84,6 +84,20 @@ pub spec fn Hill.given_after(self, effort: [Int], limit: Size) -> Int {
 
 pub spec fn Hill.has_true_crest(self, effort: [Int]) -> Bool {
   @from < @crest <= @to < effort.size and every i in @from + 1..=@to { effort[i] <= effort[@crest] }
+}
+
+// Whether the eye would see one hill here, and not two with a dip between them.
+pub spec fn Hill.is_single(self, line: [Point]) -> Bool {
+  has_no_dip(line.map(point => Int(point.height)), @from, @to)
+}
+
+// No point from `from` to `to` is 1.5 m below both an earlier one and a later one.
+spec fn has_no_dip(levels: [Int], from: Size, to: Int) -> Bool {
+  to < levels.size and every after in from..=to {
+    every low in from..after {
+      every before in from..low { min(levels[before], levels[after]) - levels[low] < 1500 }
+    }
+  }
 }
 
 // The hills cover the whole line, and each takes up the place and the energy that the last left.

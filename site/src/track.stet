@@ -37,6 +37,9 @@ pub type Track {
   claim @line[0].height + @rails[0].spare == efforts(@line)[@line.size - 1] + spare_push
   claim is_survey(@hills, efforts(@line), @line[0].height + @rails[0].spare, @limit)
 
+  // Two hills never count as one, which would let the smaller share the other's chain.
+  claim every hill in @hills { hill.is_single(@line) }
+
   // Wherever there's a chain, it climbs a hill that needs more than the limit.
   claim every i, rail in @rails {
     if rail.is_chained {
