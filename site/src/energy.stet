@@ -19,6 +19,8 @@ pub type Coordinate = Int where 0 <= it <= 1_000_000
 
 pub data Point { x: Coordinate, height: Coordinate }
 
+pub fn heights(line: [Point]) -> List<Int> { line.map(point => Int(point.height)) }
+
 // Friction goes by the weight on the rails. A slope is longer than the ground below it, and bears
 // less weight by the same factor, so only the distance across counts. That's why a hill can be
 // lowered without changing what's left for the hills after it.

@@ -1,5 +1,5 @@
 // Divides a line into hills, and decides what each one needs.
-import ./energy { Point, crawl }
+import ./energy { crawl }
 
 // A dip that's shallower than this is a wobble of the pen, and doesn't part two hills.
 const least_dip = 1500
@@ -21,9 +21,10 @@ pub fn Hill.fix(self, limit: Size) -> Fix {
 }
 
 // Follows the car's energy from hill to hill, starting with `launch`.
-pub fn survey(effort: [Int], launch: Int, limit: Size) -> List<Hill> {
-  require effort.size >= 2
+pub fn survey(heights: [Int], effort: [Int], launch: Int, limit: Size) -> List<Hill> {
+  require effort.size >= 2 and heights.size == effort.size
   claim is_survey(result, effort, launch, limit)
+  claim every hill in result { has_no_dip(heights, hill.from, hill.to) }
 
   var hills = List<Hill>(), given = launch
   var from: Size = 0
@@ -35,7 +36,9 @@ pub fn survey(effort: [Int], launch: Int, limit: Size) -> List<Hill> {
         and given == hills[hills.size - 1].given_after(effort, limit)
     }
 
-    to = next_valley(effort, from)
+    // A hill ends at the next dip, or sooner if a long, level run starts to slow the car again.
+    dip = next_valley(heights, from)
+    to = next_valley(effort[..=dip], from)
     crest = highest(effort, from, to)
     hill = Hill { from, crest, to, needed: effort[crest] + crawl - given }
     if hill.fix(limit) == :chain { given += hill.needed }
@@ -47,19 +50,27 @@ pub fn survey(effort: [Int], launch: Int, limit: Size) -> List<Hill> {
 }
 
 // The bottom of the next real dip, or else the end of the line.
-fn next_valley(effort: [Int], from: Size) -> Size {
-  require from < effort.size - 1
-  claim from < result < effort.size
+fn next_valley(levels: [Int], from: Size) -> Size {
+  require from < levels.size - 1
+  claim from < result < levels.size
+  claim has_no_dip(levels, from, result)
 
-  var top = effort[from]
+  var top = levels[from]
   var bottom: Size = from + 1
-  for i in from + 1..effort.size {
-    if min(top, effort[i]) - effort[bottom] >= least_dip { return bottom }
-    if effort[i] > top or effort[i] < effort[bottom] { bottom = i }
-    top = max(top, effort[i])
+  for i in from + 1..levels.size {
+    invariant has_no_dip(levels, from, i - 1) and every j in from..i { levels[j] <= top }
+    invariant every low in from..i {
+      every before in from..low {
+        if levels[before] - levels[low] >= least_dip { levels[bottom] <= levels[low] }
+      }
+    }
+
+    if min(top, levels[i]) - levels[bottom] >= least_dip { return bottom }
+    if levels[i] > top or levels[i] < levels[bottom] { bottom = i }
+    top = max(top, levels[i])
   }
 
-  effort.size - 1
+  levels.size - 1
 }
 
 fn highest(effort: [Int], from: Size, to: Size) -> Size {
@@ -86,13 +97,8 @@ pub spec fn Hill.has_true_crest(self, effort: [Int]) -> Bool {
   @from < @crest <= @to < effort.size and every i in @from + 1..=@to { effort[i] <= effort[@crest] }
 }
 
-// Whether the eye would see one hill here, and not two with a dip between them.
-pub spec fn Hill.is_single(self, line: [Point]) -> Bool {
-  has_no_dip(line.map(point => Int(point.height)), @from, @to)
-}
-
 // No point from `from` to `to` is 1.5 m below both an earlier one and a later one.
-spec fn has_no_dip(levels: [Int], from: Size, to: Int) -> Bool {
+pub spec fn has_no_dip(levels: [Int], from: Size, to: Int) -> Bool {
   to < levels.size and every after in from..=to {
     every low in from..after {
       every before in from..low { min(levels[before], levels[after]) - levels[low] < 1500 }

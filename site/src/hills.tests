@@ -1,8 +1,11 @@
 // With this much, the car crawls over a crest whose effort is 10 m.
 const launch = 10_000 + crawl
 
+// Without friction, a point's effort is its height.
+fn hills_of(effort: [Int], limit: Size) -> List<Hill> { survey(effort, effort, launch, limit) }
+
 fn fixes(effort: [Int], limit: Size) -> List<Fix> {
-  survey(effort, launch, limit).map(hill => hill.fix(limit))
+  hills_of(effort, limit).map(hill => hill.fix(limit))
 }
 
 test "a hill gets a chain only if it needs more than the limit" {
@@ -14,7 +17,7 @@ test "a hill gets a chain only if it needs more than the limit" {
 }
 
 test "a chain helps with the hills after it, and lowering doesn't" {
-  hills = survey([0, 13_000, 0, 30_000, 5000, 32_000, 0, 20_000, 0], launch, 5000)
+  hills = hills_of([0, 13_000, 0, 30_000, 5000, 32_000, 0, 20_000, 0], 5000)
   expect hills == [
     Hill { from: 0, crest: 1, to: 2, needed: 3000 },
     Hill { from: 2, crest: 3, to: 4, needed: 20_000 },
@@ -25,7 +28,7 @@ test "a chain helps with the hills after it, and lowering doesn't" {
 
 test "a wobble on the way up, on top or on the way down doesn't make another hill" {
   wobbly = [0, 6000, 5500, 12_000, 11_000, 12_500, 7000, 7500, 0]
-  expect survey(wobbly, launch, 5000) == [Hill { from: 0, crest: 5, to: 8, needed: 2500 }]
+  expect hills_of(wobbly, 5000) == [Hill { from: 0, crest: 5, to: 8, needed: 2500 }]
 }
 
 test "a level line is one hill, which needs nothing" { expect fixes([0, 0, 0, 0], 0) == [:leave] }
@@ -35,6 +38,16 @@ test "a dip of 1.5 m parts two hills, and one that's a millimeter shallower does
   expect fixes([0, 12_000, 10_501, 30_000, 0], 5000) == [:chain]
   expect fixes([0, 30_000, 10_500, 12_000, 0], 5000) == [:chain, :leave]
   expect fixes([0, 30_000, 10_501, 12_000, 0], 5000) == [:chain]
+}
+
+test "a dip parts two hills even if friction hides it from the car" {
+  hills = survey([0, 12_000, 10_500, 30_000, 0], [0, 12_000, 13_000, 33_000, 4000], launch, 5000)
+  expect hills.map(hill => (hill.to, hill.needed)) == [(2, 3000), (4, 23_000)]
+}
+
+test "a long shelf on the way down is a hill of its own, since the car has to get across it" {
+  hills = survey([0, 12_000, 8000, 8000, 0], [0, 12_000, 8000, 11_000, 3000], launch, 5000)
+  expect hills.map(hill => (hill.crest, hill.needed)) == [(1, 2000), (3, 1000)]
 }
 
 // With so few heights, ties and dips of exactly 1.5 m are common.
@@ -49,7 +62,7 @@ fn depth(effort: [Int], at: Int) -> Int {
 // If two hills were taken for one, the smaller could get a chain and keep every claim true.
 test "hills are parted at every real dip, and nowhere else" (profile: Profile) {
   effort = profile.map(height => height * 500)
-  hills = survey(effort, launch, 0)
+  hills = hills_of(effort, 0)
   for k, hill in hills {
     own = effort[hill.from..=hill.to]
     for at in 0..own.size { expect depth(own, at) < 1500 }

@@ -1,6 +1,6 @@
 // Lays a track along a line, lowering its hills or chaining them so that the car gets to the end.
-import ./energy { Coordinate, Point, are_efforts, chain_pull, crawl, efforts, toll }
-import ./hills { Hill, is_beside_lowered_crest, is_survey, survey }
+import ./energy { Coordinate, Point, are_efforts, chain_pull, crawl, efforts, heights, toll }
+import ./hills { Hill, has_no_dip, is_beside_lowered_crest, is_survey, survey }
 import ./lowering
 
 // The station's push pays for a lap's friction, and would then lift the car this much more.
@@ -38,7 +38,7 @@ pub type Track {
   claim is_survey(@hills, efforts(@line), @line[0].height + @rails[0].spare, @limit)
 
   // Two hills never count as one, which would let the smaller share the other's chain.
-  claim every hill in @hills { hill.is_single(@line) }
+  claim every hill in @hills { has_no_dip(heights(@line), hill.from, hill.to) }
 
   // Wherever there's a chain, it climbs a hill that needs more than the limit.
   claim every i, rail in @rails {
@@ -111,7 +111,7 @@ pub fn Track.new(take line: List<Point>, limit: Size, draft: List<Int>? = none) 
 
   effort = efforts(line)
   launch = effort[line.size - 1] + spare_push
-  found = survey(effort, launch, limit)
+  found = survey(heights(line), effort, launch, limit)
   drops = lowering.suggested_drops(line, found, limit, draft else List.filled(line.size, 0))
 
   var rails: List<Rail> = [Rail { point: line[0], spare: launch - effort[0] }]
