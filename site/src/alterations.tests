@@ -1,6 +1,6 @@
 import ./outline { Outline }
 import ./samples { Sample }
-import ./sketch { sketch_of }
+import ./sketch { Dot, Sketch, sketch_of }
 
 fn kinds(built: Coaster) -> List<Kind> { list(built).map(entry => entry.kind) }
 
@@ -26,4 +26,10 @@ test "a gap is listed where the pen stopped" {
 
 test "with a limit of nothing, nothing is lowered" {
   expect not kinds(Coaster(Outline(each(Sample.all).drawing()), 0)).has(:lowered)
+}
+
+test "a bend that isn't harsh gets no entry, even right beside one that is" {
+  // Closing this line makes two sharp tips. The drawn corner at the station is only nearly harsh.
+  dots = [(40, 223), (215, 40), (260, 42)].map(((x, height)) => Dot { x, height })
+  expect kinds(Coaster(Outline(Sketch(dots)), 0)).count(kind => kind == :rounded) == 2
 }
