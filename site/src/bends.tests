@@ -1,5 +1,5 @@
 import ./circuit { Circuit }
-import ./sketch { Dot, Sketch, sketch_of }
+import ./sketch { Dot, Sketch, shaky_loop, sketch_of }
 
 fn tightest(ring: [Vector]) -> F64 {
   List.filled_by(ring.size, i => radius_at(ring, i)).min() else panic("the ring is empty")
@@ -68,7 +68,11 @@ test "each stretch that rounding moves had a harsh bend in it" (dots: [Dot]) {
   if Sketch(dots).is_big_enough() { expect_only_harsh_bends_moved(Sketch(dots)) }
 }
 
-test "a bend that's nearly harsh may be eased along with a harsh one beside it" {
+test "each stretch that rounding moves in a shaky line had a harsh bend in it" (seed: u32) {
+  expect_only_harsh_bends_moved(shaky_loop(seed))
+}
+
+test "rounding doesn't jump from a harsh bend to a nearly harsh one beside it" {
   dots = [(40, 223), (215, 40), (260, 42)].map(((x, height)) => Dot { x, height })
   expect_only_harsh_bends_moved(Sketch(dots))
 }
@@ -76,9 +80,7 @@ test "a bend that's nearly harsh may be eased along with a harsh one beside it" 
 fn expect_only_harsh_bends_moved(drawing: Sketch) {
   ring = Circuit(drawing).ring
   smooth = rounded(ring)
-
-  // Rounding spreads two points at a time, so a single point that it skips doesn't end a stretch.
-  is_moved = List.filled_by(ring.size, i => [i, (i + 1) % ring.size].any(j => smooth[j] != ring[j]))
+  is_moved = List.filled_by(ring.size, i => smooth[i] != ring[i])
   start = is_moved.find(false) else return
 
   var least: F64? = none

@@ -1,6 +1,21 @@
+import math { tau }
+import random
+
 // A sketch through these places, which are in meters.
 pub fn sketch_of(places: [(Int, Int)]) -> Sketch {
   Sketch(places.map(((x, height)) => Dot { x: x * 10, height: height * 10 }))
+}
+
+// A loop as an unsteady hand draws it, with many bends that are only just harsh, or only just not.
+// Generated dots are far apart, and give long, straight lines instead.
+pub fn shaky_loop(seed: u32) -> Sketch {
+  var dice = random.new(seed)
+  (across, up) = (100.0 + dice.float() * 300.0, 80.0 + dice.float() * 170.0)
+  Sketch(List.filled_by(90 + Int(dice.below(20)), step => {
+    angle = F64(step) * tau / 100.0
+    x = 600.0 + across * angle.cos() + dice.float() * 12.0
+    Dot.nearest(x, 330.0 + up * angle.sin() + dice.float() * 12.0)
+  }))
 }
 
 test "a pen outside the park follows its edge" {
