@@ -126,7 +126,8 @@ test "a loop that's lowered just before a chain comes down in one piece" {
 
 test "a hill that's lowered to a third of its height is rounded without sprawling" {
   // Rounding once moved this by 22.2 m.
-  expect farthest_rounding(through([(140, 170), (50, 440)]), 20) < 5.5
+  drawing = through([(each(137, 140, 143), 170), (50, each(437, 440, 443))])
+  expect farthest_rounding(drawing, 20) < 5.5
 }
 
 // The proved bound has to allow for knots. An ordinary drawing should stay well inside it.
