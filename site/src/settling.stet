@@ -17,16 +17,22 @@ const most_turns = 40
 // the strict turns work at it, so each fresh start gives them another number of sweeps.
 const fresh_starts = [300, 50, 1000, 150, 600]
 
-// If every start leaves a harsh bend, this gives the track with the mildest.
+// A knot that's moved by more than this many meters has sprawled, and another start may do better.
+// That's only worth the wait on a lap of few rails.
+const sprawl = 5.0
+const few_rails = 100
+
+// If no start is free of faults, this gives the best of them.
 pub fn settled(shape: Outline, limit: Size) -> Track {
   claim result.limit == limit and keeps_to(result, shape)
 
   laid = Track(shape.line, limit)
   var best = after_turns(laid, shape, most_sweeps)
   for strict_sweeps in fresh_starts {
-    if tightest_bend(best) >= harsh_radius { break }
+    (kink, stray) = faults(best, shape)
+    if kink == 0.0 and (stray == 0.0 or laid.rails.size > few_rails) { break }
     other = after_turns(laid, shape, strict_sweeps)
-    if tightest_bend(other) > tightest_bend(best) { best = other }
+    if faults(other, shape) < (kink, stray) { best = other }
   }
 
   best
@@ -36,7 +42,15 @@ spec fn keeps_to(laid: Track, shape: Outline) -> Bool {
   is_near(laid.line, shape.drawn) and laid.line[0].height == shape.line[0].height
 }
 
-fn tightest_bend(laid: Track) -> F64 { least_radius(ring_of(laid.points())) }
+// How much too tight the tightest bend is, which matters most, and how far the track has sprawled.
+fn faults(laid: Track, shape: Outline) -> (F64, F64) {
+  var farthest = 0.0
+  for i, point in laid.line {
+    farthest = max(farthest, place_of(point).distance(place_of(shape.drawn[i])))
+  }
+
+  (max(0.0, harsh_radius - least_radius(ring_of(laid.points()))), max(0.0, farthest - sprawl))
+}
 
 fn after_turns(take laid: Track, shape: Outline, strict_sweeps: Int) -> Track {
   proved require keeps_to(laid, shape)
