@@ -70,16 +70,15 @@ pub fn rounded_within(
       is_due[i] = is_due[i] and radius_at(ring, i) < wanted
       if not is_due[i] { continue }
       even_out(edit ring, i)
-      if sweep < cutting_sweeps and not is_loop(ring, i) {
-        cut_corner(edit ring, i)
-      } else {
-        open_bend(edit ring, i)
-      }
-
+      is_cut = sweep < cutting_sweeps and not is_loop(ring, i)
+      if is_cut { cut_corner(edit ring, i) } else { open_bend(edit ring, i) }
       if patient_sweeps < sweep < swelling_sweeps { swell(edit ring, i) }
 
       keep_in_bounds(edit ring, i, rooms)
-      for near in i - 2..=i + 2 { is_due[near.floor_mod(ring.size)] = true }
+
+      // Only the neighbors of a point that moved may follow it, so that a bend stays one stretch.
+      reach = if is_cut { 1 } else { 2 }
+      for near in i - reach..=i + reach { is_due[near.floor_mod(ring.size)] = true }
     }
   }
 
