@@ -81,6 +81,11 @@ test "scribbles that once kept a harsh bend now settle" {
   expect not has_harsh_bend(through([(40, 218), (135, 305), (132, 96), (62, 217), (210, 149)]), 11)
 }
 
+test "a stroke at either side of the park keeps no kink" {
+  expect not has_harsh_bend(through([(40, 314), (72, 488)]), 15)
+  expect not has_harsh_bend(through([(1160, 327), (1150, 117)]), 16)
+}
+
 fn through(dots: [(Int, Int)]) -> Sketch { Sketch(dots.map(((x, height)) => Dot { x, height })) }
 
 test "the station is at the lowest point, and the car sets off the way that the pen went" {
