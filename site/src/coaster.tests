@@ -86,6 +86,15 @@ test "a stroke at either side of the park keeps no kink" {
   expect not has_harsh_bend(through([(1160, 327), (1150, 117)]), 16)
 }
 
+// Generated dots seldom give these, which have the least room of any drawing.
+test "upright strokes along the sides keep no kink, however far they're lowered" {
+  set_time_limit(120s)
+  (x, lean) = each((sketch.left, 0), (sketch.left, 20), (sketch.right, 0), (sketch.right, -20))
+  for length in 130..=290 by 20 {
+    expect not has_harsh_bend(through([(x, 200), (x + lean, 200 + length)]), 20)
+  }
+}
+
 fn through(dots: [(Int, Int)]) -> Sketch { Sketch(dots.map(((x, height)) => Dot { x, height })) }
 
 test "the station is at the lowest point, and the car sets off the way that the pen went" {
