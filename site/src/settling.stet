@@ -1,11 +1,14 @@
 // Lowering a hill can pinch a bend, and rounding that bend changes the energy a little, so the two
 // take turns. Laying the track always comes last, since that's what keeps the rules.
+import math { tau }
 import ./bends { Room, harsh_radius, least_radius, most_sweeps, room_around, rounded_within }
+import ./circuit { inside_park }
 import ./energy { Point, crawl }
 import ./leeway { is_near, kept_near, leeway }
 import ./meters { lap_of, meters, place_of, point_of, ring_of }
 import ./outline { Outline }
 import ./track { Track }
+import ./vector { Vector }
 
 // At first, rounding has to leave each corrected crest at its height. If that leaves a bend no
 // room, it may then go lower. It never goes higher than the car can climb, or a hill could flip
@@ -28,10 +31,11 @@ pub fn settled(shape: Outline, limit: Size) -> Track {
 
   laid = Track(shape.line, limit)
   var best = after_turns(laid, shape, most_sweeps)
-  for strict_sweeps in fresh_starts {
+  for attempt, strict_sweeps in fresh_starts {
     (kink, stray) = faults(best, shape)
     if kink == 0.0 and (stray == 0.0 or laid.rails.size > few_rails) { break }
-    other = after_turns(laid, shape, strict_sweeps)
+    start = if kink > 0.0 { pushed_from_sides(laid, shape, attempt) } else { laid }
+    other = after_turns(start, shape, strict_sweeps)
     if faults(other, shape) < (kink, stray) { best = other }
   }
 
@@ -50,6 +54,22 @@ fn faults(laid: Track, shape: Outline) -> (F64, F64) {
   }
 
   (max(0.0, harsh_radius - least_radius(ring_of(laid.points()))), max(0.0, farthest - sprawl))
+}
+
+// A knot at the side of the park has only half its room, unless it moves inward first. The way
+// up and the way down take turns to move further, which helps to untwist them.
+fn pushed_from_sides(laid: Track, shape: Outline, attempt: Int) -> Track {
+  proved require keeps_to(laid, shape)
+  claim result.limit == laid.limit and keeps_to(result, shape)
+
+  ring = ring_of(laid.points())
+  lean = if attempt % 2 == 0 { 0.3 } else { -0.3 }
+  pushed = List.filled_by(ring.size, i => {
+    inner = Vector { ..ring[i], x: inside_park(ring[i], room: -meters(leeway)).x }
+    point_of(ring[i].toward(inner, 0.4 + lean * (tau * F64(i) / F64(ring.size)).sin()))
+  })
+
+  relaid(laid, shape, lap_of(pushed))
 }
 
 fn after_turns(take laid: Track, shape: Outline, strict_sweeps: Int) -> Track {
