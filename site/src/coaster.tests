@@ -161,3 +161,11 @@ test "a long, gentle dip parts a hill that can be lowered from one that needs a 
   expect not first_hill.any(rail => rail.is_chained)
   expect first_hill.all(rail => rail.point.height < 26_000) and rails.any(rail => rail.is_chained)
 }
+
+test "a hill that's just within the limit is lowered, even if that pinches its bends" {
+  drawing = through([(1142, 422), (989, 362), (934, 123)])
+  [hill] = Coaster(Outline(drawing), 0).track.hills else panic("there isn't one hill")
+  expect 18_900 < hill.needed <= 19_000
+  expect not Coaster(Outline(drawing), 19_000).track.rails.any(rail => rail.is_chained)
+  expect not has_harsh_bend(drawing, 19)
+}
