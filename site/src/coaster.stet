@@ -26,5 +26,8 @@ pub fn Coaster.new(shape: Outline, limit: Size) -> Coaster {
   claim result.track.rails[0].point.height == shape.line[0].height
   claim terminates
 
+  // A chain is judged by the outline, so nothing that's done to the track later can cause one.
+  claim result.track.has_only_chains_for(shape.line)
+
   Coaster { drawn: shape.drawn, track: settled(shape, limit), joint: shape.joint }
 }

@@ -122,6 +122,32 @@ pub spec fn is_survey(hills: [Hill], effort: [Int], launch: Int, limit: Size) ->
     }
 }
 
+// Each chained hill has a point that's too high by more than the limit, judging by these efforts.
+pub spec fn are_chains_needed(hills: [Hill], effort: [Int], launch: Int, limit: Size) -> Bool {
+  every k, hill in hills {
+    if hill.needed > limit {
+      any i in hill.from + 1..=hill.to {
+        i < effort.size and is_out_of_reach(effort[i] - limit, hills[..k], effort, launch, limit)
+      }
+    }
+  }
+}
+
+// Neither the station's push nor a chain on an earlier hill gets the car up to this level.
+spec fn is_out_of_reach(
+  level: Int,
+  earlier: [Hill],
+  effort: [Int],
+  launch: Int,
+  limit: Size,
+) -> Bool {
+  level + crawl > launch and every hill in earlier {
+    if hill.needed > limit {
+      every i in hill.from + 1..=hill.to { i < effort.size and level > effort[i] }
+    }
+  }
+}
+
 // Whether this point is between a lowered crest and the crest, or the station, on either side.
 pub spec fn is_beside_lowered_crest(i: Int, hills: [Hill], limit: Size) -> Bool {
   any k in 0..hills.size { takes_down(hills, k, i, limit) }

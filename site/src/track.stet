@@ -1,6 +1,6 @@
 // Lays a track along a line, lowering its hills or chaining them so that the car gets to the end.
 import ./energy { Coordinate, Point, are_efforts, chain_pull, crawl, efforts, heights, toll }
-import ./hills { Hill, has_no_dip, is_beside_lowered_crest, is_survey, survey }
+import ./hills { Hill, are_chains_needed, has_no_dip, is_beside_lowered_crest, is_survey, survey }
 import ./lowering
 
 // The station's push pays for a lap's friction, and would then lift the car this much more.
@@ -57,6 +57,17 @@ pub spec fn is_lap(line: [Point]) -> Bool {
   line.size >= 2
     and line[0] == line[line.size - 1]
     and every point in line { point.height >= line[0].height }
+}
+
+// Whether a car on this other line would need every one of the track's chains too.
+pub spec fn Track.has_only_chains_for(self, other: [Point]) -> Bool {
+  other.size == @line.size
+    and are_chains_needed(
+      @hills,
+      efforts(other),
+      efforts(other)[other.size - 1] + spare_push,
+      @limit,
+    )
 }
 
 // The car never stalls, and only a chain ever gives it energy.
