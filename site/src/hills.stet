@@ -24,6 +24,7 @@ pub fn Hill.fix(self, limit: Size) -> Fix {
 pub fn survey(heights: [Int], effort: [Int], launch: Int, limit: Size) -> List<Hill> {
   require effort.size >= 2 and heights.size == effort.size
   claim is_survey(result, effort, launch, limit)
+  claim are_chains_needed(result, effort, launch, limit)
   claim every hill in result { has_no_dip(heights, hill.from, hill.to) }
 
   var hills = List<Hill>(), given = launch
@@ -36,6 +37,9 @@ pub fn survey(heights: [Int], effort: [Int], launch: Int, limit: Size) -> List<H
         and given == hills[hills.size - 1].given_after(effort, limit)
     }
 
+    invariant are_chains_needed(hills, effort, launch, limit)
+    invariant is_out_of_reach(given - crawl + 1, hills, effort, launch, limit)
+
     // A hill ends at the next dip, or sooner if a long, level run starts to slow the car again.
     dip = next_valley(heights, from)
     to = next_valley(effort[..=dip], from)
@@ -47,6 +51,22 @@ pub fn survey(heights: [Int], effort: [Int], launch: Int, limit: Size) -> List<H
   }
 
   hills
+}
+
+// The first of these hills whose chain a line with other efforts could do without.
+pub fn needless_chain(hills: [Hill], effort: [Int], launch: Int, limit: Size) -> Hill? {
+  proved require every hill in hills { hill.from < hill.to < effort.size }
+  claim if result is none { are_chains_needed(hills, effort, launch, limit) }
+
+  var given = launch
+  for hill in hills {
+    if hill.fix(limit) != :chain { continue }
+    needed = effort[highest(effort, hill.from, hill.to)] + crawl - given
+    if needed <= limit { return hill }
+    given += needed
+  }
+
+  none
 }
 
 // The bottom of the next real dip, or else the end of the line.

@@ -3,11 +3,12 @@
 import math { tau }
 import ./bends { Room, harsh_radius, least_radius, most_sweeps, room_around, rounded_within }
 import ./circuit { inside_park }
-import ./energy { Point, crawl }
+import ./energy { Point, crawl, efforts }
+import ./hills { Hill }
 import ./leeway { is_near, kept_near, leeway }
 import ./meters { lap_of, meters, place_of, point_of, ring_of }
 import ./outline { Outline }
-import ./track { Track }
+import ./track { Track, is_lap }
 import ./vector { Vector }
 
 // At first, rounding has to leave each corrected crest at its height. If that leaves a bend no
@@ -43,7 +44,9 @@ pub fn settled(shape: Outline, limit: Size) -> Track {
 }
 
 spec fn keeps_to(laid: Track, shape: Outline) -> Bool {
-  is_near(laid.line, shape.drawn) and laid.line[0].height == shape.line[0].height
+  is_near(laid.line, shape.drawn)
+    and laid.line[0].height == shape.line[0].height
+    and laid.has_only_chains_for(shape.line)
 }
 
 // How much too tight the tightest bend is, which matters most, and how far the track has sprawled.
@@ -119,13 +122,36 @@ fn relaid(laid: Track, shape: Outline, eased: [Point]) -> Track {
   claim result.limit == laid.limit and keeps_to(result, shape)
 
   station = laid.line[0].height
-  line = List.filled_by(eased.size, i => {
+  var line = List.filled_by(eased.size, i => {
     // A lowered point that goes back up is just lowered less. Any other move counts as rounding.
     unlowered = laid.line[i].height.clamp(eased[i].height, eased[i].height + laid.drop_at(i))
     height = if i == 0 or i == eased.size - 1 { station } else { max(unlowered, station) }
     kept_near(Point { ..eased[i], height }, shape.drawn[i])
   })
 
-  draft = List.filled_by(eased.size, i => line[i].height - eased[i].height)
-  Track(line, laid.limit, draft: draft)
+  // Rounding changes the friction, which can tip a hill past the limit. The drawing didn't need
+  // that chain, so rounding has to make up the difference, or else this turn is given up.
+  for _ in 0..=laid.hills.size {
+    draft = List.filled_by(eased.size, i => line[i].height - eased[i].height)
+    next = Track(line, laid.limit, draft: draft)
+    tipped = next.needless_chain_for(shape.line) else return next
+    line = shaved(next, tipped, shape.drawn)
+  }
+
+  laid
+}
+
+// The track's line, with enough taken off the top of this hill to bring it within the limit.
+fn shaved(laid: Track, hill: Hill, drawn: [Point]) -> List<Point> {
+  proved require is_near(laid.line, drawn)
+  claim is_lap(result) and is_near(result, drawn) and result[0] == laid.line[0]
+
+  effort = efforts(laid.line)
+  ceiling = effort[hill.crest] - (hill.needed - laid.limit)
+  List.filled_by(laid.line.size, i => {
+    point = laid.line[i]
+    if not (hill.from < i <= hill.to) or effort[i] <= ceiling { return point }
+    floor = max(laid.line[0].height, drawn[i].height - leeway)
+    Point { ..point, height: max(point.height - (effort[i] - ceiling), floor) }
+  })
 }

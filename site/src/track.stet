@@ -1,6 +1,8 @@
 // Lays a track along a line, lowering its hills or chaining them so that the car gets to the end.
 import ./energy { Coordinate, Point, are_efforts, chain_pull, crawl, efforts, heights, toll }
-import ./hills { Hill, are_chains_needed, has_no_dip, is_beside_lowered_crest, is_survey, survey }
+import ./hills {
+  Hill, are_chains_needed, has_no_dip, is_beside_lowered_crest, is_survey, needless_chain, survey,
+}
 import ./lowering
 
 // The station's push pays for a lap's friction, and would then lift the car this much more.
@@ -119,6 +121,7 @@ spec fn is_corrected(hill: Hill, rails: [Rail], line: [Point], limit: Size) -> B
 pub fn Track.new(take line: List<Point>, limit: Size, draft: List<Int>? = none) -> Track {
   proved require is_lap(line)
   claim result.line == line and result.limit == limit
+  claim result.has_only_chains_for(line)
 
   effort = efforts(line)
   launch = effort[line.size - 1] + spare_push
@@ -145,6 +148,14 @@ pub fn Track.points(self) -> List<Point> { @rails.map(rail => rail.point) }
 
 // How far the rail at this position was lowered.
 pub fn Track.drop_at(self, i: Int) -> Int { @line[i].height - @rails[i].point.height }
+
+pub fn Track.needless_chain_for(self, other: [Point]) -> Hill? {
+  proved require other.size == @line.size
+  claim if result is none { @has_only_chains_for(other) }
+
+  effort = efforts(other)
+  needless_chain(@hills, effort, effort[other.size - 1] + spare_push, @limit)
+}
 
 // All the energy that the station and the chains have given the car, by the last of these rails.
 spec fn given(rails: [Rail], line: [Point], effort: [Int]) -> Int {
