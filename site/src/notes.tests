@@ -2,7 +2,7 @@ import ./energy { Point }
 import ./link { Limit }
 import ./outline { Outline }
 import ./samples { Sample }
-import ./sketch { Dot, Sketch }
+import ./sketch { Dot, Sketch, sketch_of }
 
 test "an amount is never rounded down to the limit, or to nothing" {
   expect [1, 10_000, 10_001].map(amount => rounded_up(amount)) == ["0.1", "10.0", "10.1"]
@@ -49,6 +49,14 @@ test "each hill that's too high has exactly one note" (dots: [Dot], limit: Limit
 fn figure_in(text: Str) -> F64 {
   [figure] = text.words().list().filter_map(word => word.to_float()) else panic("not one figure")
   figure
+}
+
+test "a sloping hill's top is its high end, although the car is slowest at the other" {
+  roof = sketch_of([(60, 5), (10, 5), (10, 32), (110, 27), (110, 5), (60, 5)])
+  built = Coaster(Outline(roof), 20_000)
+  [note] = notes_for(built).filter(note => note.kind == :lowered) else panic("not one lowered hill")
+  top = built.track.rails.map(rail => rail.point.height).max() else panic("there are no rails")
+  expect figure_in(note.detail).is_near(meters(top), 0.051)
 }
 
 // The claims would let a stretch be too long, and say nothing of the figures.
