@@ -82,9 +82,12 @@ fn expect_exact_notes(built: Coaster) {
         expect 0.0 <= figure_in(note.detail) - meters(hill.needed) < 0.1
       }
       :lowered => {
-        top = laid.rails[note.at].point.height
+        [hill] = laid.hills.filter(hill => hill.crest == note.at) else panic("it isn't one crest")
+        heights = laid.rails.map(rail => rail.point.height)
+        top = heights[hill.from + 1..=hill.to].max() else panic("the hill has no rails")
+        drop = laid.line[note.at].height - heights[note.at]
         expect figure_in(note.title) <= meters(laid.limit)
-        expect 0.0 <= figure_in(note.title) - meters(laid.line[note.at].height - top) < 0.1
+        expect 0.0 <= figure_in(note.title) - meters(drop) < 0.1
         expect figure_in(note.detail).is_near(meters(top), 0.051)
         expect laid.drop_at(note.from) > 0 or laid.drop_at(note.from + 1) > 0
         expect laid.drop_at(note.to) > 0 or laid.drop_at(note.to - 1) > 0
