@@ -1,6 +1,8 @@
 // Puts each alteration into words, and finds the stretch of track that it covers.
 import ./alterations { Alteration, Kind, is_rounded }
 import ./coaster { Coaster }
+import ./energy { heights }
+import ./hills { Hill }
 import ./meters { meters, place_of }
 import ./stretches {
   every_change_has_entry, has_entry, is_below_crest, is_changed, is_in_bend, is_on_climb,
@@ -116,8 +118,13 @@ fn lowering_note(laid: Track, at: Size) -> Note {
   while to - 1 > at and laid.drop_at(to) == 0 and laid.drop_at(to - 1) == 0 { to -= 1 }
 
   title = "Hill lowered by {rounded_up(laid.drop_at(at))} m"
-  detail = "Its top is now {meters(laid.rails[at].point.height).to_fixed(1)} m up."
+  detail = "Its top is now {meters(top_of(laid, laid.hills[k])).to_fixed(1)} m up."
   Note { kind: :lowered, at, title, detail, from, to }
+}
+
+// The crest is where the car is slowest, which on a gentle slope down is well below the top.
+fn top_of(laid: Track, hill: Hill) -> Int {
+  heights(laid.points())[hill.from + 1..=hill.to].max() else panic("the hill has no rails")
 }
 
 fn hill_at(laid: Track, rail: Size) -> Int {

@@ -83,9 +83,9 @@ fn expect_exact_notes(built: Coaster) {
       }
       :lowered => {
         [hill] = laid.hills.filter(hill => hill.crest == note.at) else panic("it isn't one crest")
-        heights = laid.rails.map(rail => rail.point.height)
-        top = heights[hill.from + 1..=hill.to].max() else panic("the hill has no rails")
-        drop = laid.line[note.at].height - heights[note.at]
+        levels = laid.rails.map(rail => rail.point.height)
+        top = levels[hill.from + 1..=hill.to].max() else panic("the hill has no rails")
+        drop = laid.line[note.at].height - levels[note.at]
         expect figure_in(note.title) <= meters(laid.limit)
         expect 0.0 <= figure_in(note.title) - meters(drop) < 0.1
         expect figure_in(note.detail).is_near(meters(top), 0.051)
