@@ -105,3 +105,11 @@ test "each note's figures and ends are those of the track" (dots: [Dot], limit: 
 test "the samples' notes have the track's figures and ends" {
   expect_exact_notes(Coaster(Outline(each(Sample.all).drawing()), each(0, 10_000, 20_000)))
 }
+
+test "the list says so when a drawing's legs are cut off to close it" {
+  // The legs are 17.8 m long, and come within 3 m of each other without crossing.
+  body = [(48, 8), (59, 22), (40, 35), (45, 55), (75, 55), (80, 35), (62, 22), (73, 8)]
+  notes = notes_for(Coaster(Outline(sketch_of(body)), 0)).filter(note => note.kind == :joined)
+  expect notes.map(note => "{note.title}. {note.detail}")
+    == ["Ends trimmed and joined. About 36 m of the line was cut off."]
+}
