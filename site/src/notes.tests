@@ -113,3 +113,16 @@ test "the list says so when a drawing's legs are cut off to close it" {
   expect notes.map(note => "{note.title}. {note.detail}")
     == ["Ends trimmed and joined. About 36 m of the line was cut off."]
 }
+
+test "every meter of the pen's line is in the track, or listed as cut off" (dots: [Dot]) {
+  if not Sketch(dots).is_big_enough() { return }
+  pen = Sketch(dots).dots.map(dot => dot.in_meters())
+  length = List.filled_by(pen.size - 1, i => pen[i].distance(pen[i + 1])).sum()
+
+  built = Coaster(Outline(Sketch(dots)), 0)
+  kept = built.drawn.size - 1 - (built.joint?.rail_count else 0)
+  cuts = notes_for(built).filter(note => note.detail.contains("cut off"))
+
+  // A rail stands for a meter, to within half a meter in all. Ends that touch share a rail.
+  expect (F64(kept) + cuts.sum(note => figure_in(note.detail))).is_near(length, 1.5)
+}
