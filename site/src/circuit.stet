@@ -15,17 +15,20 @@ pub data Circuit {
   drawn_count: Size,
   // How far apart the pen's two ends were, in meters.
   gap: F64,
+  // How much of the pen's line was cut off, in meters.
+  trimmed: F64,
 }
 
 pub fn Circuit.new(drawing: Sketch) -> Circuit {
   require drawing.is_big_enough()
 
   stroke = evenly_spaced(drawing.dots.map(dot => dot.in_meters()))
-  drawn = without_overshoot(stroke)
+  (drawn, trimmed) = without_overshoot(stroke)
   Circuit {
     ring: steadied(drawn + bridge(drawn)),
     drawn_count: drawn.size,
     gap: stroke[0].distance(stroke[stroke.size - 1]),
+    trimmed,
   }
 }
 
@@ -58,10 +61,10 @@ fn evenly_spaced(path: [Vector]) -> List<Vector> {
 }
 
 // Cuts the ends back to where they pass closest. Each point that's cut counts against a pair, so
-// that ends that are merely far apart are left as they were drawn.
-fn without_overshoot(stroke: [Vector]) -> List<Vector> {
+// that ends that are merely far apart are left as they were drawn. It gives the length cut too.
+fn without_overshoot(stroke: [Vector]) -> (List<Vector>, F64) {
   last = stroke.size - 1
-  reach = min(most_trimmed, stroke.size / 5)
+  reach = if do_touch(stroke[0], stroke[last]) { 0 } else { min(most_trimmed, stroke.size / 5) }
   var best = (0, 0), least_cost = F64.infinity()
   for head in 0..=reach {
     for tail in 0..=reach {
@@ -72,9 +75,11 @@ fn without_overshoot(stroke: [Vector]) -> List<Vector> {
   }
 
   (from, to) = (best.0, last - best.1)
-  do_ends_touch = stroke[from].distance(stroke[to]) < spacing / 2.0
-  stroke[from..if do_ends_touch { to } else { to + 1 }]
+  end = if do_touch(stroke[from], stroke[to]) { to } else { to + 1 }
+  (stroke[from..end], F64(best.0 + best.1) * spacing)
 }
+
+fn do_touch(a: Vector, b: Vector) -> Bool { a.distance(b) < spacing / 2.0 }
 
 // A curve from the end of the stroke to its start, which leaves and arrives as the pen did.
 fn bridge(stroke: [Vector]) -> List<Vector> {

@@ -64,8 +64,13 @@ fn note_for(built: Coaster, entry: Alteration) -> Note {
 
 fn joint_note(built: Coaster, at: Size) -> Note {
   joint = built.joint else panic("a joint is listed, but there's none")
-  detail = "The line stopped {joint.gap.to_fixed(1)} m from its start."
-  Note { kind: :joined, at, title: "Ends joined", detail, from: at, to: at + joint.rail_count }
+  (title, detail) = if joint.trimmed > 0.0 {
+    ("Ends trimmed and joined", "About {joint.trimmed.to_fixed(0)} m of the line was cut off.")
+  } else {
+    ("Ends joined", "The line stopped {joint.gap.to_fixed(1)} m from its start.")
+  }
+
+  Note { kind: :joined, at, title, detail, from: at, to: at + joint.rail_count }
 }
 
 fn bend_note(built: Coaster, at: Size) -> Note {

@@ -64,7 +64,11 @@ fn expect_exact_notes(built: Coaster) {
   (laid, lap) = (built.track, built.drawn.size - 1)
   for note in notes_for(built) {
     match note.kind {
-      :joined => expect figure_in(note.detail).is_near(built.joint?.gap else -1.0, 0.051)
+      :joined => {
+        joint = built.joint else panic("there's no joint")
+        figure = if joint.trimmed > 0.0 { joint.trimmed } else { joint.gap }
+        expect figure_in(note.detail).is_near(figure, 0.051)
+      }
       :rounded => {
         moves = List.filled_by(note.to - note.from, step => {
           rail = (note.from + step) % lap

@@ -8,8 +8,8 @@ import ./meters { lap_of, point_of }
 import ./sketch { Sketch }
 import ./track { is_lap }
 
-// The track that was added between the two ends of the pen's line.
-pub data Joint { at: Size, rail_count: Size, gap: F64 }
+// The track that was added between the two ends of the pen's line, once they were trimmed.
+pub data Joint { at: Size, rail_count: Size, gap: F64, trimmed: F64 }
 
 pub type Outline {
   // The lap before and after its bends were rounded, point for point.
@@ -44,6 +44,7 @@ fn joint_of(closed: Circuit, station: Int) -> Joint? {
     at: (last_drawn - station).floor_mod(closed.ring.size),
     rail_count: closed.ring.size - last_drawn,
     gap: closed.gap,
+    trimmed: closed.trimmed,
   }
 }
 
