@@ -13,6 +13,26 @@ test "a coaster and its limit outlast a reload" {
   expect spots_of(tab, ".original") == cat and tab.value("Lower a hill by at most") == "4"
 }
 
+test "a drawing outlasts a reload that comes straight after it" {
+  tab = open_tab("/")
+  tab.click("Cat")
+  cat = spots_of(tab, ".original")
+  tab.reload()
+  expect spots_of(tab, ".original") == cat
+}
+
+test "a drawing outlasts a reload after a damaged link" {
+  tab = open_tab("/")
+  tab.click("Cat")
+  cat = spots_of(tab, ".original")
+  wait(400ms)
+  tab.visit("/#CgHMAD")
+  expect tab.is_visible("That link has no coaster in it. Part of it may be missing.")
+  expect spots_of(tab, ".original") == cat
+  tab.reload()
+  expect spots_of(tab, ".original") == cat
+}
+
 test "a friend who opens the link sees the same coaster" {
   tab = open_tab("/")
   tab.click("Dinosaur")
