@@ -33,6 +33,32 @@ test "a drawing outlasts a reload after a damaged link" {
   expect spots_of(tab, ".original") == cat
 }
 
+type Step = surprise | limit | undo | redo | open_link | open_damaged_link | open_link_and_go_back
+type Steps = List<Step> where it.size <= 5
+
+test "whatever came before, a reload shows the same drawing and limit" (steps: Steps) {
+  set_time_limit(120s)
+  tab = open_tab("/")
+  for i, step in steps {
+    match step {
+      :surprise => tab.click("Surprise me")
+      :limit => tab.type("Lower a hill by at most", "{i}")
+      :undo => tab.press("ctrl+z")
+      :redo => tab.press("ctrl+shift+z")
+      :open_link => tab.visit("/#FARRAQoDlAFV")
+      :open_damaged_link => tab.visit("/#CgHMAD")
+      :open_link_and_go_back => {
+        tab.visit("/#BwM7Af8CuAFk")
+        tab.back()
+      }
+    }
+  }
+
+  shown = (spots_of(tab, ".original"), tab.value("Lower a hill by at most"))
+  tab.reload()
+  expect (spots_of(tab, ".original"), tab.value("Lower a hill by at most")) == shown
+}
+
 test "a friend who opens the link sees the same coaster" {
   tab = open_tab("/")
   tab.click("Dinosaur")
