@@ -12,8 +12,11 @@ import ./ride
 import ./samples { Sample }
 import ./sketch { Sketch }
 
-pub var drawing = Sample.loops.drawing()
-pub var limit: Limit = 10
+// What an address with no link in it shows.
+fn first_design() -> Design { Design { drawing: Sample.loops.drawing(), limit: 10 } }
+
+pub var drawing = first_design().drawing
+pub var limit: Limit = first_design().limit
 
 var history = undo.History<Sketch>.new(max_steps: 50)
 pub live can_undo = @history.can_undo()
@@ -57,23 +60,26 @@ fn present() {
   ride.unveil()
 }
 
-// Browsers limit how often the address may change, so this waits for a slider to come to rest.
-action keep_in_address() {
-  restart if running
-
-  await sleep(300ms)
-  router.replace("#{@code}")
-}
+// The address is the only copy that outlasts the page, so this mustn't be put off. The router
+// keeps within the browser's limit on changes of address.
+fn keep_in_address() { router.replace("#{@code}") }
 
 task follow_address {
   restart on router.url
 
-  if router.fragment().is_empty() or router.fragment() == @code { return }
-  if link.decode(router.fragment()) is some(design) {
+  found = if router.fragment().is_empty() {
+    some(first_design())
+  } else {
+    link.decode(router.fragment())
+  }
+
+  if found is some(design) {
+    if link.encode(design) == @code { return }
     @limit = design.limit
     build(design.drawing)
   } else {
     toasts.show("That link has no coaster in it. Part of it may be missing.", kind: :warning)
+    keep_in_address()
   }
 }
 

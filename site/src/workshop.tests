@@ -1,4 +1,4 @@
-import test_tabs { css, open_tab, wait }
+import test_tabs { css, open_blank_tab, open_tab, wait }
 import ./reading { spot_in, spots_of }
 
 with test_tabs
@@ -34,17 +34,21 @@ test "a drawing outlasts a reload after a damaged link" {
 }
 
 type Step = surprise | limit | undo | redo | open_link | open_damaged_link | open_link_and_go_back
-type Steps = List<Step> where it.size <= 5
 
-test "whatever came before, a reload shows the same drawing and limit" (steps: Steps) {
+test "whatever came before, a reload shows the same drawing and limit" {
   set_time_limit(120s)
+  steps = [each(Step.all), each(Step.all)]
   tab = open_tab("/")
+  tab.set_frame_rate(4)
   for i, step in steps {
     match step {
       :surprise => tab.click("Surprise me")
       :limit => tab.type("Lower a hill by at most", "{i}")
       :undo => tab.press("ctrl+z")
-      :redo => tab.press("ctrl+shift+z")
+      :redo => {
+        tab.press("ctrl+z")
+        tab.press("ctrl+shift+z")
+      }
       :open_link => tab.visit("/#FARRAQoDlAFV")
       :open_damaged_link => tab.visit("/#CgHMAD")
       :open_link_and_go_back => {
