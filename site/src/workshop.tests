@@ -97,6 +97,16 @@ test "Undo brings back a drawing that was replaced, and Redo takes it away again
   expect spots_of(tab, ".original") == cat and tab.is_disabled("Redo")
 }
 
+test "Undo still reaches a drawing after a long run of surprises" {
+  set_time_limit(120s)
+  tab = open_tab("/#FARRAQoDlAFV")
+  tab.set_frame_rate(4)
+  own = spots_of(tab, ".original")
+  for _ in 0..55 { tab.click("Surprise me") }
+  for _ in 0..55 { tab.press("ctrl+z") }
+  expect spots_of(tab, ".original") == own
+}
+
 test "a link whose loop was once thrown across the park keeps it where it was drawn" {
   set_time_limit(120s)
   tab = open_tab("/#FAFAAL4CMAJYA2YAUADmAfQ")
