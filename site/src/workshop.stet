@@ -18,7 +18,7 @@ fn first_design() -> Design { Design { drawing: Sample.loops.drawing(), limit: 1
 pub var drawing = first_design().drawing
 pub var limit: Limit = first_design().limit
 
-var history = undo.History<Sketch>.new(max_steps: 50)
+var history = undo.History<Sketch>.new()
 pub live can_undo = @history.can_undo()
 pub live can_redo = @history.can_redo()
 
