@@ -63,7 +63,8 @@ fn placed(notes: [Note], spots: [Vector], obstacles: [Vector]) -> List<Vector> {
       in_frame(target + Vector { x: angle.cos(), y: -angle.sin() } * 36.0)
     })
 
-    centers.push(choices.max_by(choice => clearance(choice, taken, centers)) else target)
+    clearest = choices.max_by(choice => clearance(choice, taken, centers))
+    centers.push(clearest else panic("there are no choices"))
   }
 
   centers
