@@ -22,6 +22,12 @@ pub fn Timetable.new(laid: Track) -> Timetable {
     if hill.needed > 0 { result.speeds[hill.crest] <= 1111 }
   }
 
+  // It goes as fast as its energy allows, except while the station is pushing or braking it.
+  claim every i, rail in laid.rails {
+    from_station = min(i, laid.rails.size - 1 - i)
+    rail.spare > from_station * 2500 or result.speeds[i] == speed(rail.spare)
+  }
+
   speeds = List.filled_by(laid.rails.size, i => passing_speed(laid, i))
   var times: List<Int> = [0]
   for i in 1..laid.rails.size {
