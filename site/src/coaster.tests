@@ -169,3 +169,11 @@ test "a hill that's just within the limit is lowered, even if that pinches its b
   expect not Coaster(Outline(drawing), 19_000).track.rails.any(rail => rail.is_chained)
   expect not has_harsh_bend(drawing, 19)
 }
+
+test "the car doesn't crawl all the way down a gentle slope that was lowered" {
+  drawing = through([(40, 484), (888, 305), (1160, 559)])
+  rails = Coaster(Outline(drawing), 18_000).track.rails
+
+  // A rail is about a meter, and 100 mm to spare is 5 km/h.
+  expect 0 < rails.count(rail => rail.spare < 100) < 25
+}

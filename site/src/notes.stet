@@ -98,7 +98,8 @@ fn chain_note(laid: Track, at: Size) -> Note {
   }
 
   hill = laid.hills[hill_at(laid, at)]
-  to = laid.rails[..hill.crest + 1].find_last_where(rail => rail.is_chained) else panic("a chain is listed, but its hill has none")
+  to = laid.rails[..hill.crest + 1].find_last_where(rail => rail.is_chained)
+    else panic("a chain is listed, but its hill has none")
   detail = "The hill was {rounded_up(hill.needed)} m too high."
   Note { kind: :chained, at, title: "Lifting chain added", detail, from: at - 1, to }
 }
