@@ -1,8 +1,9 @@
+import ./energy { crawl, efforts }
 import ./link { Limit }
 import ./meters { place_of, ring_of }
 import ./outline { Outline }
 import ./samples { Sample }
-import ./sketch { Dot, Sketch, sketch_of }
+import ./sketch { Dot, Sketch, shaky_loop, sketch_of }
 import ./bends
 import ./vector
 
@@ -176,4 +177,18 @@ test "the car doesn't crawl all the way down a gentle slope that was lowered" {
 
   // A rail is about a meter, and 100 mm to spare is 5 km/h.
   expect 0 < rails.count(rail => rail.spare < 100) < 25
+}
+
+test "lowering leaves a slope a quarter of the energy that it gave" (dots: [Dot], seed: u32) {
+  drawing = each(Sketch(dots), shaky_loop(seed))
+  if not drawing.is_big_enough() { return }
+  laid = Track(Outline(drawing).line, 20_000)
+  effort = efforts(laid.line)
+  for hill in laid.hills.filter(hill => 0 < hill.needed <= 20_000) {
+    for i in hill.from + 1..=hill.to {
+      // Nothing may go below the station.
+      if laid.rails[i].point.height == laid.line[0].height { continue }
+      expect laid.rails[i].spare - crawl >= (effort[hill.crest] - effort[i]) / 4
+    }
+  }
 }
