@@ -2,7 +2,7 @@
 //
 // This is only about looks. The track takes a suggestion as far as the rules allow, and no further.
 import ./bends
-import ./energy { Point }
+import ./energy { Point, efforts }
 import ./hills { Hill, is_beside_lowered_crest }
 import ./meters { ring_of }
 
@@ -12,6 +12,9 @@ const rigid_radius = 3.5
 // A slope may use this share of its give before the valley at its foot has to move too.
 const easy_share = 0.5
 
+// A slope keeps at least this share of the energy that it gave the car, counting from its crest.
+const kept_share = 0.3
+
 // Starts from the drops in `draft`, and spreads out whatever more or less each crest needs.
 pub fn suggested_drops(line: [Point], hills: [Hill], limit: Size, draft: [Int]) -> List<Int> {
   claim result.size == line.size
@@ -19,6 +22,7 @@ pub fn suggested_drops(line: [Point], hills: [Hill], limit: Size, draft: [Int]) 
 
   drafted = List.filled_by(line.size, i => Point { ..line[i], height: line[i].height - draft[i] })
   give = gives(drafted)
+  least = lively_drops(drafted, hills, limit, draft)
   var drops = List.filled(line.size, 0.0)
   for hill in hills {
     drop = if hill.fix(limit) == :lower { hill.needed } else { 0 }
@@ -29,7 +33,7 @@ pub fn suggested_drops(line: [Point], hills: [Hill], limit: Size, draft: [Int]) 
     valley = hills[k].from
     room = F64(max(0, drafted[valley].height - line[0].height))
     wanted = valley_drop(drops, give, hills[k - 1].crest, valley, hills[k].crest)
-    drops[valley] = min(wanted, room)
+    drops[valley] = min(max(wanted, least[valley]), room)
   }
 
   for hill in hills {
@@ -39,7 +43,7 @@ pub fn suggested_drops(line: [Point], hills: [Hill], limit: Size, draft: [Int]) 
 
   may_drop = beside_lowered_crests(line.size, hills, limit)
   List.filled_by(line.size, i => if may_drop[i] {
-    draft[i] + drops[i].round().to_int_clamped()
+    draft[i] + max(drops[i], least[i]).round().to_int_clamped()
   } else {
     0
   })
@@ -62,6 +66,22 @@ fn beside_lowered_crests(count: Size, hills: [Hill], limit: Size) -> List<Bool> 
   }
 
   is_beside
+}
+
+// The least further drops that let the car gather speed away from a lowered crest. A gentle slope
+// that's squashed only just pays for its friction, and the car would crawl the whole length of it.
+fn lively_drops(drafted: [Point], hills: [Hill], limit: Size, draft: [Int]) -> List<F64> {
+  effort = efforts(drafted)
+  var least = List.filled(drafted.size, -F64.infinity())
+  for hill in hills {
+    if hill.fix(limit) != :lower or draft[hill.crest] != 0 { continue }
+    for i in hill.from..=hill.to {
+      gain = F64(max(0, effort[hill.crest] - effort[i]))
+      least[i] = max(least[i], F64(hill.needed) - gain * (1.0 - kept_share))
+    }
+  }
+
+  least
 }
 
 // How much height each step of the line could lose. Steep, straight track has the most to give. A
