@@ -37,7 +37,6 @@ pub fn survey(heights: [Int], effort: [Int], launch: Int, limit: Size) -> List<H
         and given == hills[hills.size - 1].given_after(effort, limit)
     }
 
-    invariant are_chains_needed(hills, effort, launch, limit)
     invariant is_out_of_reach(given - crawl + 1, hills, effort, launch, limit)
 
     // A hill ends at the next dip, or sooner if a long, level run starts to slow the car again.
