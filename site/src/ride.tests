@@ -88,3 +88,24 @@ test "for someone who wants less motion, a new coaster is whole at once and wait
   tab.click("Cat")
   expect tab.is_visible("Ride") and tab.count(css(".marker")) == tab.count(css("ol li"))
 }
+
+// Its roof slopes down just enough to keep the car at a crawl, for 69 s of an 80 s ride.
+const shed = "CgDIAFAAyAGQA-gBXgPoAFAAyABQ"
+
+// Opens a link, and sends the car off without waiting for the track to be unveiled.
+fn launch(code: Str, frame_rate: Int = 10) -> BrowserTab {
+  tab = open_tab("/#{code}")
+  tab.set_frame_rate(frame_rate)
+  tab.click("Pause")
+  tab.click("Ride")
+  tab
+}
+
+test "the shed takes 18.5 s to watch" {
+  set_time_limit(120s)
+  tab = launch(shed)
+  wait(18s)
+  expect tab.is_visible("Pause")
+  wait(1s)
+  expect tab.is_visible("Ride again")
+}
