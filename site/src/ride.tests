@@ -1,6 +1,8 @@
 import test_tabs { BrowserTab, becomes_true, css, open_blank_tab, open_tab, wait }
+import ./link { Design }
 import ./reading { car_spot, draw, speed_shown, spots_of, twin_peaks }
 import ./samples { Sample }
+import ./sketch { rough_shed }
 
 with test_tabs
 
@@ -108,4 +110,18 @@ test "the shed takes 18.5 s to watch" {
   expect tab.is_visible("Pause")
   wait(1s)
   expect tab.is_visible("Ride again")
+}
+
+// This knows nothing of the code. It watches the speedometer, as a person would.
+test "no crawl takes more than 8 s to watch, after a chain or on a lowered hill" {
+  set_time_limit(120s)
+  tab = launch(link.encode(Design { drawing: rough_shed(u32(each(0..3))), limit: each(0, 20) }), 4)
+  var crawl = 0s, longest = 0s
+  while not tab.is_visible("Ride again") {
+    crawl = if speed_shown(tab) < 10 { crawl + 500ms } else { 0s }
+    longest = max(longest, crawl)
+    wait(500ms)
+  }
+
+  expect 3s <= longest <= 8500ms
 }

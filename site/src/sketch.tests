@@ -18,6 +18,19 @@ pub fn shaky_loop(seed: u32) -> Sketch {
   }))
 }
 
+// A wide box whose uneven roof slopes about as much as friction needs, so the car creeps along it.
+pub fn rough_shed(seed: u32) -> Sketch {
+  var dice = random.new(seed)
+  (eaves, fall) = (300.0 + dice.float() * 120.0, 5.0 + dice.float() * 2.5)
+  shake = dice.float() * 12.0
+  roof = List.filled_by(11, step => {
+    Dot.nearest(100.0 + F64(step) * 100.0, eaves - F64(step) * fall + dice.float() * shake)
+  })
+
+  corner = Dot { x: 100, height: 60 }
+  Sketch([corner] + roof + [Dot { x: 1100, height: 60 }, corner])
+}
+
 test "a pen outside the park follows its edge" {
   expect Dot.nearest(-50.0, 9000.0) == Dot { x: left, height: top }
   expect Dot.nearest(100.4, 99.6) == Dot { x: 100, height: 100 }
