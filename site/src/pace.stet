@@ -1,0 +1,100 @@
+// How fast the ride is shown. A long crawl is fast-forwarded, but the timetable stays as it is.
+// Times are the timetable's, in microseconds.
+import ./timetable { Timetable }
+import ./track { Track }
+
+// A slow stretch should take no longer than this to watch.
+const longest_crawl = 8_000_000
+
+// What keeps its true pace at each end of a slow stretch, and on each side of a corrected crest.
+const kept_at_end = 1_000_000
+const kept_at_crest = 1_500_000
+
+// What's kept can use up all of a stretch's time. The rest still gets this much, so that the car
+// doesn't jump.
+const least_hurry = 250_000
+
+// A rate is in thousandths of the true pace.
+const true_rate = 1000
+
+// It has the moments from `from` up to, but not including, `to`.
+data Span { from: Int, to: Int }
+
+data Hurry { from: Int, to: Int, rate: Int } where from < to and rate > true_rate
+
+pub type Pace { hurries: List<Hurry> }
+
+pub fn Pace.new(laid: Track, schedule: Timetable) -> Pace {
+  require schedule.times.size == laid.rails.size
+
+  crests = laid.hills.filter(hill => hill.needed > 0).map(hill => schedule.times[hill.crest])
+  Pace { hurries: slow_stretches(schedule).flat_map(stretch => hurries_in(stretch, crests)) }
+}
+
+// The times in which the car goes under 10 km/h. Its speed changes steadily from rail to rail, so
+// they begin and end in between.
+fn slow_stretches(schedule: Timetable) -> List<Span> {
+  (times, speeds) = (schedule.times, schedule.speeds)
+  var found = List<Span>(), from = 0
+  for i in 1..times.size {
+    (before, after) = (past_slow(speeds[i - 1]), past_slow(speeds[i]))
+    if (before < 0) == (after < 0) { continue }
+    crossing = times[i - 1] + (times[i] - times[i - 1]) * before.abs() / (after - before).abs()
+    if after < 0 { from = crossing } else { found.push(Span { from, to: crossing }) }
+  }
+
+  if past_slow(speeds[times.size - 1]) < 0 { found.push(Span { from, to: schedule.duration() }) }
+  found
+}
+
+// How far a speed in millimeters a second is above 10 km/h, in decimeters an hour.
+fn past_slow(speed: Int) -> Int { speed * 36 - 100_000 }
+
+// All the parts of one stretch are hurried at the same rate.
+fn hurries_in(stretch: Span, crests: [Int]) -> List<Hurry> {
+  parts = clear_of(crests, Span { from: stretch.from + kept_at_end, to: stretch.to - kept_at_end })
+  hurried = parts.sum(part => part.to - part.from)
+  kept = stretch.to - stretch.from - hurried
+  watched = max(longest_crawl - kept, least_hurry)
+  if hurried <= watched { return [] }
+
+  rate = (hurried * true_rate).ceil_div(watched)
+  parts.map(part => Hurry { from: part.from, to: part.to, rate })
+}
+
+// What's left of a span, once the time around each crest has been taken out.
+fn clear_of(crests: [Int], whole: Span) -> List<Span> {
+  var parts = List<Span>(), from = whole.from
+  for crest in crests {
+    to = min(crest - kept_at_crest, whole.to)
+    if from < to { parts.push(Span { from, to }) }
+    from = max(from, crest + kept_at_crest)
+  }
+
+  if from < whole.to { parts.push(Span { from, to: whole.to }) }
+  parts
+}
+
+pub fn Pace.is_hurried(self, time: Size) -> Bool {
+  @hurries.any(hurry => hurry.from <= time < hurry.to)
+}
+
+// Where the ride gets to from `time`, if it's watched for this long. A frame may cross several
+// changes of pace, and pays for each part at that part's rate.
+pub fn Pace.after(self, time: Size, watched: Size) -> Size {
+  var now: Int = time, left: Int = watched
+  for hurry in @hurries {
+    if hurry.to <= now { continue }
+    wait = max(0, hurry.from - now)
+    if left <= wait { break }
+    now += wait
+    left -= wait
+
+    cost = (hurry.to - now) * true_rate / hurry.rate
+    if left < cost { return now + left * hurry.rate / true_rate }
+    now = hurry.to
+    left -= cost
+  }
+
+  now + left
+}
