@@ -13,6 +13,23 @@ path { fill: none; stroke-linecap: round; stroke-linejoin: round }
 .ink { stroke: var(--ink); stroke-width: 6 }
 .start { fill: white; fill-opacity: 0.6; stroke: var(--rail); stroke-width: 4 }
 
+/* The car only crawls high up, so this stays low, where it can't hide it. */
+.hurry {
+  position: absolute;
+  inset: auto 0.75em calc(max(2.8cqw, 1rem) + 0.5em) auto;
+  display: flex;
+  align-items: center;
+  gap: 0.4em;
+  margin: 0;
+  padding: 0.2em 0.8em;
+  border-radius: 2em;
+  background: var(--ink);
+  color: white;
+  font-size: max(2.2cqw, 0.75rem);
+  font-weight: 700;
+  pointer-events: none;
+}
+
 .hint {
   position: absolute;
   inset: auto 0 0;

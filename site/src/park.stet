@@ -3,6 +3,7 @@ import icons { Icon }
 import ./car { Bubble, Car }
 import ./markers { Glow, Markers }
 import ./pen
+import ./ride
 import ./scenery { Scenery }
 import ./shapes { on_screen }
 import ./sketch { Sketch }
@@ -28,6 +29,7 @@ pub view Park() {
       if not pen.is_down { <Bubble/> }
       if pen.stroke is some(stroke) { <Ink drawing={stroke.drawing}/> }
     </svg>
+    if ride.is_hurried { <p class="hurry"><Icon name={icons.fast_forward}/>"Fast-forward"</p> }
     <p class="hint">
       <Icon name={icons.pencil}/>
       if pen.is_down {

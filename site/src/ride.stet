@@ -1,25 +1,31 @@
 // The clock of the ride, and where that puts the car.
 import ./course { Course }
 import ./mood { mood_at }
+import ./pace { Pace }
 import ./pen
 import ./timetable { Timetable }
 import ./unveiling
 import ./workshop
 
-// Microseconds since the launch.
+// Microseconds since the launch, by the timetable. It runs ahead while the ride is hurried.
 pub var time: Size = 0
 pub var is_playing = not prefers_stillness()
 
 pub live route = Course(workshop.built.track)
 pub live schedule = Timetable(workshop.built.track)
+live pacing = Pace(workshop.built.track, @schedule)
 pub live motion = @schedule.motion_at(@time)
 pub live distance = @route.distance_of(@motion)
 pub live feeling = mood_at(workshop.built.track, @schedule, @time)
 pub live has_arrived = @time >= @schedule.duration()
 pub live is_moving = @is_playing and not @has_arrived
 
+// The ride also holds still while a new line is being drawn.
+live is_clock_running = @is_moving and not pen.is_down
+pub live is_hurried = @is_clock_running and @pacing.is_hurried(@time)
+
 task run_clock {
-  run while @is_moving and not pen.is_down
+  run while @is_clock_running
 
   var last_frame = await Window.next_frame()
   loop {
@@ -29,7 +35,7 @@ task run_clock {
     passed = min(now - last_frame, 250.0)
     last_frame = now
     if unveiling.is_done {
-      @time += (passed * 1000.0).to_int_clamped(0)
+      @time = @pacing.after(@time, (passed * 1000.0).to_int_clamped(0))
     } else {
       unveiling.advance(passed)
     }

@@ -1,6 +1,6 @@
 import test_tabs { BrowserTab, becomes_true, css, open_blank_tab, open_tab, wait }
 import ./link { Design }
-import ./reading { car_spot, draw, speed_shown, spots_of, twin_peaks }
+import ./reading { car_spot, draw, speed_shown, spots_of, start_drawing, twin_peaks }
 import ./samples { Sample }
 import ./sketch { rough_shed }
 
@@ -103,13 +103,98 @@ fn launch(code: Str, frame_rate: Int = 10) -> BrowserTab {
   tab
 }
 
+fn is_fast_forward(tab: BrowserTab) -> Bool { tab.texts(css(".park .hurry")) == ["Fast-forward"] }
+
+fn meters_shown(tab: BrowserTab) -> Int {
+  tab.texts(css(".traveled"))[0].cut(' ').0.to_int() else panic("the distance isn't a number")
+}
+
 test "the shed takes 18.5 s to watch" {
   set_time_limit(120s)
   tab = launch(shed)
+  expect tab.count(css("ol li")) == 5
+  expect not becomes_true(9s, () => is_fast_forward(tab))
+  wait(2s)
+  expect tab.is_visible("Fast-forward") and speed_shown(tab) == 4
+  wait(2600ms)
+  expect not becomes_true(4400ms, () => is_fast_forward(tab))
+  expect tab.is_visible("Pause")
+  wait(1s)
+  expect tab.is_visible("Ride again") and not is_fast_forward(tab)
+}
+
+test "the car waits where it's dragged to in a hurried part, and then hurries on" {
+  set_time_limit(120s)
+  tab = launch(shed)
+  tab.type("Meters along the track", "106")
+  wait(1s)
+  expect meters_shown(tab) == 106 and not is_fast_forward(tab)
+  tab.click("Ride")
+  expect is_fast_forward(tab)
+  wait(9900ms)
+  expect tab.is_visible("Ride again")
+}
+
+test "pausing or drawing stops a hurried ride, which then goes on from the same place" {
+  set_time_limit(120s)
+  tab = launch(shed)
+  wait(10s)
+  is_drawing = each(false, true)
+  if is_drawing { start_drawing(tab, [(50, 50), (60, 50)]) } else { tab.click("Pause") }
+  held = meters_shown(tab)
+  wait(1s)
+  expect meters_shown(tab) == held and not is_fast_forward(tab)
+  if is_drawing { tab.press("escape") } else { tab.click("Ride") }
+  expect meters_shown(tab) == held and is_fast_forward(tab)
+
+  // At its true pace, the car would go about a meter.
+  wait(1s)
+  expect 12 < meters_shown(tab) - held < 24
+}
+
+// It's slow from 6.3 s to 43.2 s, and has a lowered crest at 22.3 s, 74 m along.
+const gentle_hill = "EgAoAeQDeAExBIgCLw"
+
+test "the ride is hurried before a crest and after it, but not over it" {
+  set_time_limit(120s)
+  tab = launch(gentle_hill, frame_rate: each(4, 10))
+
+  // The two parts are 13.5 s and 18.4 s long, and share 3 s. So they play from 7.3 s to 8.6 s, and
+  // from 11.6 s to 13.3 s.
+  wait(8s)
+  expect is_fast_forward(tab)
+  wait(1s)
+  expect not becomes_true(2500ms, () => is_fast_forward(tab))
+  wait(1s)
+  expect is_fast_forward(tab)
   wait(18s)
   expect tab.is_visible("Pause")
   wait(1s)
   expect tab.is_visible("Ride again")
+}
+
+test "the car is seen crawling over the crest, even at one frame a second" {
+  set_time_limit(120s)
+  tab = launch(gentle_hill, frame_rate: 1)
+  expect becomes_true(1m, () => tab.texts(css(".bubble")) == ["Come on…"])
+  expect speed_shown(tab) == 4 and not is_fast_forward(tab)
+  expect becomes_true(6s, () => tab.texts(css(".bubble")) == ["Phew!"])
+  expect meters_shown(tab) == 74 and not is_fast_forward(tab)
+}
+
+test "clicking an entry in the middle of a hurried part plays it at its own pace" {
+  set_time_limit(120s)
+  tab = launch(gentle_hill)
+  wait(8s)
+  expect is_fast_forward(tab)
+  tab.click(css("li.lowered button"))
+  expect meters_shown(tab) == 73 and not is_fast_forward(tab)
+
+  // It starts 1 s before the crest, at 1.1 m/s, and is hurried from 1.5 s after it.
+  wait(2400ms)
+  expect meters_shown(tab) == 76 and not is_fast_forward(tab)
+  wait(400ms)
+  expect is_fast_forward(tab)
 }
 
 // This knows nothing of the code. It watches the speedometer, as a person would.
@@ -117,7 +202,7 @@ test "no crawl takes more than 8 s to watch, after a chain or on a lowered hill"
   set_time_limit(120s)
   tab = launch(link.encode(Design { drawing: rough_shed(u32(each(0..3))), limit: each(0, 20) }), 4)
   var crawl = 0s, longest = 0s
-  while not tab.is_visible("Ride again") {
+  while tab.texts(css("button.primary")) != ["Ride again"] {
     crawl = if speed_shown(tab) < 10 { crawl + 500ms } else { 0s }
     longest = max(longest, crawl)
     wait(500ms)
