@@ -29,7 +29,9 @@ pub view Park() {
       if not pen.is_down { <Bubble/> }
       if pen.stroke is some(stroke) { <Ink drawing={stroke.drawing}/> }
     </svg>
-    if ride.is_hurried { <p class="hurry"><Icon name={icons.fast_forward}/>"Fast-forward"</p> }
+    if ride.is_hurried {
+      <p class="hurry"><Icon name={icons.fast_forward}/>"Fast-forward"</p>
+    }
     <p class="hint">
       <Icon name={icons.pencil}/>
       if pen.is_down {

@@ -8,7 +8,7 @@ const station_grip = 2500
 
 // Times are in microseconds from the launch, and speeds are in millimeters a second.
 pub type Timetable { pub readonly times: List<Int>, pub readonly speeds: List<Int> }
-  claim @times.size >= 2 and @times[0] == 0
+  claim @times.size >= 2 and @speeds.size == @times.size and @times[0] == 0
   claim every later in 0..@times.size {
     every earlier in 0..later { @times[earlier] < @times[later] }
   }
