@@ -96,3 +96,13 @@ test "an open box lists its four corners and its gap, in the order that the car 
   // m.
   expect tab.texts(css(".rounded .detail"))[0] == "The track moved by up to 1.0 m."
 }
+
+test "a corner with one unmoved point in it has one entry" {
+  tab = open_tab("/#DgF4AmkBNgJvBFAAKADjACgAogAo")
+  expect tab.texts(css("ol li")) == [
+    "1 Ends joined at 88 m The line stopped 61.5 m from its start.",
+    "2 Lifting chain added at 105 m The hill was 46.4 m too high.",
+    "3 Harsh bend rounded at 157 m The track moved by up to 2.6 m.",
+    "4 Harsh bend rounded at 255 m The track moved by up to 2.9 m.",
+  ]
+}
