@@ -20,6 +20,15 @@ pub fn list(built: Coaster) -> List<Alteration> {
     if entry.at < built.drawn.size and shows(built, entry) { result.has(entry) }
   }
 
+  // One bend is never listed twice. If there are several, each follows two unmoved points in a row.
+  claim every entry in result {
+    every other in result {
+      if entry.kind == :rounded and other.kind == :rounded and entry.at != other.at {
+        is_unmoved(built, entry.at - 1) and is_unmoved(built, entry.at - 2)
+      }
+    }
+  }
+
   var found = List<Alteration>()
   for at in 0..built.drawn.size {
     for rank, kind in Kind.all {
@@ -85,6 +94,13 @@ fn is_lowered_crest(laid: Track, at: Size) -> Bool {
 
 spec fn comes_before(a: Alteration, b: Alteration) -> Bool {
   a.at < b.at or (a.at == b.at and Int(a.kind) < Int(b.kind))
+}
+
+// The lap is a ring, so this counts on through the station, either way.
+spec fn is_unmoved(built: Coaster, at: Int) -> Bool {
+  lap = built.drawn.size - 1
+  i = if at < 0 { at + lap } else if at >= lap { at - lap } else { at }
+  0 <= i < lap and built.track.line[i] == built.drawn[i]
 }
 
 // What someone would find by comparing the finished rails with the drawing.

@@ -1,11 +1,18 @@
 import ./energy { crawl, efforts }
 import ./link { Limit }
-import ./meters { place_of, ring_of }
+import ./meters { lap_of, place_of, ring_of }
 import ./outline { Outline }
 import ./samples { Sample }
 import ./sketch { Dot, Sketch, shaky_loop, sketch_of }
 import ./bends
 import ./vector
+
+// A level lap whose points were moved by these many millimeters, starting at the station.
+pub fn moved_by(moves: [Int]) -> Coaster {
+  line = List.filled_by(moves.size, i => Point { x: i * 1000, height: 0 })
+  drawn = List.filled_by(moves.size, i => Point { x: i * 1000, height: moves[i] })
+  Coaster { drawn: lap_of(drawn), track: Track(lap_of(line), 0), joint: none }
+}
 
 // Rolls a car along the track by Newton's laws, in floats, without any of the rules' own code.
 // Returns its speed at each rail in meters a second, or none if it stalls.

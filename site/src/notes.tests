@@ -1,3 +1,4 @@
+import ./coaster { moved_by }
 import ./energy { Point }
 import ./link { Limit }
 import ./outline { Outline }
@@ -129,4 +130,42 @@ test "every meter of the pen's line is in the track, or listed as cut off" (dots
 
   // A rail stands for a meter, to within half a meter in all. Ends that touch share a rail.
   expect (F64(kept) + cuts.sum(note => figure_in(note.detail))).is_near(length, 1.5)
+}
+
+// A plain model of the rule for bends. It gives each one's first point, and the point after its
+// last.
+fn model_bends(moves: [Int]) -> List<(Int, Int)> {
+  lap = moves.size
+  if not moves.has(0) { return [(0, lap)] }
+
+  var bends = List<(Int, Int)>()
+  for from in 0..lap {
+    if moves[from] == 0 or moves[(from + lap - 1) % lap] != 0 { continue }
+    var to = from
+    while moves[to % lap] != 0 { to += 1 }
+    if bends.last()?.1 == from - 1 { bends[bends.size - 1].1 = to } else { bends.push((from, to)) }
+  }
+
+  // The last may run on through the station, and take in the first.
+  if bends.size > 1 and bends[bends.size - 1].1 == lap + bends[0].0 - 1 {
+    first = bends.remove(0)
+    bends[bends.size - 1].1 = lap + first.1
+  }
+
+  bends
+}
+
+test "however the points of a small lap are moved, its bends are listed as the model says" {
+  lap = each(3..=10)
+  for pattern in 0..1 << lap {
+    moves = List.filled_by(lap, i => ((pattern >> i) & 1) * (200 + i * 7 % 11 * 100))
+    expected = model_bends(moves).map(((from, to)) => {
+      greatest = (moves + moves)[from..to].max() else panic("the bend is empty")
+      (from, to, "The track moved by up to {meters(greatest).to_fixed(1)} m.")
+    })
+
+    notes = notes_for(moved_by(moves))
+    expect notes.map(note => (Int(note.at), note.to, note.detail)) == expected
+    expect notes.all(note => note.from == note.at)
+  }
 }
