@@ -62,21 +62,52 @@ fn begins(built: Coaster, at: Size, kind: Kind) -> Bool {
 
 pub fn is_rounded(built: Coaster, at: Int) -> Bool { built.track.line[at] != built.drawn[at] }
 
-// A bend that the station stands on counts once, where the car enters it near the end of the lap.
+// It takes a gap, which is two unmoved points in a row, to part two bends. A bend that the station
+// stands on counts once, where the car enters it near the end of the lap.
 fn begins_bend(built: Coaster, at: Size) -> Bool {
-  lap = built.drawn.size - 1
-  if at >= lap or not is_rounded(built, at) { return false }
-  if at > 0 { return not is_rounded(built, at - 1) }
-  not is_rounded(built, lap - 1) or is_one_bend(built)
+  if at >= built.drawn.size - 1 or not is_rounded(built, at) { return false }
+  if at > 0 and is_rounded(built, at - 1) { return false }
+  follows_gap(built, at) or start_of_endless_bend(built) == at
 }
 
-// A very small ring can be rounded all the way round.
-fn is_one_bend(built: Coaster) -> Bool {
-  for at in 0..built.drawn.size {
-    if not is_rounded(built, at) { return false }
+fn follows_gap(built: Coaster, at: Int) -> Bool {
+  proved require 0 <= at < built.drawn.size - 1
+  claim built.drawn.size == 2 or result == is_gap(built, at - 2)
+
+  before = point_before(built, at)
+  not is_rounded(built, before) and not is_rounded(built, point_before(built, before))
+}
+
+fn point_before(built: Coaster, at: Int) -> Int {
+  if at == 0 { built.drawn.size - 2 } else { at - 1 }
+}
+
+// A small ring may have no gap at all. Its one bend begins where its first rounded stretch does, or
+// at the station if every point was moved.
+fn start_of_endless_bend(built: Coaster) -> Int? {
+  claim built.drawn.size == 2 or (result is not none) == has_no_gap(built)
+  claim if result is some(at) { is_first_start(built, at) }
+
+  lap = built.drawn.size - 1
+  for at in 0..lap {
+    if follows_gap(built, at) { return none }
   }
 
-  true
+  prove every i in 0..lap {
+    lap == 1 or not is_gap(built, (if i + 2 < lap { i + 2 } else { i + 2 - lap }) - 2)
+  }
+
+  for at in 0..lap {
+    invariant every i in 0..at { not is_unmoved(built, i - 1) }
+
+    if not is_rounded(built, point_before(built, at)) { return at }
+  }
+
+  prove every i in 0..lap {
+    not is_unmoved(built, (if i + 1 < lap { i + 1 } else { 0 }) - 1)
+  }
+
+  0
 }
 
 // A hill has one chain, even if the car coasts free of it over a wobble on the way up.
@@ -97,10 +128,27 @@ spec fn comes_before(a: Alteration, b: Alteration) -> Bool {
 }
 
 // The lap is a ring, so this counts on through the station, either way.
-spec fn is_unmoved(built: Coaster, at: Int) -> Bool {
+pub spec fn is_unmoved(built: Coaster, at: Int) -> Bool {
   lap = built.drawn.size - 1
   i = if at < 0 { at + lap } else if at >= lap { at - lap } else { at }
   0 <= i < lap and built.track.line[i] == built.drawn[i]
+}
+
+pub spec fn is_gap(built: Coaster, at: Int) -> Bool {
+  is_unmoved(built, at) and is_unmoved(built, at + 1)
+}
+
+pub spec fn has_no_gap(built: Coaster) -> Bool {
+  every i in 0..built.drawn.size - 1 { not is_gap(built, i) }
+}
+
+// Whether this is the first point to follow an unmoved one, or the station if none does.
+spec fn is_first_start(built: Coaster, at: Int) -> Bool {
+  if is_unmoved(built, at - 1) {
+    every i in 0..at { not is_unmoved(built, i - 1) }
+  } else {
+    at == 0 and every i in 0..built.drawn.size - 1 { not is_unmoved(built, i) }
+  }
 }
 
 // What someone would find by comparing the finished rails with the drawing.
@@ -108,13 +156,9 @@ pub spec fn shows(built: Coaster, entry: Alteration) -> Bool {
   (at, laid, lap) = (entry.at, built.track, built.drawn.size - 1)
   match entry.kind {
     :joined => built.joint?.at == at
-    :rounded => {
-      before = if at == 0 { lap - 1 } else { at - 1 }
-      is_all_moved = every i in 0..=lap { laid.line[i] != built.drawn[i] }
-      at < lap
-        and laid.line[at] != built.drawn[at]
-        and (laid.line[before] == built.drawn[before] or (at == 0 and is_all_moved))
-    }
+    :rounded => at < lap
+      and laid.line[at] != built.drawn[at]
+      and (is_gap(built, at - 2) or (has_no_gap(built) and is_first_start(built, at)))
     :chained => laid.rails[at].is_chained and any hill in laid.hills {
       hill.from < at <= hill.to and every i in hill.from + 1..at { not laid.rails[i].is_chained }
     }

@@ -1,5 +1,5 @@
 import test_tabs { BrowserTab, css, open_tab }
-import ./reading { draw, spot_in, spots_of, top_of, twin_peaks }
+import ./reading { car_spot, draw, spot_in, spots_of, top_of, twin_peaks }
 import ./vector { Vector }
 
 with test_tabs
@@ -105,4 +105,34 @@ test "a corner with one unmoved point in it has one entry" {
     "3 Harsh bend rounded at 157 m The track moved by up to 2.6 m.",
     "4 Harsh bend rounded at 255 m The track moved by up to 2.9 m.",
   ]
+}
+
+test "two bends that become one are listed where the first began, and light up together" {
+  tab = open_tab("/#EgAoAeQDeAExBIgCLw")
+  tab.click("Pause")
+  expect tab.texts(css("ol li")) == [
+    "1 Harsh bend rounded at 0 m The track moved by up to 0.1 m.",
+    "2 Harsh bend rounded at 30 m The track moved by up to 0.3 m.",
+    "3 Ends joined at 31 m The line stopped 112.3 m from its start.",
+    "4 Hill lowered by 13.0 m at 74 m Its top is now 50.2 m up.",
+    "5 Harsh bend rounded at 138 m The track moved by up to 3.3 m.",
+  ]
+
+  tab.focus(css("li:nth-child(2) button"))
+  glow = spots_of(tab, ".glow")
+  for meters in 30..=35 {
+    tab.type("Meters along the track", "{meters}")
+    expect glow.any(spot => spot.distance(car_spot(tab)) < 10.0)
+  }
+}
+
+test "two unmoved points still part the Dinosaur's closest bends" {
+  tab = open_tab("/")
+  tab.click("Dinosaur")
+  expect tab.count(css("ol li")) == 18
+}
+
+test "a small ring with only lone unmoved points is one bend" {
+  tab = open_tab("/#BQBmASMAXwD9AIgAXQ")
+  expect tab.count(css("li.rounded")) == 1
 }

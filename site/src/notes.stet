@@ -1,5 +1,5 @@
 // Puts each alteration into words, and finds the stretch of track that it covers.
-import ./alterations { Alteration, Kind, is_rounded }
+import ./alterations { Alteration, Kind, is_gap, is_rounded, is_unmoved }
 import ./coaster { Coaster }
 import ./energy { heights }
 import ./hills { Hill }
@@ -74,16 +74,26 @@ fn joint_note(built: Coaster, at: Size) -> Note {
 }
 
 fn bend_note(built: Coaster, at: Size) -> Note {
+  require at < built.drawn.size - 1
   claim every rail in 0..built.drawn.size - 1 {
-    if is_in_bend(built, rail, at) { result.reaches(rail, built) }
+    if is_rounded(built, rail) and is_in_bend(built, rail, at) { result.reaches(rail, built) }
   }
 
   lap = built.drawn.size - 1
   var to: Int = at, moved = 0.1
-  while to < at + lap and is_rounded(built, to % lap) {
-    rail = to % lap
-    moved = max(moved, place_of(built.drawn[rail]).distance(place_of(built.track.line[rail])))
-    to += 1
+  for step in at..at + lap {
+    invariant at <= to <= step <= to + 1
+    invariant every i in to..step { is_unmoved(built, i) }
+
+    rail = step % lap
+    if is_rounded(built, rail) {
+      moved = max(moved, place_of(built.drawn[rail]).distance(place_of(built.track.line[rail])))
+      to = step + 1
+    } else if step > to {
+      // This is the second unmoved point in a row.
+      prove is_gap(built, if to < lap { to } else { to - lap })
+      break
+    }
   }
 
   detail = "The track moved by up to {moved.to_fixed(1)} m."

@@ -76,7 +76,8 @@ fn expect_exact_notes(built: Coaster) {
           place_of(built.drawn[rail]).distance(place_of(laid.line[rail]))
         })
 
-        expect moves.all(move => move > 0.0)
+        expect moves[0] > 0.0 and moves[moves.size - 1] > 0.0
+        for i in 1..moves.size { expect moves[i - 1] > 0.0 or moves[i] > 0.0 }
         expect figure_in(note.detail).is_near(max(0.1, moves.max() else -1.0), 0.051)
       }
       :chained => {

@@ -1,5 +1,5 @@
 // Shows that every rail that was changed is part of an alteration in the list. None of this is run.
-import ./alterations { Alteration, Kind, shows }
+import ./alterations { Alteration, Kind, has_no_gap, is_gap, is_unmoved, shows }
 import ./coaster { Coaster }
 import ./track { Track }
 
@@ -25,11 +25,11 @@ spec fn is_moved(built: Coaster, i: Int) -> Bool {
   0 <= i < built.drawn.size and built.track.line[i] != built.drawn[i]
 }
 
-// Every rail from `at` to this one was moved, perhaps by way of the station.
+// There's no gap from `at` to this rail, which may be by way of the station.
 pub spec fn is_in_bend(built: Coaster, rail: Int, at: Int) -> Bool {
   every i in 0..built.drawn.size - 1 {
     is_between = if at <= rail { at <= i <= rail } else { at <= i or i <= rail }
-    if is_between { is_moved(built, i) }
+    if is_between { not is_gap(built, i) }
   }
 }
 
@@ -65,25 +65,50 @@ pub proof fn every_change_has_entry(built: Coaster, rail: Size, kind: Kind) {
   require is_changed(built, rail, kind)
   claim has_entry(built, rail, kind)
 
-  if kind == :rounded { bend_has_entry(built, rail, rail) }
+  if kind == :rounded {
+    if has_no_gap(built) {
+      endless_bend_has_entry(built, rail, 0)
+    } else {
+      bend_has_entry(built, rail, rail)
+    }
+  }
+
   if kind == :chained { chain_has_entry(built, rail, rail) }
   if kind == :lowered { drop_has_entry(built, rail) }
 }
 
 // This walks back from `at` to where the bend begins.
 proof fn bend_has_entry(built: Coaster, rail: Size, at: Size) {
-  require is_changed(built, rail, :rounded)
-  require at < built.drawn.size - 1 and is_in_bend(built, rail, at)
+  require is_changed(built, rail, :rounded) and not has_no_gap(built)
+  require is_changed(built, at, :rounded) and is_in_bend(built, rail, at)
   claim has_entry(built, rail, :rounded)
   decreases if at <= rail { at + built.drawn.size } else { at }
 
-  before = if at == 0 { built.drawn.size - 2 } else { at - 1 }
-  if not is_moved(built, before) {
+  if is_gap(built, at - 2) {
     prove answers_for(built, rail, Alteration { at, kind: :rounded })
-  } else if before == rail {
-    prove answers_for(built, rail, Alteration { at: 0, kind: :rounded })
   } else {
-    bend_has_entry(built, rail, before)
+    before = if is_unmoved(built, at - 1) { at - 2 } else { at - 1 }
+    bend_has_entry(built, rail, if before < 0 { before + built.drawn.size - 1 } else { before })
+  }
+}
+
+// This walks on from `at` to the first point that follows an unmoved one.
+proof fn endless_bend_has_entry(built: Coaster, rail: Size, at: Size) {
+  require is_changed(built, rail, :rounded) and has_no_gap(built)
+  require at < built.drawn.size and every i in 0..at { not is_unmoved(built, i - 1) }
+  claim has_entry(built, rail, :rounded)
+  decreases built.drawn.size - at
+
+  if at == built.drawn.size - 1 {
+    prove every i in 0..at {
+      not is_unmoved(built, (if i + 1 < at { i + 1 } else { 0 }) - 1)
+    }
+
+    prove answers_for(built, rail, Alteration { at: 0, kind: :rounded })
+  } else if is_unmoved(built, at - 1) {
+    prove answers_for(built, rail, Alteration { at, kind: :rounded })
+  } else {
+    endless_bend_has_entry(built, rail, at + 1)
   }
 }
 
