@@ -108,6 +108,9 @@ view LimitSlider() {
       value={workshop.limit}
       on.input={workshop.set_limit(value)}
     />
-    <small class="muted">"A hill that needs more keeps its height, and gets a chain."</small>
+    <small class="muted">
+      "A hill that needs more keeps its height, and gets a chain. "
+      "Rounding a sharp top may take off a few meters more."
+    </small>
   </div>
 }

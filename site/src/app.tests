@@ -42,6 +42,21 @@ test "the page fits a phone" {
   expect not tab.overflows_horizontally(css("html"))
 }
 
+test "the slider warns that a sharp top may lose more than the limit, in words that fit a phone" {
+  // This spike was drawn 28.6 m high, and the limit is 10 m.
+  tab = open_tab("/#CgJYADwCHAA8AlgBHgKUADwCWAA8")
+  expect tab.count(css("li.chained")) == 0
+  expect tab.texts(css("li.lowered strong, li.lowered .detail"))
+    == ["Hill lowered by 9.8 m", "Its top is now 15.7 m up."]
+
+  tab.resize(320, 640)
+  words = css(".limit small")
+  expect tab.texts(words)[0].ends_with(" Rounding a sharp top may take off a few meters more.")
+  (slider, box) = (tab.bounding_box(css("#limit")), tab.bounding_box(words))
+  expect box.y >= slider.y + slider.height and box.x >= 0.0 and box.x + box.width <= 320.0
+  expect not tab.overflows_horizontally(words)
+}
+
 test "nothing that's pressed at random breaks the page" {
   set_time_limit(180s)
   tab = open_tab("/")
