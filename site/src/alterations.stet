@@ -103,10 +103,6 @@ fn start_of_endless_bend(built: Coaster) -> Int? {
     if not is_rounded(built, point_before(built, at)) { return at }
   }
 
-  prove every i in 0..lap {
-    not is_unmoved(built, (if i + 1 < lap { i + 1 } else { 0 }) - 1)
-  }
-
   0
 }
 

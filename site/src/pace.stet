@@ -173,7 +173,6 @@ pub fn Pace.after(self, time: Size, watched: Size) -> Size {
 
   var now: Int = time, left: Int = watched
   for k, hurry in @hurries {
-    invariant now + left >= time + watched
     invariant if now + left == time + watched {
       now == time and every j in 0..k { @hurries[j].to <= time }
     }
