@@ -34,6 +34,9 @@ hgroup p { margin: 0 }
 /* The panel takes its height from the stage beside it, so that a long list scrolls. */
 aside { display: flex; flex-direction: column; contain: size }
 
+.close-calls { padding: 0.75rem 1rem 0 }
+.close-calls p { margin: 0; font-size: 0.8125rem }
+
 .limit { display: grid; gap: 0.25rem; padding: 0.875rem 1rem }
 .limit input { width: 100% }
 .setting { display: flex; align-items: baseline; justify-content: space-between }

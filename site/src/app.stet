@@ -47,6 +47,7 @@ view Page() {
       <Dashboard/>
     </div>
     <aside>
+      <CloseCalls/>
       <LimitSlider/>
       <Ledger/>
       <Camera/>
@@ -91,6 +92,16 @@ view Tools() {
     <button class="small ghost" on.click={workshop.copy_link()}>
       <Icon name={icons.link}/>"Copy link"
     </button>
+  </div>
+}
+
+view CloseCalls() {
+  tuned = workshop.built.tuned
+
+  <div class="close-calls">
+    <p class="muted" role="status">
+      "Close calls: {tuned.close_calls()} of {tuned.hill_count().with_noun("hill", "hills")}"
+    </p>
   </div>
 }
 

@@ -63,3 +63,12 @@ test "nothing that's pressed at random breaks the page" {
   tab.set_frame_rate(4)
   tab.run_random_steps(40)
 }
+
+test "the count is of the crests that are taken at a crawl, and leaves out a floor" {
+  (code, count) = each(
+    ("CADIADwAPABQALQCRAFoAIwCHAHgAtAAjAOYAZAETAB4AlgAUADIADw", "1 of 3 hills"),
+    ("CgBkADwAPABQALQCRAGQAHgD6AEsBHQAUAQkAEYD1ABuA4QARgBkADw", "1 of 3 hills"),
+    ("CgJYAIIBkACMAZAA0gJYANwDIAC-AyAAjAJYAII", "0 of 1 hill"),
+  )
+  expect open_tab("/#{code}").is_visible("Close calls: {count}")
+}

@@ -24,7 +24,7 @@ pub view Chart() {
 }
 
 view Profiles() {
-  laid = workshop.built.track
+  laid = workshop.built.tuned
   rails = profile(laid.rails.map(rail => rail.point.height))
   reach = profile(laid.rails.map(rail => rail.point.height + rail.spare))
   drawn = profile(workshop.built.drawn.map(point => point.height))

@@ -4,11 +4,14 @@ import ./leeway { is_near }
 import ./outline { Joint, Outline }
 import ./settling { settled }
 import ./track { Track }
+import ./tuning { Tuned }
 
 pub type Coaster {
   // Where each rail was drawn, before anything was rounded or lowered.
   pub readonly drawn: List<Point>,
+  // The track once its high hills are corrected, and the one that's made from that to be ridden.
   pub readonly track: Track,
+  pub readonly tuned: Tuned,
   pub readonly joint: Joint?,
 } where drawn.size == track.rails.size
   claim is_near(@track.line, @drawn) and @drawn[0] == @drawn[@drawn.size - 1]
@@ -29,5 +32,6 @@ pub fn Coaster.new(shape: Outline, limit: Size) -> Coaster {
   // A chain is judged by the outline, so nothing that's done to the track later can cause one.
   claim result.track.has_only_chains_for(shape.line)
 
-  Coaster { drawn: shape.drawn, track: settled(shape, limit), joint: shape.joint }
+  laid = settled(shape, limit)
+  Coaster { drawn: shape.drawn, track: laid, tuned: Tuned(laid), joint: shape.joint }
 }

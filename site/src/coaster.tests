@@ -11,7 +11,8 @@ import ./vector
 pub fn moved_by(moves: [Int]) -> Coaster {
   line = List.filled_by(moves.size, i => Point { x: i * 1000, height: 0 })
   drawn = List.filled_by(moves.size, i => Point { x: i * 1000, height: moves[i] })
-  Coaster { drawn: lap_of(drawn), track: Track(lap_of(line), 0), joint: none }
+  laid = Track(lap_of(line), 0)
+  Coaster { drawn: lap_of(drawn), track: laid, tuned: Tuned(laid), joint: none }
 }
 
 // Rolls a car along the track by Newton's laws, in floats, without any of the rules' own code.

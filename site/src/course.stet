@@ -1,7 +1,7 @@
 // Where a car sits on the track, and which way up.
 import ./meters { distances_along, place_of }
 import ./timetable { Motion }
-import ./track { Track }
+import ./tuning { Tuned }
 import ./vector { Vector }
 
 // The car goes upside down through a loop, but rolls upright if it would be for longer than this
@@ -20,7 +20,7 @@ pub data Course {
 
 pub data Pose { place: Vector, heading: F64, side: F64 }
 
-pub fn Course.new(laid: Track) -> Course {
+pub fn Course.new(laid: Tuned) -> Course {
   places = laid.points().map(place_of)
   Course { places, distances: distances_along(laid.points()), sides: rolled(upright_sides(places)) }
 }

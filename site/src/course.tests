@@ -5,9 +5,9 @@ import ./samples { Sample }
 fn is_upright(pose: Pose) -> Bool { pose.heading.cos() * pose.side > 0.9 }
 
 test "the car is upright in the station and over hills, and upside down in loops" {
-  laid = Coaster(Outline(Sample.loops.drawing()), 10_000).track
+  laid = Coaster(Outline(Sample.loops.drawing()), 10_000).tuned
   route = Course(laid)
   expect is_upright(route.pose_at(each(-3.0, 0.0, route.length(), route.length() + 3.0)))
-  tops = laid.hills[..4].map(hill => route.pose_at(route.distances[hill.crest]))
+  tops = laid.crests[..4].map(crest => route.pose_at(route.distances[crest.at]))
   expect tops.map(is_upright) == [true, false, false, true]
 }

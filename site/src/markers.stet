@@ -1,24 +1,25 @@
 // The numbers that tie each place on the track to its line in the list.
 import math { tau }
+import ./coaster { Coaster }
 import ./meters { place_of }
 import ./notes { Note }
 import ./shapes { on_screen, pair, polyline }
-import ./track { Track }
+import ./tuning { Tuned }
 import ./vector { Vector }
 
 const radius = 15.0
 
 // Only the first `shown` of them are drawn.
-pub view Markers(laid: Track, notes: List<Note>, shown: Int) {
-  live spots = laid.points().map(point => on_screen(place_of(point)))
-  live centers = placed(notes, @spots, @spots + arrow_spots(laid, notes))
+pub view Markers(built: Coaster, notes: List<Note>, shown: Int) {
+  live spots = built.tuned.points().map(point => on_screen(place_of(point)))
+  live centers = placed(notes, @spots, @spots + arrow_spots(built, notes))
 
   for i, note in notes key i {
     if i >= shown { continue }
     center = @centers[i]
     <g class="marker {note.kind.name}">
       if note.kind == :lowered {
-        <Arrow from={on_screen(place_of(laid.line[note.at]))} to={@spots[note.at]}/>
+        <Arrow from={on_screen(place_of(built.track.line[note.at]))} to={@spots[note.at]}/>
       }
       <circle
         cx={center.x}
@@ -37,7 +38,7 @@ view Arrow(from: Vector, to: Vector) {
 }
 
 // A glow behind the stretch of track that a note is about.
-pub view Glow(laid: Track, note: Note) {
+pub view Glow(laid: Tuned, note: Note) {
   lap = laid.rails.size - 1
   stretch = List.filled_by(note.to - note.from + 1, i => laid.rails[(note.from + i) % lap].point)
 
@@ -45,9 +46,9 @@ pub view Glow(laid: Track, note: Note) {
 }
 
 // Spots along all the arrows, for the markers to keep clear of.
-fn arrow_spots(laid: Track, notes: [Note]) -> List<Vector> {
+fn arrow_spots(built: Coaster, notes: [Note]) -> List<Vector> {
   notes.filter(note => note.kind == :lowered).flat_map(note => {
-    (from, to) = (place_of(laid.line[note.at]), place_of(laid.rails[note.at].point))
+    (from, to) = (place_of(built.track.line[note.at]), place_of(built.tuned.rails[note.at].point))
     List.filled_by(6, step => on_screen(from.toward(to, F64(step) / 6.0)))
   })
 }

@@ -1,6 +1,6 @@
 // How the passengers feel.
 import ./timetable { Timetable }
-import ./track { Track }
+import ./tuning { Tuned }
 
 pub table Mood | shout: Str | has_arms_up: Bool {
   calm         | ""         | false
@@ -15,11 +15,11 @@ const suspense = 1_200_000
 
 const thrilling_speed = 11.0
 
-pub fn mood_at(laid: Track, schedule: Timetable, time: Size) -> Mood {
+pub fn mood_at(laid: Tuned, schedule: Timetable, time: Size) -> Mood {
   if time >= schedule.duration() { return :home }
-  for hill in laid.hills {
-    since = time - schedule.times[hill.crest]
-    if hill.needed > 0 and since.abs() < suspense {
+  for crest in laid.crests {
+    since = time - schedule.times[crest.at]
+    if crest.is_corrected() and since.abs() < suspense {
       return if since <= 0 { :worried } else { :relieved }
     }
   }

@@ -1,7 +1,7 @@
 // How fast the ride is shown. A long crawl is fast-forwarded, but the timetable stays as it is.
 // Times are the timetable's, in microseconds.
 import ./timetable { Timetable }
-import ./track { Track }
+import ./tuning { Tuned }
 
 // A slow stretch should take no longer than this to watch.
 const longest_crawl = 8_000_000
@@ -43,11 +43,13 @@ spec fn is_sorted(times: [Int]) -> Bool {
   }
 }
 
-pub fn Pace.new(laid: Track, schedule: Timetable) -> Pace {
+pub fn Pace.new(laid: Tuned, schedule: Timetable) -> Pace {
   require schedule.times.size == laid.rails.size
-  claim every hill in laid.hills {
-    crest = schedule.times[hill.crest]
-    if hill.needed > 0 { result.is_true_between(crest - 1_500_000, crest + 1_500_000) }
+  claim every crest in laid.crests {
+    crossed = schedule.times[crest.at]
+    if crest.is_corrected() {
+      result.is_true_between(crossed - 1_500_000, crossed + 1_500_000)
+    }
   }
 
   // Nothing is hurried within a second of a rail that the car passes at 10 km/h or more.
@@ -57,7 +59,7 @@ pub fn Pace.new(laid: Track, schedule: Timetable) -> Pace {
     }
   }
 
-  crests = laid.hills.filter(hill => hill.needed > 0).map(hill => schedule.times[hill.crest])
+  crests = laid.crests.filter(crest => crest.is_corrected()).map(crest => schedule.times[crest.at])
   var hurries = List<Hurry>()
   stretches = slow_stretches(schedule)
   for k, stretch in stretches {

@@ -6,9 +6,9 @@ import ./sketch { Dot, Sketch, rough_shed }
 
 const second = 1_000_000
 
-fn track_of(code: Str) -> Track {
+fn track_of(code: Str) -> Tuned {
   design = link.decode(code) else panic("the link is damaged")
-  Coaster(Outline(design.drawing), design.limit * 1000).track
+  Coaster(Outline(design.drawing), design.limit * 1000).tuned
 }
 
 fn seconds(time: Int) -> F64 { F64(time) / F64(second) }
@@ -37,7 +37,7 @@ test "a slow stretch is hurried on both sides of its crest, and takes 8 s" {
 
 test "no sample is hurried at a limit of 10 m, and Loops takes 38 s" {
   sample = each(Sample.all)
-  laid = Coaster(Outline(sample.drawing()), 10_000).track
+  laid = Coaster(Outline(sample.drawing()), 10_000).tuned
   schedule = Timetable(laid)
   pace = Pace(laid, schedule)
   expect pace.hurries.is_empty()
@@ -73,7 +73,7 @@ test "crests keep their pace even past 8 s, and the car doesn't jump between the
 
 // A plain model of the rules, which reads the speedometer at least every 5 ms. It gives each of
 // those moments, and how many seconds it should take to watch the ride until then.
-fn model(laid: Track, schedule: Timetable) -> List<(Int, F64)> {
+fn model(laid: Tuned, schedule: Timetable) -> List<(Int, F64)> {
   var moments = List<Int>()
   for i in 1..schedule.times.size {
     for time in schedule.times[i - 1]..schedule.times[i] by 5000 { moments.push(time) }
@@ -81,7 +81,9 @@ fn model(laid: Track, schedule: Timetable) -> List<(Int, F64)> {
 
   moments.push(schedule.duration())
   is_slow = moments.map(time => schedule.motion_at(time).meters_a_second * 3.6 < 10.0)
-  crests = laid.hills.filter(hill => hill.needed > 0).map(hill => schedule.times[hill.crest])
+  crests = laid.crests
+    .filter(crest => crest.verdict is not (:skipped | :left))
+    .map(crest => schedule.times[crest.at])
 
   var clock: List<(Int, F64)> = [(0, 0.0)], first = 0
   for last in 1..moments.size {
@@ -114,7 +116,7 @@ fn model(laid: Track, schedule: Timetable) -> List<(Int, F64)> {
 }
 
 // Plays the ride in frames of this many microseconds, and times each one against the model.
-fn expect_to_match_model(laid: Track, frame: Size) {
+fn expect_to_match_model(laid: Tuned, frame: Size) {
   schedule = Timetable(laid)
   (pace, clock) = (Pace(laid, schedule), model(laid, schedule))
 
@@ -133,12 +135,12 @@ fn expect_to_match_model(laid: Track, frame: Size) {
 
 test "a roof is shown as the model says, at any frame rate" (seed: u32, limit: Limit) {
   set_time_limit(120s)
-  laid = Coaster(Outline(rough_shed(seed)), limit * 1000).track
+  laid = Coaster(Outline(rough_shed(seed)), limit * 1000).tuned
   for frame in [16_667, 250_000, 5 * second] { expect_to_match_model(laid, frame) }
 }
 
 test "a scribble is shown as the model says" (dots: [Dot], limit: Limit) {
   set_time_limit(120s)
   if not Sketch(dots).is_big_enough() { return }
-  expect_to_match_model(Coaster(Outline(Sketch(dots)), limit * 1000).track, 100_000)
+  expect_to_match_model(Coaster(Outline(Sketch(dots)), limit * 1000).tuned, 100_000)
 }

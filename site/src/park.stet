@@ -46,19 +46,19 @@ pub view Park() {
 view Attraction() {
   <g class="attraction">
     <g class="supports" class.unbuilt={not unveiling.is_done}>
-      <Trestle laid={workshop.built.track}/>
+      <Trestle laid={workshop.built.tuned}/>
     </g>
-    <Station laid={workshop.built.track}/>
+    <Station laid={workshop.built.tuned}/>
     <path class="original" d={shapes.sketch_path(workshop.drawing)}/>
-    if workshop.pointed_note is some(note) { <Glow laid={workshop.built.track} note={note}/> }
+    if workshop.pointed_note is some(note) { <Glow laid={workshop.built.tuned} note={note}/> }
     <GrowingTrack/>
-    <Markers laid={workshop.built.track} notes={workshop.notes} shown={unveiling.notes_reached}/>
+    <Markers built={workshop.built} notes={workshop.notes} shown={unveiling.notes_reached}/>
     <Car/>
   </g>
 }
 
 view GrowingTrack() {
-  <Rails laid={workshop.built.track} places={unveiling.places}/>
+  <Rails laid={workshop.built.tuned} places={unveiling.places}/>
   if not unveiling.is_done and unveiling.places.last() is some(tip) {
     <circle class="spark" cx={on_screen(tip).x} cy={on_screen(tip).y} r="10"/>
   }

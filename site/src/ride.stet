@@ -11,12 +11,12 @@ import ./workshop
 pub var time: Size = 0
 pub var is_playing = not prefers_stillness()
 
-pub live route = Course(workshop.built.track)
-pub live schedule = Timetable(workshop.built.track)
-live pacing = Pace(workshop.built.track, @schedule)
+pub live route = Course(workshop.built.tuned)
+pub live schedule = Timetable(workshop.built.tuned)
+live pacing = Pace(workshop.built.tuned, @schedule)
 pub live motion = @schedule.motion_at(@time)
 pub live distance = @route.distance_of(@motion)
-pub live feeling = mood_at(workshop.built.track, @schedule, @time)
+pub live feeling = mood_at(workshop.built.tuned, @schedule, @time)
 pub live has_arrived = @time >= @schedule.duration()
 pub live is_moving = @is_playing and not @has_arrived
 

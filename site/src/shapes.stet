@@ -2,7 +2,7 @@
 // down.
 import ./meters { place_of }
 import ./sketch { Sketch }
-import ./track { Track }
+import ./tuning { Tuned }
 import ./vector { Vector }
 
 pub const width = 1200.0
@@ -28,7 +28,7 @@ pub fn path(places: [Vector]) -> Text { polyline(places.map(on_screen)) }
 pub fn sketch_path(drawing: Sketch) -> Text { path(drawing.dots.map(dot => dot.in_meters())) }
 
 // A path with a piece for each stretch of chain, given where each rail is in the picture.
-pub fn chain_path(laid: Track, spots: [Vector]) -> Text {
+pub fn chain_path(laid: Tuned, spots: [Vector]) -> Text {
   var pieces = ""
   for i in 1..spots.size {
     if not laid.rails[i].is_chained { continue }
@@ -40,7 +40,7 @@ pub fn chain_path(laid: Track, spots: [Vector]) -> Text {
 }
 
 // Posts from the ground to the highest track above them, with braces between neighbors.
-pub fn trestle_path(laid: Track) -> Text {
+pub fn trestle_path(laid: Tuned) -> Text {
   tops = post_heights(laid.points().map(place_of))
   var timber = ""
   for post, top in tops {

@@ -1,15 +1,15 @@
 // The coaster itself: its trestle, rails, chains and station.
 import ./meters { place_of }
 import ./shapes { ground, on_screen }
-import ./track { Track }
+import ./tuning { Tuned }
 import ./vector { Vector }
 
-pub view Trestle(laid: Track) {
+pub view Trestle(laid: Tuned) {
   <path class="trestle" d={shapes.trestle_path(laid)}/>
 }
 
 // Draws the track with its rails at these places.
-pub view Rails(laid: Track, places: List<Vector>) {
+pub view Rails(laid: Tuned, places: List<Vector>) {
   live spots = places.map(on_screen)
   live course = shapes.polyline(@spots)
   live chain = shapes.chain_path(laid, @spots)
@@ -21,7 +21,7 @@ pub view Rails(laid: Track, places: List<Vector>) {
   <path class="chain" d={@chain}/>
 }
 
-pub view Station(laid: Track) {
+pub view Station(laid: Tuned) {
   live spot = on_screen(place_of(laid.rails[0].point))
 
   <g class="station" transform="translate({shapes.pair(@spot)})">

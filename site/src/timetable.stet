@@ -1,7 +1,7 @@
 // When the car passes each rail. The ride just reads this off, so it goes the same way at any frame
 // rate, and no rounding can leave the car short of a crest.
 import ./energy { Point, crawl, speed }
-import ./track { Track }
+import ./tuning { Tuned }
 
 // The station gives its push over several rails, this much on each, and brakes in the same way.
 const station_grip = 2500
@@ -13,13 +13,13 @@ pub type Timetable { pub readonly times: List<Int>, pub readonly speeds: List<In
     every earlier in 0..later { @times[earlier] < @times[later] }
   }
 
-pub fn Timetable.new(laid: Track) -> Timetable {
+pub fn Timetable.new(laid: Tuned) -> Timetable {
   claim result.times.size == laid.rails.size and result.speeds.size == laid.rails.size
 
   // The car passes every rail at 1 m/s or more, and each corrected crest at under 4 km/h.
   claim every passing in result.speeds { passing >= 1000 }
-  claim every hill in laid.hills {
-    if hill.needed > 0 { result.speeds[hill.crest] <= 1111 }
+  claim every crest in laid.crests {
+    if crest.is_corrected() { result.speeds[crest.at] <= 1111 }
   }
 
   // It goes as fast as its energy allows, except while the station is pushing or braking it.
@@ -39,7 +39,7 @@ pub fn Timetable.new(laid: Track) -> Timetable {
   Timetable { times, speeds }
 }
 
-fn passing_speed(laid: Track, i: Size) -> Int {
+fn passing_speed(laid: Tuned, i: Size) -> Int {
   from_station = min(i, laid.rails.size - 1 - i)
   speed(min(laid.rails[i].spare, crawl + from_station * station_grip))
 }

@@ -1,6 +1,9 @@
+import ./track { Track }
+
 // Straight up to 8 m and down again, a meter at a time. The station's push would reach 9 m.
 fn tower() -> Timetable {
-  Timetable(Track(List.filled_by(17, i => Point { x: 0, height: min(i, 16 - i) * 1000 }), 0))
+  line = List.filled_by(17, i => Point { x: 0, height: min(i, 16 - i) * 1000 })
+  Timetable(Tuned(Track(line, 0)))
 }
 
 test "clear of the station, a car that's thrown straight up moves as a ball would" {

@@ -23,7 +23,7 @@ pub live notes_reached = workshop.notes.count(note => F64(note.at) <= @spark)
 pub live places = places_behind(@spark)
 
 fn places_behind(front: F64) -> List<Vector> {
-  (drawn, rails) = (workshop.built.drawn, workshop.built.track.rails)
+  (drawn, rails) = (workshop.built.drawn, workshop.built.tuned.rails)
   List.filled_by(front.ceil().to_int_clamped(1, drawn.size), i => {
     age = min((front - F64(i)) / F64(trail), 1.0)
     place_of(drawn[i]).toward(place_of(rails[i].point), age * age * (3.0 - 2.0 * age))
