@@ -2,6 +2,12 @@
 import ./hills { Hill }
 import ./track { Rail }
 
+// A brake is this many rails long, if there's room.
+const brake_rails = 7
+
+// The car coasts the last third of a braked climb, or this many millimeters of a tall one.
+const coasted = 3300
+
 // The top is the hill's highest rail, and the foot is the lowest one before it. The crest comes
 // after the top if the hill slopes down gently.
 pub data Climb { foot: Size, top: Size, rise: Int }
@@ -20,4 +26,14 @@ pub fn Climb.new(rails: [Rail], hill: Hill) -> Climb {
   }
 
   Climb { foot, top, rise: rails[top].point.height - rails[foot].point.height }
+}
+
+// The first and last rails of a brake. A short climb still leaves the car a rail or two to coast.
+pub fn Climb.place_for_brake(self, rails: [Rail]) -> (Size, Size) {
+  require @foot < @top < rails.size
+
+  level = rails[@top].point.height - min(coasted, @rise / 3)
+  var to: Int = @top - min(2, (@top - @foot) / 2)
+  while to > @foot + brake_rails and rails[to].point.height > level { to -= 1 }
+  (max(@foot, to - brake_rails), to)
 }

@@ -1,4 +1,5 @@
-// The track that's ridden, and how the car comes to take each of its hills.
+// Makes close calls of the hills that are too low. It starts from a track whose high hills have
+// been corrected, and gives the one that's ridden.
 import ./climb { Climb }
 import ./energy { Point, crawl }
 import ./hills { Hill }
@@ -7,25 +8,65 @@ import ./track { Rail, Track }
 // A hill that climbs less than this is too slight to be a close call.
 const least_climb = 1500
 
+// A brake runs from one rail to a later one, and takes `excess` off the car's energy on the way.
+pub data Brake { from: Size, to: Size, excess: Int }
+
 // A hill that's too high has a chain or a lowered crest.
-pub type Verdict = too_high | skipped | left
+pub type Verdict = too_high | skipped | left | braked(Brake)
 
 pub data Crest { at: Size, verdict: Verdict }
 
-pub fn Crest.is_corrected(self) -> Bool { @verdict is :too_high }
+pub fn Crest.is_corrected(self) -> Bool { @verdict is :too_high | :braked(_) }
 
 // It has a crest for each of the track's hills.
 pub type Tuned { pub readonly rails: List<Rail>, pub readonly crests: List<Crest> }
 
-pub fn Tuned.new(laid: Track) -> Tuned {
-  crests = laid.hills.map(hill => Crest { at: hill.crest, verdict: verdict_on(laid, hill) })
-  Tuned { rails: laid.rails, crests }
+// Unless it's on, this leaves the rails as they are.
+pub fn Tuned.new(laid: Track, is_on: Bool = false) -> Tuned {
+  var rails = laid.rails, crests = List<Crest>()
+  for hill in laid.hills {
+    verdict = if hill.needed > 0 {
+      Verdict.too_high
+    } else if is_skipped(laid, hill) {
+      :skipped
+    } else if is_on {
+      tune_hill(edit rails, laid, hill)
+    } else {
+      :left
+    }
+
+    crests.push(Crest { at: hill.crest, verdict })
+  }
+
+  Tuned { rails, crests }
 }
 
-fn verdict_on(laid: Track, hill: Hill) -> Verdict {
-  if hill.needed > 0 { return :too_high }
-  is_station = hill.crest == laid.rails.size - 1
-  if is_station or Climb(laid.rails, hill).rise < least_climb { :skipped } else { :left }
+fn is_skipped(laid: Track, hill: Hill) -> Bool {
+  hill.crest == laid.rails.size - 1 or Climb(laid.rails, hill).rise < least_climb
+}
+
+fn tune_hill(edit rails: List<Rail>, laid: Track, hill: Hill) -> Verdict {
+  excess = rails[hill.crest].spare - crawl
+  if excess == 0 or not can_coast_home(laid, hill.crest) { return :left }
+
+  (from, to) = Climb(laid.rails, hill).place_for_brake(laid.rails)
+  brake = Brake { from, to, excess }
+  apply_brake(edit rails, brake)
+  :braked(brake)
+}
+
+// Whether a car that crawled over this crest would never be slower, with no help from a chain.
+fn can_coast_home(laid: Track, crest: Size) -> Bool {
+  laid.rails[crest..].all(rail => not rail.is_chained and rail.spare >= laid.rails[crest].spare)
+}
+
+fn apply_brake(edit rails: List<Rail>, brake: Brake) {
+  grip = brake.excess.ceil_div(brake.to - brake.from)
+  var taken = 0
+  for i in brake.from + 1..rails.size {
+    taken = if i < brake.to { min(taken + grip, brake.excess) } else { brake.excess }
+    rails[i].spare -= taken
+  }
 }
 
 pub fn Tuned.points(self) -> List<Point> { @rails.map(rail => rail.point) }
