@@ -28,12 +28,19 @@ pub fn Climb.new(rails: [Rail], hill: Hill) -> Climb {
   Climb { foot, top, rise: rails[top].point.height - rails[foot].point.height }
 }
 
-// The first and last rails of a brake. A short climb still leaves the car a rail or two to coast.
+// The first and last rails of a brake. It's as long as it can be without crossing a wobble, and
+// even a short climb leaves the car a rail or two to coast.
 pub fn Climb.place_for_brake(self, rails: [Rail]) -> (Size, Size) {
   require @foot < @top < rails.size
 
   level = rails[@top].point.height - min(coasted, @rise / 3)
-  var to: Int = @top - min(2, (@top - @foot) / 2)
-  while to > @foot + brake_rails and rails[to].point.height > level { to -= 1 }
-  (max(@foot, to - brake_rails), to)
+  var best: (Size, Size) = (@foot, @foot + 1), best_fit = (0, 0), from = @foot
+  for to in @foot + 1..=@top - min(2, (@top - @foot) / 2) {
+    is_rising = rails[to].point.height > rails[to - 1].point.height
+    from = if is_rising { max(from, to - brake_rails) } else { to }
+    fit = (to - from, -(rails[to].point.height - level).abs())
+    if fit > best_fit { (best, best_fit) = ((from, to), fit) }
+  }
+
+  best
 }

@@ -23,7 +23,7 @@ pub type Coaster {
   }
 
 // The limit is the most that a hill may be lowered, in millimeters.
-pub fn Coaster.new(shape: Outline, limit: Size) -> Coaster {
+pub fn Coaster.new(shape: Outline, limit: Size, has_close_calls: Bool = false) -> Coaster {
   claim result.track.limit == limit
   claim result.drawn == shape.drawn and identical(result.joint, shape.joint)
   claim result.track.rails[0].point.height == shape.line[0].height
@@ -33,5 +33,10 @@ pub fn Coaster.new(shape: Outline, limit: Size) -> Coaster {
   claim result.track.has_only_chains_for(shape.line)
 
   laid = settled(shape, limit)
-  Coaster { drawn: shape.drawn, track: laid, tuned: Tuned(laid), joint: shape.joint }
+  Coaster {
+    drawn: shape.drawn,
+    track: laid,
+    tuned: Tuned(laid, is_on: has_close_calls),
+    joint: shape.joint,
+  }
 }

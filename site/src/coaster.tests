@@ -3,7 +3,7 @@ import ./link { Limit }
 import ./meters { lap_of, place_of, ring_of }
 import ./outline { Outline }
 import ./samples { Sample }
-import ./sketch { Dot, Sketch, shaky_loop, sketch_of }
+import ./sketch { Dot, Sketch, mountain_range, shaky_loop, sketch_of }
 import ./bends
 import ./vector
 
@@ -17,7 +17,7 @@ pub fn moved_by(moves: [Int]) -> Coaster {
 
 // Rolls a car along the track by Newton's laws, in floats, without any of the rules' own code.
 // Returns its speed at each rail in meters a second, or none if it stalls.
-fn rolled_speeds(laid: Track) -> List<F64>? {
+fn rolled_speeds(laid: Tuned) -> List<F64>? {
   var squared = 2.0 * 9.81 * F64(laid.rails[0].spare) / 1000.0
   var speeds: List<F64> = [squared.sqrt()]
   for i in 1..laid.rails.size {
@@ -25,6 +25,12 @@ fn rolled_speeds(laid: Track) -> List<F64>? {
     acceleration = -9.81 * (step.angle().sin() + step.angle().cos().abs() / 16.0)
     squared += 2.0 * acceleration * step.length()
     if laid.rails[i].is_chained { squared = 2.0 * 9.81 * F64(laid.rails[i].spare) / 1000.0 }
+    for crest in laid.crests {
+      if crest.verdict is :braked(brake) and brake.to == i {
+        squared -= 2.0 * 9.81 * F64(brake.excess) / 1000.0
+      }
+    }
+
     if squared <= 0.0 { return none }
     speeds.push(squared.sqrt())
   }
@@ -34,16 +40,26 @@ fn rolled_speeds(laid: Track) -> List<F64>? {
 
 test "a car that obeys Newton finishes any scribble" (dots: [Dot], limit: Limit) {
   if not Sketch(dots).is_big_enough() { return }
-  laid = Coaster(Outline(Sketch(dots)), limit * 1000).track
+  built = Coaster(Outline(Sketch(dots)), limit * 1000, has_close_calls: true)
+  expect_newton_to_finish(Tuned(built.track))
+  expect_newton_to_finish(built.tuned)
+}
+
+test "a car that obeys Newton crawls over raised and braked hills" (seed: u32, limit: Limit) {
+  shape = Outline(mountain_range(seed))
+  expect_newton_to_finish(Coaster(shape, limit * 1000, has_close_calls: true).tuned)
+}
+
+fn expect_newton_to_finish(laid: Tuned) {
   speeds = rolled_speeds(laid) else panic("the car stalled")
 
   // The rules round friction to whole millimeters, and so can be out by one at each turn back.
   xs = laid.rails.map(rail => rail.point.x)
   turns = List.filled_by(xs.size - 2, i => (xs[i] < xs[i + 1]) != (xs[i + 1] < xs[i + 2]))
   rounding = F64(2 + turns.count(is_turn => is_turn)) / 1000.0
-  for hill in laid.hills {
-    spare = speeds[hill.crest].powi(2) / (2.0 * 9.81)
-    if hill.needed > 0 { expect spare.is_near(0.06, rounding) }
+  for crest in laid.crests {
+    spare = speeds[crest.at].powi(2) / (2.0 * 9.81)
+    if crest.is_corrected() { expect spare.is_near(0.06, rounding) }
   }
 }
 

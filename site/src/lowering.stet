@@ -84,9 +84,9 @@ fn lively_drops(drafted: [Point], hills: [Hill], limit: Size, draft: [Int]) -> L
   least
 }
 
-// How much height each step of the line could lose. Steep, straight track has the most to give. A
-// tight bend has next to none, since squashing would make it harsh.
-fn gives(line: [Point]) -> List<F64> {
+// How much height each step of the line could lose or gain. Steep, straight track has the most to
+// give. A tight bend has next to none, since squashing would make it harsh.
+pub fn gives(line: [Point]) -> List<F64> {
   ring = ring_of(line)
   ease = List.filled_by(ring.size, i => max(0.05, 1.0 - rigid_radius / bends.radius_at(ring, i)))
   List.filled_by(ring.size, i => {

@@ -31,6 +31,17 @@ pub fn rough_shed(seed: u32) -> Sketch {
   Sketch([corner] + roof + [Dot { x: 1100, height: 60 }, corner])
 }
 
+// Peaks of any height in a row, with a run home underneath. Many of them are too low.
+pub fn mountain_range(seed: u32) -> Sketch {
+  var dice = random.new(seed)
+  count = 5 + Int(dice.below(12))
+  peaks = List.filled_by(count, i => {
+    Dot.nearest(60.0 + 1080.0 * F64(i) / F64(count), 150.0 + dice.float() * 480.0)
+  })
+
+  Sketch(peaks + [Dot { x: 1100, height: 50 }, Dot { x: 100, height: 50 }])
+}
+
 test "a pen outside the park follows its edge" {
   expect Dot.nearest(-50.0, 9000.0) == Dot { x: left, height: top }
   expect Dot.nearest(100.4, 99.6) == Dot { x: 100, height: 100 }

@@ -3,20 +3,24 @@
 import ./climb { Climb }
 import ./energy { Point, crawl }
 import ./hills { Hill }
+import ./raising { lifts_for }
 import ./track { Rail, Track }
 
 // A hill that climbs less than this is too slight to be a close call.
 const least_climb = 1500
 
+// No hill is raised above the part of the park that can be drawn on.
+const highest_top = 63_000
+
 // A brake runs from one rail to a later one, and takes `excess` off the car's energy on the way.
 pub data Brake { from: Size, to: Size, excess: Int }
 
 // A hill that's too high has a chain or a lowered crest.
-pub type Verdict = too_high | skipped | left | braked(Brake)
+pub type Verdict = too_high | skipped | left | raised | braked(Brake)
 
 pub data Crest { at: Size, verdict: Verdict }
 
-pub fn Crest.is_corrected(self) -> Bool { @verdict is :too_high | :braked(_) }
+pub fn Crest.is_corrected(self) -> Bool { @verdict is :too_high | :raised | :braked(_) }
 
 // It has a crest for each of the track's hills.
 pub type Tuned { pub readonly rails: List<Rail>, pub readonly crests: List<Crest> }
@@ -47,17 +51,41 @@ fn is_skipped(laid: Track, hill: Hill) -> Bool {
 
 fn tune_hill(edit rails: List<Rail>, laid: Track, hill: Hill) -> Verdict {
   excess = rails[hill.crest].spare - crawl
-  if excess == 0 or not can_coast_home(laid, hill.crest) { return :left }
+  if excess == 0 { return :left }
 
-  (from, to) = Climb(laid.rails, hill).place_for_brake(laid.rails)
+  way_up = Climb(laid.rails, hill)
+  if may_raise(laid, hill, way_up, excess)
+      and lifts_for(rails.map(rail => rail.point), hill, way_up, excess) is some(lifts) {
+    apply_lifts(edit rails, hill, lifts)
+    return :raised
+  }
+
+  if not can_coast_home(laid, hill.crest) { return :left }
+  (from, to) = way_up.place_for_brake(laid.rails)
   brake = Brake { from, to, excess }
   apply_brake(edit rails, brake)
   :braked(brake)
 }
 
+fn may_raise(laid: Track, hill: Hill, way_up: Climb, excess: Int) -> Bool {
+  // A gentle slope may end at its crest, where the next hill's chain may begin.
+  would_move_chain = hill.crest == hill.to and laid.rails[hill.to + 1].is_chained
+  excess <= min(laid.limit, way_up.rise)
+    and laid.rails[way_up.top].point.height + excess <= highest_top
+    and not would_move_chain
+}
+
 // Whether a car that crawled over this crest would never be slower, with no help from a chain.
 fn can_coast_home(laid: Track, crest: Size) -> Bool {
   laid.rails[crest..].all(rail => not rail.is_chained and rail.spare >= laid.rails[crest].spare)
+}
+
+// The car gets back on the way down what it pays on the way up, so no other hill is affected.
+fn apply_lifts(edit rails: List<Rail>, hill: Hill, lifts: [Int]) {
+  for i in hill.from + 1..=hill.to {
+    rails[i].point.height += lifts[i - hill.from]
+    rails[i].spare -= lifts[i - hill.from]
+  }
 }
 
 fn apply_brake(edit rails: List<Rail>, brake: Brake) {

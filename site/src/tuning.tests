@@ -1,3 +1,9 @@
+import ./coaster { Coaster }
+import ./link { Limit }
+import ./outline { Outline }
+import ./samples { doodle }
+import ./sketch { Dot, Sketch, mountain_range, rough_shed }
+
 // A track through these heights in millimeters, straight up and down, so that there's no friction.
 // Until it meets a chain, the car could crawl over 8,940 mm.
 fn shaft(heights: [Int], limit: Size = 0) -> Track {
@@ -49,9 +55,102 @@ test "a hill gets no brake if anything after it needs the speed" {
 test "a brake is several meters long, and the car coasts the last of the climb" {
   ramp = List.filled_by(30, i => (i + 1) * 1000)
   tuned = Tuned(shaft([40_000, 0] + ramp), is_on: true)
-  expect verdicts(tuned)[1] == :braked(Brake { from: 21, to: 28, excess: 10_000 })
-  expect spares(tuned)[21] == 21_060 and spares(tuned)[28..=32] == [4060, 3060, 2060, 1060, 60]
+  expect verdicts(tuned)[1] == :braked(Brake { from: 22, to: 29, excess: 10_000 })
+  expect spares(tuned)[22] == 20_060 and spares(tuned)[29..=32] == [3060, 2060, 1060, 60]
 
   short = Tuned(shaft(ramp[..4]), is_on: true)
   expect verdicts(short) == [:braked(Brake { from: 0, to: 2, excess: 4940 })]
+}
+
+fn is_raised(laid: Track, k: Int) -> Bool { verdicts(Tuned(laid, is_on: true))[k] == :raised }
+
+test "a hill is raised by no more than the limit or its own climb, and to no more than 63 m" {
+  expect is_raised(shaft([6940], limit: 2000), 0) and not is_raised(shaft([6940], limit: 1999), 0)
+  expect is_raised(shaft([4470], limit: 9000), 0) and not is_raised(shaft([4469], limit: 9000), 0)
+  expect is_raised(shaft([63_000, 0, 60_000], limit: 9000), 1)
+  expect not is_raised(shaft([63_001, 0, 60_000], limit: 9000), 1)
+}
+
+test "a raised hill costs the next one nothing, and a brake leaves less to raise" {
+  laid = shaft([6940, 0, 2940, 0, 1940], limit: 3000)
+  tuned = Tuned(laid, is_on: true)
+  expect tuned.points().map(point => point.height) == [0, 8940, 0, 2940, 0, 2940, 0]
+  expect spares(tuned) == [9000, 60, 9000, 60, 3000, 60, 3000]
+  expect Tuned(laid).rails == laid.rails
+}
+
+// A plain model of the ticket's rules, which follows the car from rail to rail. It leaves it to the
+// code whether a hill has a shape with no harsh bend. It returns how many had none.
+fn expect_to_match_model(laid: Track) -> Int {
+  tuned = Tuned(laid, is_on: true)
+  (line, last) = (laid.points(), laid.rails.size - 1)
+  var braked = 0, refused = 0, counted = 0, crawled = 0
+  for k, hill in laid.hills {
+    levels = line[hill.from..=hill.to].map(point => point.height)
+    top = levels[1..].max() else panic("the hill has no rails")
+    foot = levels[..=levels[1..].find(top) else 0].min() else panic("the hill has no foot")
+    excess = laid.rails[hill.crest].spare - braked - 60
+    var spare = 60, can_coast = true
+    for i in hill.crest..last {
+      spare -= energy.toll(line[i], line[i + 1])
+      if spare < 60 { can_coast = false }
+    }
+
+    is_skipped = hill.needed <= 0 and (top - foot < 1500 or hill.crest == last)
+    is_low = hill.needed <= 0 and not is_skipped and excess > 0
+    fits = is_low and excess <= laid.limit and excess <= top - foot and top + excess <= 63_000
+    verdict = tuned.crests[k].verdict
+    lift = if fits and verdict == :raised { excess } else { 0 }
+    if fits and lift == 0 { refused += 1 }
+    has_brake = is_low and lift == 0 and can_coast
+    expect (verdict == :raised, verdict is :braked(_)) == (lift > 0, has_brake)
+    if verdict is :braked(brake) {
+      expect brake.excess == excess
+      for i in brake.from..brake.to { expect line[i].height < line[i + 1].height }
+      expect hill.from <= brake.from and brake.to <= hill.from + (levels.find_last(top) else 0)
+      braked += excess
+    }
+
+    expect tuned.rails[hill.crest].point.height == line[hill.crest].height + lift
+    expect tuned.rails[hill.crest].spare == 60 + (if has_brake { 0 } else { excess - lift })
+    if not is_skipped { counted += 1 }
+    if not is_skipped and (not is_low or lift > 0 or has_brake) { crawled += 1 }
+  }
+
+  expect (tuned.close_calls(), tuned.hill_count()) == (crawled, counted)
+  refused
+}
+
+fn track_for(drawing: Sketch, limit: Limit) -> Track {
+  Coaster(Outline(drawing), limit * 1000).track
+}
+
+test "a scribble's low hills are treated as the model says" (dots: [Dot], limit: Limit) {
+  if Sketch(dots).is_big_enough() { _ = expect_to_match_model(track_for(Sketch(dots), limit)) }
+}
+
+test "hills, loops and roofs are treated as the model says" (seed: u32, limit: Limit) {
+  set_time_limit(120s)
+  for drawing in [mountain_range(seed), doodle(seed), rough_shed(seed)] {
+    _ = expect_to_match_model(track_for(drawing, limit))
+  }
+}
+
+// The model would let the code find every hill too harsh to raise.
+test "nearly every hill that has room is raised" {
+  set_time_limit(120s)
+  var raised = 0, refused = 0
+  for seed in 0..100 {
+    laid = track_for(mountain_range(u32(seed)), 20)
+    refused += expect_to_match_model(laid)
+    raised += verdicts(Tuned(laid, is_on: true)).count(verdict => verdict == :raised)
+  }
+
+  expect raised > 50 and refused * 20 < raised
+}
+
+test "a brake keeps clear of a wobble on the way up" {
+  dots = [(80, 66), (40, 53), (272, 40)].map(((x, height)) => Dot { x, height })
+  laid = track_for(Sketch(dots), 0)
+  expect verdicts(Tuned(laid, is_on: true))[0] == :braked(Brake { from: 0, to: 7, excess: 2817 })
 }

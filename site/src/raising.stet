@@ -1,0 +1,83 @@
+// Finds how far to lift each rail of a hill, so that it keeps its shape and no bend turns harsh.
+//
+// The hill goes up in one piece from its top to its crest, and its two slopes stretch to follow.
+import ./bends { harsh_radius, radius_at }
+import ./climb { Climb }
+import ./energy { Point }
+import ./hills { Hill }
+import ./lowering { gives }
+import ./meters { meters, ring_of }
+import ./vector { Vector }
+
+// After each try, the steps beside a pinched bend keep this share of their give.
+const stiffening = 0.7
+const most_tries = 200
+
+// Two rails in a row may be stretched to this many meters and still show how tight their bend is.
+const widest_span = 2.4
+
+// A bend that only moves may still measure this many meters tighter, since floats aren't exact.
+const noise = 0.000_001
+
+// Gives a lift for each rail from `hill.from` to `hill.to`, or none if every try pinches a bend.
+pub fn lifts_for(lap: [Point], hill: Hill, way_up: Climb, amount: Size) -> List<Int>? {
+  require hill.from <= way_up.foot < way_up.top <= hill.crest <= hill.to < lap.size
+
+  // Only the steps that go the way of their slope may stretch, so a wobble isn't made deeper.
+  var give = gives(lap)
+  for i in hill.from..hill.to {
+    rise = lap[i + 1].height - lap[i].height
+    if i < way_up.foot or (if i < hill.crest { rise < 0 } else { rise > 0 }) { give[i] = 0.0 }
+  }
+
+  ring = ring_of(lap)
+  for _ in 0..most_tries {
+    lifts = ramp(amount, give[hill.from..way_up.top])
+      + List.filled(hill.crest - way_up.top + 1, Int(amount))
+      + ramp(amount, give[hill.crest..hill.to].reversed()).reversed()
+    pinched = pinched_bends(ring, hill.from, lifts)
+    if pinched.is_empty() { return lifts }
+    for i in hill.from..hill.to {
+      if pinched.has(i) or pinched.has(i + 1) { give[i] *= stiffening }
+    }
+  }
+
+  none
+}
+
+// The lift at the start of each step up a slope. The steps share the amount by what each can give.
+fn ramp(amount: Size, give: [F64]) -> List<Int> {
+  total = give.sum()
+  var lifts = List<Int>(), lift = 0, passed = 0.0
+  for step in give {
+    lifts.push(lift)
+    passed += step
+    if passed > 0.0 {
+      lift = (F64(amount) * passed / total).round().to_int_clamped(0, amount)
+    }
+  }
+
+  lifts
+}
+
+// The rails whose bends would be made harsh, or harsher, by lifting those from `first` on.
+fn pinched_bends(ring: [Vector], first: Int, lifts: [Int]) -> List<Int> {
+  var pinched = List<Int>()
+  for rail in first..=first + lifts.size {
+    before = List.filled_by(3, i => ring[(rail - 1 + i).floor_mod(ring.size)])
+    after = List.filled_by(3, i => {
+      lift = lifts.get((rail - 1 + i - first).floor_mod(ring.size)) else 0
+      before[i] + Vector { y: meters(lift) }
+    })
+
+    // Long rails would make a sharp corner measure as a wide bend.
+    stretch = max(1.0, span(after) / max(widest_span, span(before)))
+    if radius_at(after, 1) / stretch < min(harsh_radius, radius_at(before, 1) - noise) {
+      pinched.push(rail)
+    }
+  }
+
+  pinched
+}
+
+fn span(bend: [Vector]) -> F64 { bend[0].distance(bend[1]) + bend[1].distance(bend[2]) }

@@ -1,0 +1,61 @@
+import ./coaster { Coaster }
+import ./link { Limit }
+import ./outline { Outline }
+import ./sketch { Dot, Sketch, mountain_range, sketch_of }
+import ./tuning { Verdict }
+
+fn tuned_coaster(drawing: Sketch, limit: Limit) -> Coaster {
+  Coaster(Outline(drawing), limit * 1000, has_close_calls: true)
+}
+
+fn expect_gentle_raising(built: Coaster) {
+  (before, after) = (ring_of(built.track.points()), ring_of(built.tuned.points()))
+  for i in 0..before.size {
+    expect radius_at(after, i) >= min(2.5, radius_at(before, i) - 0.0001)
+
+    // Each step slopes the way that it did, and no less steeply. But if a hill ends at its crest,
+    // the next one's first step has to start from higher up.
+    next = (i + 1) % before.size
+    (was, now) = (before[next].y - before[i].y, after[next].y - after[i].y)
+    ends_at_crest = built.track.hills.any(hill => hill.crest == i and hill.to == i)
+    if not ends_at_crest {
+      expect now.abs() >= was.abs() - 0.0001 and now.sign() == was.sign()
+    }
+  }
+}
+
+test "raising pinches no bend of a scribble, and keeps its slopes" (dots: [Dot], limit: Limit) {
+  if Sketch(dots).is_big_enough() { expect_gentle_raising(tuned_coaster(Sketch(dots), limit)) }
+}
+
+test "raising pinches no bend of a range of hills, and keeps its slopes" (seed: u32) {
+  expect_gentle_raising(tuned_coaster(mountain_range(seed), 20))
+}
+
+test "a spike is raised with its tip in one piece" {
+  spikes = [(20, 6), (10, 10), (20, 58), (40, 14), (55, each(38, 41, 44, 47)), (70, 10), (20, 6)]
+  built = tuned_coaster(sketch_of(spikes), 20)
+  crest = built.tuned.crests[1]
+  lifts = List.filled_by(5, i => {
+    built.tuned.rails[crest.at - 2 + i].point.height
+      - built.track.rails[crest.at - 2 + i].point.height
+  })
+
+  expect crest.verdict == :raised and lifts[2] > 5000
+  expect lifts.all(lift => lifts[2] - lift < 150)
+}
+
+test "a hill isn't raised if the dip after it would become a cliff" {
+  // The second hill is 12 m too low and climbs 30 m. The third needs the speed.
+  (dip, verdict) = each(((60, 40), Verdict.left), ((60, 25), Verdict.raised))
+  first = [(20, 6), (10, 10), (12, 58), (25, 58), (35, 14), (50, 44), (56, 44)]
+  drawing = sketch_of(first + [dip, (75, 54), (85, 54), (90, 10), (20, 6)])
+  expect tuned_coaster(drawing, 20).tuned.crests[1].verdict == verdict
+}
+
+test "a lap of one hill isn't pinched at the station, where both its slopes meet" {
+  dots = [(781, 40), (874, 160), (847, 81)].map(((x, height)) => Dot { x, height })
+  built = tuned_coaster(Sketch(dots), 2)
+  expect built.tuned.crests.map(crest => crest.verdict) == [:raised]
+  expect_gentle_raising(built)
+}
