@@ -3,9 +3,9 @@ import ./coaster { Coaster }
 import ./hills { Hill }
 import ./track { Track }
 
-pub type Kind = joined | rounded | chained | lowered
+pub type Kind = joined | rounded | chained | lowered | raised | braked
 
-// `at` is the rail where the alteration begins. For a lowered hill, it's the crest.
+// `at` is the rail where the alteration begins. For a lowered or raised hill, it's the crest.
 pub data Alteration { at: Size, kind: Kind }
 
 pub fn list(built: Coaster) -> List<Alteration> {
@@ -57,6 +57,8 @@ fn begins(built: Coaster, at: Size, kind: Kind) -> Bool {
     :rounded => begins_bend(built, at)
     :chained => begins_chain(built.track, at)
     :lowered => is_lowered_crest(built.track, at)
+    :raised => built.tuned.crests.any(crest => crest.at == at and crest.verdict == :raised)
+    :braked => built.tuned.brakes().any(brake => brake.from + 1 == at)
   }
 }
 
@@ -160,5 +162,10 @@ pub spec fn shows(built: Coaster, entry: Alteration) -> Bool {
     }
     :lowered => laid.rails[at].point.height < laid.line[at].height
       and any hill in laid.hills { hill.crest == at }
+    :raised => built.tuned.rails[at].point.height > laid.rails[at].point.height
+      and any hill in laid.hills { hill.crest == at }
+    :braked => any crest in built.tuned.crests {
+      crest.verdict is :braked(brake) and brake.from + 1 == at
+    }
   }
 }

@@ -40,3 +40,8 @@ pub fn Coaster.new(shape: Outline, limit: Size, has_close_calls: Bool = false) -
     joint: shape.joint,
   }
 }
+
+// How far the rail at this position was raised.
+pub fn Coaster.lift_at(self, i: Int) -> Int {
+  @tuned.rails[i].point.height - @track.rails[i].point.height
+}

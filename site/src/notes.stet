@@ -1,7 +1,7 @@
 // Puts each alteration into words, and finds the stretch of track that it covers.
 import ./alterations { Alteration, Kind, is_gap, is_rounded, is_unmoved }
 import ./coaster { Coaster }
-import ./energy { heights }
+import ./energy { Point, heights }
 import ./hills { Hill }
 import ./meters { meters, place_of }
 import ./stretches {
@@ -24,7 +24,8 @@ pub data Note {
 pub fn notes_for(built: Coaster) -> List<Note> {
   claim result.map(note => Alteration { at: note.at, kind: note.kind }) == alterations.list(built)
 
-  // No rail is moved, chained or lowered without being in the stretch of a note that says so.
+  // No rail is moved, chained, lowered, raised or braked without being in the stretch of a note
+  // that says so.
   claim every rail in 0..built.drawn.size {
     every kind: Kind {
       if is_changed(built, rail, kind) {
@@ -59,6 +60,8 @@ fn note_for(built: Coaster, entry: Alteration) -> Note {
     :rounded => bend_note(built, entry.at)
     :chained => chain_note(built.track, entry.at)
     :lowered => lowering_note(built.track, entry.at)
+    :raised => raising_note(built, entry.at)
+    :braked => brake_note(built, entry.at)
   }
 }
 
@@ -134,13 +137,30 @@ fn lowering_note(laid: Track, at: Size) -> Note {
   while to - 1 > at and laid.drop_at(to) == 0 and laid.drop_at(to - 1) == 0 { to -= 1 }
 
   title = "Hill lowered by {rounded_up(laid.drop_at(at))} m"
-  detail = "Its top is now {meters(top_of(laid, laid.hills[k])).to_fixed(1)} m up."
-  Note { kind: :lowered, at, title, detail, from, to }
+  Note { kind: :lowered, at, title, detail: new_top(laid.points(), laid.hills[k]), from, to }
+}
+
+fn raising_note(built: Coaster, at: Size) -> Note {
+  hill = built.track.hills[hill_at(built.track, at)]
+  var from: Int = hill.from, to: Int = hill.to
+  while from + 1 < at and built.lift_at(from + 1) == 0 { from += 1 }
+  while to - 1 > at and built.lift_at(to) == 0 and built.lift_at(to - 1) == 0 { to -= 1 }
+
+  title = "Hill raised by {rounded_up(built.lift_at(at))} m"
+  Note { kind: :raised, at, title, detail: new_top(built.tuned.points(), hill), from, to }
+}
+
+fn brake_note(built: Coaster, at: Size) -> Note {
+  :braked(brake) = built.tuned.crests[hill_at(built.track, at)].verdict
+    else panic("a brake is listed, but its hill has none")
+  detail = "The hill was {rounded_up(brake.excess)} m too low."
+  Note { kind: :braked, at, title: "Brake added", detail, from: brake.from, to: brake.to }
 }
 
 // The crest is where the car is slowest, which on a gentle slope down is well below the top.
-fn top_of(laid: Track, hill: Hill) -> Int {
-  heights(laid.points())[hill.from + 1..=hill.to].max() else panic("the hill has no rails")
+fn new_top(points: [Point], hill: Hill) -> Text {
+  top = heights(points[hill.from + 1..=hill.to]).max() else panic("the hill has no rails")
+  "Its top is now {meters(top).to_fixed(1)} m up."
 }
 
 fn hill_at(laid: Track, rail: Size) -> Int {
@@ -152,7 +172,7 @@ fn rounded_up(millimeters: Int) -> Text { (F64(millimeters.ceil_div(100)) / 10.0
 
 // The rail that a note's marker points at.
 pub fn Note.middle(self) -> Int {
-  if @kind == :lowered { @at } else { (@from + @to) / 2 }
+  if @kind is :lowered | :raised { @at } else { (@from + @to) / 2 }
 }
 
 // Whether a car that has just passed this rail is in the stretch, on a lap of this many rails.

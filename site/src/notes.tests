@@ -3,7 +3,7 @@ import ./energy { Point }
 import ./link { Limit }
 import ./outline { Outline }
 import ./samples { Sample }
-import ./sketch { Dot, Sketch, sketch_of }
+import ./sketch { Dot, Sketch, mountain_range, sketch_of }
 
 test "an amount is never rounded down to the limit, or to nothing" {
   expect [1, 10_000, 10_001].map(amount => rounded_up(amount)) == ["0.1", "10.0", "10.1"]
@@ -24,8 +24,14 @@ test "a valley that's lowered by itself belongs to the hills beside it" {
   expect lowering_note(laid, 1).to == 3 and lowering_note(laid, 5).from == 3
 }
 
+// The energy that a brake takes between this rail and the next.
+fn loss_after(built: Coaster, rail: Int) -> Int {
+  (here, next) = (built.tuned.rails[rail], built.tuned.rails[rail + 1])
+  here.spare - energy.toll(here.point, next.point) - next.spare
+}
+
 fn expect_all_covered(dots: [Dot], limit: Limit) {
-  built = Coaster(Outline(Sketch(dots)), limit * 1000)
+  built = Coaster(Outline(Sketch(dots)), limit * 1000, has_close_calls: true)
   notes = notes_for(built)
   lap = built.drawn.size - 1
   for rail in 0..lap {
@@ -34,6 +40,8 @@ fn expect_all_covered(dots: [Dot], limit: Limit) {
       .map(note => note.kind)
     if built.track.drop_at(rail) > 0 { expect kinds.has(:lowered) }
     if built.track.rails[rail].is_chained { expect kinds.has(:chained) }
+    if built.lift_at(rail) > 0 { expect kinds.has(:raised) }
+    if loss_after(built, rail) > 0 { expect kinds.has(:braked) }
     if built.track.line[rail] != built.drawn[rail] { expect kinds.has(:rounded) }
   }
 }
@@ -98,18 +106,50 @@ fn expect_exact_notes(built: Coaster) {
         expect laid.drop_at(note.from) > 0 or laid.drop_at(note.from + 1) > 0
         expect laid.drop_at(note.to) > 0 or laid.drop_at(note.to - 1) > 0
       }
+      :raised => {
+        [hill] = laid.hills.filter(hill => hill.crest == note.at) else panic("it isn't one crest")
+        levels = built.tuned.rails.map(rail => rail.point.height)
+        top = levels[hill.from + 1..=hill.to].max() else panic("the hill has no rails")
+        lift = levels[note.at] - laid.line[note.at].height
+        expect figure_in(note.title) <= meters(laid.limit)
+        expect 0.0 <= figure_in(note.title) - meters(lift) < 0.1
+        expect figure_in(note.detail).is_near(meters(top), 0.051)
+        expect hill.from <= note.from and note.to <= hill.to
+        expect built.lift_at(note.from + 1) > 0
+          and built.lift_at(note.to - 1) + built.lift_at(note.to) > 0
+      }
+      :braked => {
+        loss = List.filled_by(note.to - note.from, i => loss_after(built, note.from + i)).sum()
+        expect note.at == note.from + 1 and loss_after(built, note.from) > 0
+        expect 0.0 <= figure_in(note.detail) - meters(loss) < 0.1
+      }
     }
   }
 }
 
 test "each note's figures and ends are those of the track" (dots: [Dot], limit: Limit) {
   if Sketch(dots).is_big_enough() {
-    expect_exact_notes(Coaster(Outline(Sketch(dots)), limit * 1000))
+    expect_exact_notes(Coaster(Outline(Sketch(dots)), limit * 1000, has_close_calls: true))
   }
 }
 
 test "the samples' notes have the track's figures and ends" {
-  expect_exact_notes(Coaster(Outline(each(Sample.all).drawing()), each(0, 10_000, 20_000)))
+  shape = Outline(each(Sample.all).drawing())
+  expect_exact_notes(Coaster(shape, each(0, 10_000, 20_000), has_close_calls: true))
+}
+
+test "the switch adds a note for each raise or brake, and changes no other" (
+  seed: u32,
+  limit: Limit,
+) {
+  shape = Outline(mountain_range(seed))
+  built = Coaster(shape, limit * 1000, has_close_calls: true)
+  notes = notes_for(built)
+  expect notes.filter(note => note.kind is not (:raised | :braked))
+    == notes_for(Coaster(shape, limit * 1000))
+  expect notes.count(note => note.kind is :chained | :lowered | :raised | :braked)
+    == built.tuned.crests.count(crest => crest.is_corrected())
+  expect_exact_notes(built)
 }
 
 test "the list says so when a drawing's legs are cut off to close it" {

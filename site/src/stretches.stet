@@ -2,6 +2,7 @@
 import ./alterations { Alteration, Kind, has_no_gap, is_gap, is_unmoved, shows }
 import ./coaster { Coaster }
 import ./track { Track }
+import ./tuning { Tuned, is_slowed }
 
 pub spec fn is_changed(built: Coaster, rail: Int, kind: Kind) -> Bool {
   0 <= rail < built.drawn.size and match kind {
@@ -9,6 +10,8 @@ pub spec fn is_changed(built: Coaster, rail: Int, kind: Kind) -> Bool {
     :rounded => rail < built.drawn.size - 1 and is_moved(built, rail)
     :chained => built.track.rails[rail].is_chained
     :lowered => built.track.rails[rail].point.height < built.track.line[rail].height
+    :raised => built.tuned.rails[rail].point.height > built.track.rails[rail].point.height
+    :braked => rail > 0 and is_slowed(built.tuned.rails[rail - 1], built.tuned.rails[rail])
   }
 }
 
@@ -18,6 +21,8 @@ pub spec fn is_part_of(built: Coaster, rail: Int, entry: Alteration) -> Bool {
     :rounded => is_in_bend(built, rail, entry.at)
     :chained => is_on_climb(built.track, rail, entry.at)
     :lowered => is_below_crest(built.track, rail, entry.at)
+    :raised => is_on_hill(built.track, rail, entry.at)
+    :braked => is_in_brake(built.tuned, rail, entry.at)
   }
 }
 
@@ -39,6 +44,16 @@ pub spec fn is_on_climb(laid: Track, rail: Int, at: Int) -> Bool {
 
 pub spec fn is_below_crest(laid: Track, rail: Int, at: Int) -> Bool {
   any k, hill in laid.hills { hill.crest == at and goes_with(laid, rail, k) }
+}
+
+pub spec fn is_on_hill(laid: Track, rail: Int, at: Int) -> Bool {
+  any hill in laid.hills { hill.crest == at and hill.from < rail <= hill.to }
+}
+
+pub spec fn is_in_brake(tuned: Tuned, rail: Int, at: Int) -> Bool {
+  any crest in tuned.crests {
+    crest.verdict is :braked(brake) and brake.from + 1 == at and at <= rail <= brake.to
+  }
 }
 
 // A hill answers for its own rails, and for the near side of a neighbor that isn't lowered itself.

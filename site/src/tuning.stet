@@ -1,7 +1,7 @@
 // Makes close calls of the hills that are too low. It starts from a track whose high hills have
 // been corrected, and gives the one that's ridden.
 import ./climb { Climb }
-import ./energy { Point, crawl }
+import ./energy { Point, crawl, toll }
 import ./hills { Hill }
 import ./raising { lifts_for }
 import ./track { Rail, Track }
@@ -24,6 +24,11 @@ pub fn Crest.is_corrected(self) -> Bool { @verdict is :too_high | :raised | :bra
 
 // It has a crest for each of the track's hills.
 pub type Tuned { pub readonly rails: List<Rail>, pub readonly crests: List<Crest> }
+
+// Whether the car has lost more than the climb and friction account for.
+pub spec fn is_slowed(before: Rail, rail: Rail) -> Bool {
+  rail.spare < before.spare - toll(before.point, rail.point)
+}
 
 // Unless it's on, this leaves the rails as they are.
 pub fn Tuned.new(laid: Track, is_on: Bool = false) -> Tuned {
@@ -98,6 +103,10 @@ fn apply_brake(edit rails: List<Rail>, brake: Brake) {
 }
 
 pub fn Tuned.points(self) -> List<Point> { @rails.map(rail => rail.point) }
+
+pub fn Tuned.brakes(self) -> List<Brake> {
+  @crests.filter_map(crest => if crest.verdict is :braked(brake) { some(brake) } else { none })
+}
 
 pub fn Tuned.hill_count(self) -> Int { @crests.count(crest => crest.verdict != :skipped) }
 
