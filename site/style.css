@@ -17,6 +17,8 @@
 .lowered { --kind: #1769b5; --on-kind: white }
 .rounded { --kind: #14795a; --on-kind: white }
 .chained { --kind: var(--gold); --on-kind: var(--ink) }
+.raised { --kind: #b8237d; --on-kind: white }
+.braked { --kind: #22c9dd; --on-kind: var(--ink) }
 .joined { --kind: #7b4bc4; --on-kind: white }
 
 html, body { background: light-dark(#fdf6e9, #14110d) }

@@ -37,7 +37,7 @@ aside { display: flex; flex-direction: column; contain: size }
 .close-calls { padding: 0.75rem 1rem 0 }
 .close-calls p { margin: 0; font-size: 0.8125rem }
 
-.limit { display: grid; gap: 0.25rem; padding: 0.875rem 1rem }
+.limit { display: grid; gap: 0.25rem; padding: 0.375rem 1rem 0.75rem }
 .limit input { width: 100% }
 .setting { display: flex; align-items: baseline; justify-content: space-between }
 .setting strong { font: 700 1.375rem var(--font-heading) }

@@ -99,6 +99,15 @@ view CloseCalls() {
   tuned = workshop.built.tuned
 
   <div class="close-calls">
+    <label>
+      <input
+        type="checkbox"
+        role="switch"
+        checked={workshop.has_close_calls}
+        on.change={workshop.set_close_calls(checked)}
+      />
+      "Make every hill a close call"
+    </label>
     <p class="muted" role="status">
       "Close calls: {tuned.close_calls()} of {tuned.hill_count().with_noun("hill", "hills")}"
     </p>
@@ -108,7 +117,13 @@ view CloseCalls() {
 view LimitSlider() {
   <div class="limit">
     <div class="setting">
-      <label for="limit">"Lower a hill by at most"</label>
+      <label for="limit">
+        if workshop.has_close_calls {
+          "Raise or lower a hill by at most"
+        } else {
+          "Lower a hill by at most"
+        }
+      </label>
       <strong>"{workshop.limit} m"</strong>
     </div>
     <input
@@ -120,7 +135,11 @@ view LimitSlider() {
       on.input={workshop.set_limit(value)}
     />
     <small class="muted">
-      "A hill that needs more keeps its height, and gets a chain. "
+      if workshop.has_close_calls {
+        "A hill that needs more gets a chain, or a brake if it's too low and the car can spare the speed. "
+      } else {
+        "A hill that needs more keeps its height, and gets a chain. "
+      }
       "Rounding a sharp top may take off a few meters more."
     </small>
   </div>

@@ -1,5 +1,5 @@
 import test_tabs { css, open_tab }
-import ./reading { spots_of, top_of }
+import ./reading { spots_of, switch, top_of }
 
 with test_tabs
 
@@ -12,7 +12,7 @@ test "the first screen has a lowered track, a chain, and the original behind the
 
 test "with a limit of nothing, every hill keeps its height" {
   tab = open_tab("/")
-  tab.type("Lower a hill by at most", "0")
+  tab.type("Raise or lower a hill by at most", "0")
   expect tab.texts(css(".setting strong")) == ["0 m"]
   expect top_of(tab, ".rail").is_near(52.1, 0.2)
 }
@@ -71,4 +71,13 @@ test "the count is of the crests that are taken at a crawl, and leaves out a flo
     ("CgJYAIIBkACMAZAA0gJYANwDIAC-AyAAjAJYAII", "0 of 1 hill"),
   )
   expect open_tab("/#{code}").is_visible("Close calls: {count}")
+}
+
+test "the slider speaks of raising and brakes only while the switch is on" {
+  tab = open_tab("/")
+  expect tab.texts(css(".setting label")) == ["Raise or lower a hill by at most"]
+  expect tab.texts(css(".limit small"))[0].contains("brake")
+  tab.click(switch)
+  expect tab.texts(css(".setting label")) == ["Lower a hill by at most"]
+  expect not tab.texts(css(".limit small"))[0].contains("brake")
 }

@@ -1,5 +1,8 @@
 import test_tabs { BrowserTab, css, open_tab }
-import ./reading { car_spot, draw, spot_in, spots_of, top_of, twin_peaks }
+import ./reading {
+  car_spot, draw, falling_hills, open_with_close_calls, speed_shown, spot_in, spots_of, switch,
+  tally, top_of, twin_peaks,
+}
 import ./vector { Vector }
 
 with test_tabs
@@ -20,13 +23,13 @@ test "moving the limit trades lowering for chains" {
   set_time_limit(120s)
   tab = open_tab("/")
   draw(tab, twin_peaks)
-  tab.type("Lower a hill by at most", "6")
+  tab.type("Raise or lower a hill by at most", "6")
   expect tab.texts(css(".detail"))
     == ["The hill was 17.6 m too high.", "The hill was 6.6 m too high."]
 
   // Without the first chain, the second hill is too high by both amounts. Halving the first hill
   // also pinches two of its corners.
-  tab.type("Lower a hill by at most", "18")
+  tab.type("Raise or lower a hill by at most", "18")
   expect tab.texts(css("ol strong"))
     == ["Harsh bend rounded", "Harsh bend rounded", "Hill lowered by 17.6 m", "Lifting chain added"]
   expect tab.is_visible("The hill was 24.1 m too high.")
@@ -35,6 +38,7 @@ test "moving the limit trades lowering for chains" {
 test "a gentle loop needs no changes, and the page says so" {
   set_time_limit(120s)
   tab = open_tab("/")
+  tab.click(switch)
   draw(tab, [
     (50, 10), (80, 10), (83, 11), (85, 13), (86, 16), (85, 19), (83, 21), (80, 22), (70, 22),
     (22, 21), (18, 20), (16, 18), (15, 16), (15, 15), (16, 13), (18, 11), (22, 10), (50, 10),
@@ -87,6 +91,7 @@ fn marker_spot(tab: BrowserTab, number: Int) -> Vector {
 test "an open box lists its four corners and its gap, in the order that the car meets them" {
   set_time_limit(120s)
   tab = open_tab("/")
+  tab.click(switch)
   draw(tab, [(40, 20), (10, 20), (10, 10), (110, 10), (110, 20), (70, 20)])
   bend = "Harsh bend rounded"
   expect tab.texts(css("ol strong")) == [bend, bend, "Ends joined", bend, bend]
@@ -129,10 +134,94 @@ test "two bends that become one are listed where the first began, and light up t
 test "two unmoved points still part the Dinosaur's closest bends" {
   tab = open_tab("/")
   tab.click("Dinosaur")
+  tab.click(switch)
   expect tab.count(css("ol li")) == 18
 }
 
 test "a small ring with only lone unmoved points is one bend" {
   tab = open_tab("/#BQBmASMAXwD9AIgAXQ")
   expect tab.count(css("li.rounded")) == 1
+}
+
+fn low_hills(tab: BrowserTab) -> List<Text> {
+  tab.texts(css(".raised strong, .raised .detail, .braked .detail"))
+}
+
+// The speed shown at a place, to the meter.
+fn speed_at(tab: BrowserTab, meters: Int) -> Int {
+  tab.type("Meters along the track", "{meters}")
+  speed_shown(tab)
+}
+
+test "the Dinosaur's tail is raised, and the hump between its legs gets a brake" {
+  set_time_limit(120s)
+  tab = open_tab("/")
+  expect tab.is_checked(switch)
+  tab.click("Dinosaur")
+  expect tally(tab) == (20, "Close calls: 6 of 6 hills")
+  expect tab.texts(css(".raised strong, .braked strong, .braked .detail"))
+    == ["Hill raised by 1.2 m", "Brake added", "The hill was 25.9 m too low."]
+  tab.click(switch)
+  expect tally(tab) == (18, "Close calls: 4 of 6 hills")
+}
+
+test "the other samples are the same with the switch on or off" {
+  set_time_limit(120s)
+  tab = open_tab("/")
+  tab.click(each("Loops", "Cat", "Heart"))
+  tab.click("Pause")
+  shown = (tab.texts(css("ol li")), tally(tab), spots_of(tab, ".rail"))
+  tab.click(switch)
+  expect not tab.is_checked(switch)
+  expect (tab.texts(css("ol li")), tally(tab), spots_of(tab, ".rail")) == shown
+}
+
+test "moving the limit trades raising for brakes" {
+  set_time_limit(120s)
+  tab = open_with_close_calls(falling_hills)
+  limit = each(8, 7, 0)
+  tab.type("Raise or lower a hill by at most", "{limit}")
+  expect low_hills(tab) == match limit {
+    8 => ["Hill raised by 7.7 m", "Its top is now 52.4 m up.", "The hill was 12.5 m too low."]
+    7 => ["The hill was 7.7 m too low.", "Hill raised by 4.8 m", "Its top is now 42.4 m up."]
+    else => ["The hill was 7.7 m too low.", "The hill was 4.8 m too low."]
+  }
+
+  expect tally(tab) == (10, "Close calls: 3 of 3 hills")
+  expect tab.texts(css(".chained .detail")) == ["The hill was 28.6 m too high."]
+}
+
+test "a low hill between two tall ones is left alone, until the limit lets it be raised" {
+  set_time_limit(120s)
+  tab = open_with_close_calls("CgDIADwAPABQALQCRAFoAIwCHAGQAtAAjAOYAkQETAB4AlgAUADIADw")
+  for limit in ["10", "14"] {
+    tab.type("Raise or lower a hill by at most", limit)
+    expect tally(tab) == (9, "Close calls: 2 of 3 hills") and low_hills(tab).is_empty()
+    expect tab.texts(css(".lowered strong")) == ["Hill lowered by 4.5 m"]
+
+    // The low hill's rounded top begins at 131 m.
+    expect List.filled_by(6, i => speed_at(tab, 131 + i)).min() == 62
+  }
+
+  tab.type("Raise or lower a hill by at most", "15")
+  expect tally(tab) == (10, "Close calls: 3 of 3 hills")
+  expect tab.texts(css(".raised strong, .lowered strong"))
+    == ["Hill raised by 14.9 m", "Hill lowered by 4.5 m"]
+}
+
+test "a bump gets no brake if the car would then stop on the floor home" {
+  tab = open_with_close_calls("CgBkADwAPABQALQCRAGQAHgD6AEsBHQAUAQkAEYD1ABuA4QARgBkADw")
+  expect low_hills(tab) == ["The hill was 20.4 m too low."]
+  expect tally(tab) == (8, "Close calls: 2 of 3 hills") and speed_at(tab, 203) == 66
+}
+
+test "a hill gets a brake if its top would pass 63 m, or it climbs less than it needs" {
+  set_time_limit(120s)
+  low_box = open_with_close_calls("CgJYAIIBkACMAZAA0gJYANwDIAC-AyAAjAJYAII")
+  expect low_box.texts(css(".raised strong, .braked strong")) == ["Hill raised by 2.4 m"]
+  expect low_box.is_visible("Close calls: 1 of 1 hill")
+  high_box = open_with_close_calls("CgJYAhIBkAIcAZACYgJYAmwDIAJOAyACHAJYAhI")
+  expect low_hills(high_box) == ["The hill was 2.4 m too low."]
+  short = open_with_close_calls("CgDIADwAPABQALQCRAFUAZACHAHMAtABVARMAHgCWABQAMgAPA")
+  expect low_hills(short) == ["The hill was 7.1 m too low."]
 }

@@ -1,5 +1,5 @@
 // Helpers with which the page tests draw, and read the picture back.
-import test_tabs { BrowserTab, css, role, wait }
+import test_tabs { BrowserTab, css, open_tab, role, wait }
 import ./vector { Vector }
 
 // Reads "x,y" in the picture's units.
@@ -66,4 +66,21 @@ fn seat_spot(tab: BrowserTab, selector: Str) -> Vector {
 
 pub fn speed_shown(tab: BrowserTab) -> Int {
   tab.texts(css(".speed strong"))[0].to_int() else panic("the speed isn't a number")
+}
+
+pub const switch = "Make every hill a close call"
+
+// Three hills, each lower than the last, with a limit of 8 m.
+pub const falling_hills = "CADIADwAPABQALQCRAFoAIwCHAHgAtAAjAOYAZAETAB4AlgAUADIADw"
+
+// Opens a link from before there was a switch, and turns it on.
+pub fn open_with_close_calls(code: Str) -> BrowserTab {
+  tab = open_tab("/#{code}")
+  tab.click(switch)
+  tab
+}
+
+// How many entries the list has, and what's said beside the switch.
+pub fn tally(tab: BrowserTab) -> (Int, Text) {
+  (tab.count(css("ol li")), tab.texts(css(".close-calls p"))[0])
 }

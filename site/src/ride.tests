@@ -1,6 +1,9 @@
 import test_tabs { BrowserTab, becomes_true, css, open_blank_tab, open_tab, wait }
 import ./link { Design }
-import ./reading { car_spot, draw, speed_shown, spots_of, start_drawing, twin_peaks }
+import ./reading {
+  car_spot, draw, falling_hills, open_with_close_calls, speed_shown, spots_of, start_drawing,
+  twin_peaks,
+}
 import ./samples { Sample }
 import ./sketch { rough_shed }
 
@@ -11,7 +14,7 @@ test "the car crawls over each corrected crest, and comes home to the station" {
   tab = open_tab("/")
   tab.set_frame_rate(10)
   tab.click(each(Sample.all).label)
-  for _ in 0..tab.count(css("li.lowered, li.chained")) {
+  for _ in 0..tab.count(css("li.lowered, li.chained, li.raised, li.braked")) {
     expect becomes_true(20s, () => tab.texts(css(".bubble")) == ["Come on…"])
     expect becomes_true(2s, () => tab.texts(css(".bubble")) == ["Phew!"])
 
@@ -55,7 +58,7 @@ test "changing the limit in the middle of a ride starts it over" {
   set_time_limit(120s)
   tab = open_tab("/")
   wait(5s)
-  tab.type("Lower a hill by at most", "3")
+  tab.type("Raise or lower a hill by at most", "3")
   expect tab.texts(css(".traveled"))[0].starts_with("0 of")
   ride_to_the_end(tab)
 }
@@ -209,4 +212,50 @@ test "no crawl takes more than 8 s to watch, after a chain or on a lowered hill"
   }
 
   expect 3s <= longest <= 8500ms
+}
+
+test "the car takes three falling hills at a crawl, whether they're raised or braked" {
+  set_time_limit(120s)
+  tab = open_with_close_calls(falling_hills)
+  tab.set_frame_rate(10)
+  tab.type("Raise or lower a hill by at most", each("8", "7", "0"))
+  for _ in 0..3 {
+    expect becomes_true(20s, () => tab.texts(css(".bubble")) == ["Come on…"])
+    expect becomes_true(2s, () => tab.texts(css(".bubble")) == ["Phew!"])
+
+    // It crossed at 4 km/h, and has had up to a tenth of a second to speed up.
+    expect 4 <= speed_shown(tab) <= 5
+  }
+}
+
+// Its second hill has a long roof that slopes down a little more than friction needs.
+const low_shed = "CgDIADwAPABQAIwCRADwAHgBQAEsBGAA-QRgAFAAyAA8"
+
+test "with the switch off, the low shed takes 19.7 s and is never hurried" {
+  set_time_limit(120s)
+  tab = launch(low_shed)
+  expect not becomes_true(19_500ms, () => is_fast_forward(tab) or tab.is_visible("Ride again"))
+  wait(500ms)
+  expect tab.is_visible("Ride again")
+}
+
+test "a braked crest keeps its pace and worries the passengers, and the creep after it is hurried" {
+  set_time_limit(120s)
+  tab = open_with_close_calls(low_shed)
+  tab.set_frame_rate(10)
+  expect tab.texts(css(".braked .detail")) == ["The hill was 24.0 m too low."]
+
+  // What's shown in each tenth of a second from the launch.
+  var shouts = List<Text>(), hurried = List<Bool>()
+  while tab.texts(css("button.primary")) != ["Ride again"] {
+    shouts.push(tab.texts(css(".bubble")).join(""))
+    hurried.push(is_fast_forward(tab))
+    wait(100ms)
+  }
+
+  last_worry = shouts.find_last("Come on…") else panic("nobody is worried")
+  expect shouts.chunks_by(shout => shout).count(run => run[0] == "Phew!") == 2
+  expect shouts[last_worry + 1] == "Phew!" and 260 <= shouts.size <= 300
+  expect not hurried[last_worry - 14..=last_worry + 14].has(true)
+  expect hurried[last_worry..].has(true)
 }

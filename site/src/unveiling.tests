@@ -27,7 +27,7 @@ test "using a control in the middle never leaves half a track" {
     0 => tab.click("Pause")
     1 => tab.click(css("li.lowered button"))
     2 => tab.type("Meters along the track", "150")
-    else => tab.type("Lower a hill by at most", "2")
+    else => tab.type("Raise or lower a hill by at most", "2")
   }
 
   rail = spots_of(tab, ".rail")

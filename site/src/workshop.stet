@@ -1,4 +1,4 @@
-// The drawing, the limit, and the coaster that follows from them. They're kept in the page's
+// The drawing, its settings, and the coaster that follows from them. They're kept in the page's
 // address too, so that they outlast a reload and can be sent to a friend.
 import browser
 import router
@@ -13,24 +13,28 @@ import ./samples { Sample }
 import ./sketch { Sketch }
 
 // What an address with no link in it shows.
-fn first_design() -> Design { Design { drawing: Sample.loops.drawing(), limit: 10 } }
+fn first_design() -> Design {
+  Design { drawing: Sample.loops.drawing(), limit: 10, has_close_calls: true }
+}
 
 pub var drawing = first_design().drawing
 pub var limit: Limit = first_design().limit
+pub var has_close_calls = first_design().has_close_calls
 
 var history = undo.History<Sketch>.new()
 pub live can_undo = @history.can_undo()
 pub live can_redo = @history.can_redo()
 
 live shape = Outline(@drawing)
-pub live built = Coaster(@shape, @limit * 1000)
+pub live built = Coaster(@shape, @limit * 1000, has_close_calls: @has_close_calls)
 pub live notes = notes_for(@built)
 
 // The position in the list of the note that the pointer or the focus is on.
 var pointed: Int? = none
 pub live pointed_note: Note? = @notes.get(@pointed else -1)
 
-live code = link.encode(Design { drawing: @drawing, limit: @limit })
+live code =
+  link.encode(Design { drawing: @drawing, limit: @limit, has_close_calls: @has_close_calls })
 
 pub fn point_at(position: Int?) { @pointed = position }
 
@@ -50,6 +54,12 @@ pub fn redo_drawing() {
 
 pub fn set_limit(meters: Limit) {
   @limit = meters
+  keep_in_address()
+  ride.restart()
+}
+
+pub fn set_close_calls(is_on: Bool) {
+  @has_close_calls = is_on
   keep_in_address()
   ride.restart()
 }
@@ -76,6 +86,7 @@ task follow_address {
   if found is some(design) {
     if link.encode(design) == @code { return }
     @limit = design.limit
+    @has_close_calls = design.has_close_calls
     build(design.drawing)
   } else {
     toasts.show("That link has no coaster in it. Part of it may be missing.", kind: :warning)

@@ -1,16 +1,16 @@
-import test_tabs { css, open_blank_tab, open_tab, wait }
-import ./reading { spot_in, spots_of }
+import test_tabs { css, open_blank_tab, open_tab, role, wait }
+import ./reading { falling_hills, spot_in, spots_of, switch, tally }
 
 with test_tabs
 
 test "a coaster and its limit outlast a reload" {
   tab = open_tab("/")
   tab.click("Cat")
-  tab.type("Lower a hill by at most", "4")
+  tab.type("Raise or lower a hill by at most", "4")
   cat = spots_of(tab, ".original")
   wait(400ms)
   tab.reload()
-  expect spots_of(tab, ".original") == cat and tab.value("Lower a hill by at most") == "4"
+  expect spots_of(tab, ".original") == cat and tab.value("Raise or lower a hill by at most") == "4"
 }
 
 test "a drawing outlasts a reload that comes straight after it" {
@@ -33,9 +33,17 @@ test "a drawing outlasts a reload after a damaged link" {
   expect spots_of(tab, ".original") == cat
 }
 
-type Step = surprise | limit | undo | redo | open_link | open_damaged_link | open_link_and_go_back
+type Step =
+  | surprise
+  | limit
+  | flip
+  | undo
+  | redo
+  | open_link
+  | open_damaged_link
+  | open_link_and_go_back
 
-test "whatever came before, a reload shows the same drawing and limit" {
+test "whatever came before, a reload shows the same drawing and settings" {
   set_time_limit(120s)
   steps = [each(Step.all), each(Step.all)]
   tab = open_tab("/")
@@ -43,7 +51,8 @@ test "whatever came before, a reload shows the same drawing and limit" {
   for i, step in steps {
     match step {
       :surprise => tab.click("Surprise me")
-      :limit => tab.type("Lower a hill by at most", "{i}")
+      :limit => tab.type(css("#limit"), "{i}")
+      :flip => tab.click(role(:switch))
       :undo => tab.press("ctrl+z")
       :redo => {
         tab.press("ctrl+z")
@@ -58,15 +67,17 @@ test "whatever came before, a reload shows the same drawing and limit" {
     }
   }
 
-  shown = (spots_of(tab, ".original"), tab.value("Lower a hill by at most"))
+  shown = (spots_of(tab, ".original"), tab.value(css("#limit")), tab.is_checked(role(:switch)))
   tab.reload()
-  expect (spots_of(tab, ".original"), tab.value("Lower a hill by at most")) == shown
+  expect (spots_of(tab, ".original"), tab.value(css("#limit")), tab.is_checked(role(:switch)))
+    == shown
 }
 
 test "a friend who opens the link sees the same coaster" {
+  set_time_limit(120s)
   tab = open_tab("/")
   tab.click("Dinosaur")
-  tab.type("Lower a hill by at most", "3")
+  tab.type("Raise or lower a hill by at most", "3")
   tab.click("Copy link")
   expect tab.is_visible("Link copied. Send it to a friend!")
   (_, some(fragment)) = (tab.copied() else "").cut('#') else panic("the link has no fragment")
@@ -126,4 +137,43 @@ test "a link whose track once dipped below the station has the station at the bo
 
   // The picture's y points down.
   expect rail.size > 50 and rail.all(spot => spot.y <= rail[0].y)
+}
+
+test "the switch works by keyboard, goes with the link, and outlasts Undo and a reload" {
+  set_time_limit(120s)
+  tab = open_tab("/#{falling_hills}")
+  tab.set_frame_rate(4)
+  expect not tab.is_checked(switch) and tally(tab) == (8, "Close calls: 1 of 3 hills")
+  wait(5s)
+  expect not tab.texts(css(".traveled"))[0].starts_with("0 of")
+  tab.press_in(switch, "space")
+  expect tab.is_checked(switch) and tab.texts(css(".traveled"))[0].starts_with("0 of")
+  entries = tab.texts(css("ol li"))
+  expect entries.size == 10
+
+  tab.click("Copy link")
+  (_, some(fragment)) = (tab.copied() else "").cut('#') else panic("the link has no fragment")
+  friend = open_tab("/#{fragment}", browser: "friend")
+  expect friend.is_checked(switch) and friend.texts(css("ol li")) == entries
+
+  tab.click("Cat")
+  tab.click("Undo")
+  expect tab.is_checked(switch) and tab.texts(css("ol li")) == entries
+  tab.click(switch)
+  tab.reload()
+  expect not tab.is_checked(switch) and tab.count(css("ol li")) == 8
+}
+
+test "Undo and Redo leave the switch as it is, and an address with no link turns it on" {
+  set_time_limit(120s)
+  tab = open_tab("/")
+  tab.click("Cat")
+  tab.click(switch)
+  for step in ["Undo", "Redo", "Heart"] {
+    tab.click(step)
+    expect not tab.is_checked(switch)
+  }
+
+  tab.visit("/")
+  expect tab.is_checked(switch)
 }
