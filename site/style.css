@@ -11,6 +11,7 @@
   --cream: #fff8e7;
   --rail: #d23b3b;
   --gold: #ffc22e;
+  --ice: #22c9dd;
 }
 
 /* Each kind of alteration has one color, on the track and in the list. */
@@ -18,7 +19,7 @@
 .rounded { --kind: #14795a; --on-kind: white }
 .chained { --kind: var(--gold); --on-kind: var(--ink) }
 .raised { --kind: #b8237d; --on-kind: white }
-.braked { --kind: #22c9dd; --on-kind: var(--ink) }
+.braked { --kind: var(--ice); --on-kind: var(--ink) }
 .joined { --kind: #7b4bc4; --on-kind: white }
 
 html, body { background: light-dark(#fdf6e9, #14110d) }

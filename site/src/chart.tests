@@ -1,5 +1,7 @@
 import test_tabs { BrowserTab, css, open_tab, wait }
-import ./reading { car_spot, draw, speed_shown, spots_of, twin_peaks }
+import ./reading {
+  car_spot, draw, falling_hills, open_with_close_calls, speed_shown, spots_of, twin_peaks,
+}
 
 with test_tabs
 
@@ -49,4 +51,17 @@ test "the cursor is as far across the chart as the car is round the lap" {
   tab.type("Meters along the track", "290")
   (plot, cursor) = (tab.bounding_box(css(".plot")), tab.bounding_box(css(".cursor")))
   expect ((cursor.x - plot.x) / plot.width).is_near(290.0 / 387.0, 0.005)
+}
+
+test "the chart shows a raised hill meeting the car's reach, and a brake bringing that down" {
+  tab = open_with_close_calls(falling_hills)
+  (drawn, track, reach) =
+    (heights(tab, ".drawn-profile"), heights(tab, ".track-profile"), heights(tab, ".reach-profile"))
+  second = 120 + (track[120..180].find_max_by(height => height) else panic("there's no hill"))
+  expect track[second].is_near(52.4, 0.06) and drawn[second] < 48.0
+  expect reach[second].is_near(track[second], 0.11)
+
+  // Friction takes less than a decimeter a rail, and the brake takes 12.4 m.
+  falls = List.filled_by(reach.size - 1, i => reach[i] - reach[i + 1]).filter(fall => fall > 0.5)
+  expect falls.size == 7 and falls.sum().is_near(12.4 + 0.3, 0.15)
 }

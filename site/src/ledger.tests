@@ -225,3 +225,37 @@ test "a hill gets a brake if its top would pass 63 m, or it climbs less than it 
   short = open_with_close_calls("CgDIADwAPABQALQCRAFUAZACHAHMAtABVARMAHgCWABQAMgAPA")
   expect low_hills(short) == ["The hill was 7.1 m too low."]
 }
+
+test "a raised hill has an arrow that points up, however little it was raised" {
+  set_time_limit(120s)
+  tab = open_tab("/")
+  tab.click("Dinosaur")
+  tab.click("Pause")
+  arrow = tab.attribute(css(".raised .arrow"), "d") else panic("there's no arrow")
+  [tail, tip, ..] = arrow[1..].words().list() else panic("the arrow has no tip")
+
+  // The picture's y points down.
+  tip_y = tip[1..].to_float() else panic("the tip isn't a number")
+  expect spot_in(tail).y - tip_y > 20.0 and arrow.ends_with(" l7,-9 l7,9")
+  expect spots_of(tab, ".rail")
+    .any(spot => spot.distance(Vector { ..spot_in(tail), y: tip_y - 10.0 }) < 0.2)
+}
+
+test "a brake and a raised hill are drawn where the list says, and light up" {
+  set_time_limit(120s)
+  tab = open_with_close_calls(falling_hills)
+  tab.click("Pause")
+  expect tab.texts(css(".marker.raised text, .marker.braked text")) == ["6", "8"]
+
+  // The third hill climbs from (72, 14) to (92, 40).
+  brake = spots_of(tab, ".park .brake")
+  expect brake.size == 8 and brake.all(spot => 800.0 < spot.x < 890.0 and 320.0 < spot.y < 430.0)
+  tab.focus(css("li.braked button"))
+  expect spots_of(tab, ".glow") == brake
+  tab.focus(css("li.raised button"))
+  expect top_of(tab, ".glow").is_near(52.4, 0.06)
+  expect spots_of(tab, ".glow").all(spot => 350.0 < spot.x < 730.0)
+
+  tab.click(switch)
+  expect spots_of(tab, ".park .brake").is_empty() and tab.count(css(".raised, .braked")) == 0
+}

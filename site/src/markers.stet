@@ -9,6 +9,9 @@ import ./vector { Vector }
 
 const radius = 15.0
 
+// An arrow under a raised crest starts at least this far below it.
+const least_arrow = 32.0
+
 // Only the first `shown` of them are drawn.
 pub view Markers(built: Coaster, notes: List<Note>, shown: Int) {
   live spots = built.tuned.points().map(point => on_screen(place_of(point)))
@@ -18,9 +21,7 @@ pub view Markers(built: Coaster, notes: List<Note>, shown: Int) {
     if i >= shown { continue }
     center = @centers[i]
     <g class="marker {note.kind.name}">
-      if note.kind == :lowered {
-        <Arrow from={on_screen(place_of(built.track.line[note.at]))} to={@spots[note.at]}/>
-      }
+      if arrow_for(built, note) is some((from, to)) { <Arrow from={from} to={to}/> }
       <circle
         cx={center.x}
         cy={center.y}
@@ -31,10 +32,27 @@ pub view Markers(built: Coaster, notes: List<Note>, shown: Int) {
   }
 }
 
-// Points from where a crest was to where it is, if there's room.
+// From where a crest was to where it is.
+fn arrow_for(built: Coaster, note: Note) -> (Vector, Vector)? {
+  from = on_screen(place_of(built.track.line[note.at]))
+  to = on_screen(place_of(built.tuned.rails[note.at].point))
+  match note.kind {
+    :lowered => (from, to)
+    :raised => (Vector { ..from, y: max(from.y, to.y + least_arrow) }, to)
+    else => none
+  }
+}
+
+// It points up or down, if there's room.
 view Arrow(from: Vector, to: Vector) {
-  if to.y - from.y < 20.0 { return }
-  <path class="arrow" d="M{pair(from)} V{to.y - 10.0} m-7,-9 l7,9 l7,-9"/>
+  if (to.y - from.y).abs() < 20.0 { return }
+
+  way = (to.y - from.y).sign()
+
+  <path
+    class="arrow"
+    d="M{pair(from)} V{to.y - 10.0 * way} m-7,{-9.0 * way} l7,{9.0 * way} l7,{-9.0 * way}"
+  />
 }
 
 // A glow behind the stretch of track that a note is about.
@@ -47,10 +65,9 @@ pub view Glow(laid: Tuned, note: Note) {
 
 // Spots along all the arrows, for the markers to keep clear of.
 fn arrow_spots(built: Coaster, notes: [Note]) -> List<Vector> {
-  notes.filter(note => note.kind == :lowered).flat_map(note => {
-    (from, to) = (place_of(built.track.line[note.at]), place_of(built.tuned.rails[note.at].point))
-    List.filled_by(6, step => on_screen(from.toward(to, F64(step) / 6.0)))
-  })
+  notes
+    .filter_map(note => arrow_for(built, note))
+    .flat_map(((from, to)) => { List.filled_by(6, step => from.toward(to, F64(step) / 6.0)) })
 }
 
 // Puts each marker beside its rail, on the side that's clearest of obstacles and of other markers.

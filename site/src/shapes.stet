@@ -39,6 +39,18 @@ pub fn chain_path(laid: Tuned, spots: [Vector]) -> Text {
   pieces
 }
 
+// A path with a piece for each brake, as far as the spots go.
+pub fn brake_path(laid: Tuned, spots: [Vector]) -> Text {
+  var pieces = ""
+  for brake in laid.brakes() {
+    if brake.from < spots.size {
+      pieces += polyline(spots[brake.from..=min(brake.to, spots.size - 1)])
+    }
+  }
+
+  pieces
+}
+
 // Posts from the ground to the highest track above them, with braces between neighbors.
 pub fn trestle_path(laid: Tuned) -> Text {
   tops = post_heights(laid.points().map(place_of))

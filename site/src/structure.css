@@ -7,6 +7,10 @@ path { fill: none; stroke-linejoin: round }
 .chain-bed { stroke: var(--ink); stroke-width: 12; stroke-linecap: round }
 .chain { stroke: var(--gold); stroke-width: 6.5; stroke-linecap: round; stroke-dasharray: 4 9 }
 
+/* A chain runs along the rail, and a brake's pads clamp it from both sides. */
+.brake-bed { stroke: var(--ink); stroke-width: 28; stroke-linecap: butt }
+.brake { stroke: var(--ice); stroke-width: 23; stroke-linecap: butt }
+
 .posts { stroke: #7a5a44; stroke-width: 3.5 }
 .platform { fill: #7a5a44 }
 .flag { fill: var(--gold) }

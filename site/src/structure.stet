@@ -1,4 +1,4 @@
-// The coaster itself: its trestle, rails, chains and station.
+// The coaster itself: its trestle, rails, chains, brakes and station.
 import ./meters { place_of }
 import ./shapes { ground, on_screen }
 import ./tuning { Tuned }
@@ -13,8 +13,11 @@ pub view Rails(laid: Tuned, places: List<Vector>) {
   live spots = places.map(on_screen)
   live course = shapes.polyline(@spots)
   live chain = shapes.chain_path(laid, @spots)
+  live brake = shapes.brake_path(laid, @spots)
 
   <path class="ties" d={@course}/>
+  <path class="brake-bed" d={@brake}/>
+  <path class="brake" d={@brake}/>
   <path class="rail" d={@course}/>
   <path class="shine" d={@course}/>
   <path class="chain-bed" d={@chain}/>

@@ -1,5 +1,5 @@
-import test_tabs { css, open_tab, wait }
-import ./reading { speed_shown, spots_of }
+import test_tabs { BrowserTab, css, open_tab, wait }
+import ./reading { falling_hills, open_with_close_calls, speed_shown, spots_of }
 
 with test_tabs
 
@@ -32,4 +32,25 @@ test "using a control in the middle never leaves half a track" {
 
   rail = spots_of(tab, ".rail")
   expect rail.size > 150 and rail.first() == rail.last()
+}
+
+test "a hill goes up, and a brake appears, only once the spark has come to it" {
+  set_time_limit(120s)
+  tab = open_with_close_calls(falling_hills)
+  tab.set_frame_rate(10)
+  tab.click("Cat")
+  tab.click("Undo")
+
+  // The spark is at about 155 m, just past the second crest, which was drawn 47 m up.
+  wait(1s)
+  expect second_top(tab) < 49.0 and spots_of(tab, ".park .brake").is_empty()
+  expect tab.count(css(".marker.braked")) == 0
+  wait(800ms)
+  expect second_top(tab).is_near(52.4, 0.06) and spots_of(tab, ".park .brake").size == 8
+  expect tab.count(css(".marker.raised, .marker.braked")) == 2 and tab.count(css(".spark")) == 1
+}
+
+fn second_top(tab: BrowserTab) -> F64 {
+  spots = spots_of(tab, ".rail").filter(spot => spot.x > 400.0)
+  68.0 - (spots.map(spot => spot.y).min() else panic("the spark isn't there yet")) / 10.0
 }
