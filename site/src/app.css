@@ -31,8 +31,10 @@ hgroup p { margin: 0 }
   background: var(--card);
 }
 
-/* The panel takes its height from the stage beside it, so that a long list scrolls. */
-aside { display: flex; flex-direction: column; contain: size }
+/* The panel takes its height from the stage beside it, so that a long list scrolls. Beside a small
+   stage, it keeps room for a few entries. */
+aside { display: flex; flex-direction: column; min-height: 33rem; contain: size }
+.stage { align-self: start }
 
 .close-calls { padding: 0.75rem 1rem 0 }
 .close-calls p { margin: 0; font-size: 0.8125rem }
@@ -46,5 +48,5 @@ aside { display: flex; flex-direction: column; contain: size }
   main { grid-template-columns: minmax(0, 1fr); padding: 0.75rem 0.5rem }
   h1 { font-size: 1.5rem }
   .group { display: contents }
-  aside { max-height: 38rem; contain: none }
+  aside { min-height: 0; max-height: 42rem; contain: none }
 }

@@ -1,5 +1,5 @@
-import test_tabs { css, open_tab }
-import ./reading { spots_of, switch, top_of }
+import test_tabs { BrowserTab, becomes_true, css, open_blank_tab, open_tab }
+import ./reading { falling_hills, speed_shown, spots_of, switch, top_of }
 
 with test_tabs
 
@@ -80,4 +80,50 @@ test "the slider speaks of raising and brakes only while the switch is on" {
   tab.click(switch)
   expect tab.texts(css(".setting label")) == ["Lower a hill by at most"]
   expect not tab.texts(css(".limit small"))[0].contains("brake")
+}
+
+test "on a phone the switch fits, and a lit marker can be read" {
+  set_time_limit(120s)
+  tab = open_blank_tab()
+  tab.add_touch_screen()
+  tab.resize(390, 800)
+  tab.visit("/")
+  tab.set_frame_rate(10)
+  tab.tap("Dinosaur")
+  expect not tab.overflows_horizontally(css("html"))
+  for part in [css(".close-calls label"), css(".close-calls p")] {
+    box = tab.bounding_box(part)
+    expect box.x >= 0.0 and box.x + box.width <= 390.0 and not tab.overflows_horizontally(part)
+  }
+
+  // The second tap doesn't move the focus.
+  for _ in 0..2 {
+    tab.tap(css("li.braked button"))
+    expect speed_shown(tab) > 80 and tab.count(css(".marker.braked.lit")) == 1
+    expect becomes_true(2s, () => tab.count(css("li.braked [aria-current]")) == 1)
+    expect becomes_true(3s, () => speed_shown(tab) < 10)
+    expect is_readable(tab, ".marker.braked") and not is_readable(tab, ".marker.raised")
+  }
+}
+
+// A line of text is no more than 1.4 times as tall as the size that it's set in.
+fn is_readable(tab: BrowserTab, marker: Str) -> Bool {
+  tab.bounding_box(css("{marker} text")).height >= 14.0
+}
+
+test "a marker is lit while the car is in its stretch, and stays inside a phone's park" {
+  set_time_limit(120s)
+  tab = open_tab("/#{falling_hills}")
+  tab.resize(390, 800)
+  expect tab.count(css(".lit")) == 0
+  tab.type("Meters along the track", "14")
+  expect tab.texts(css(".lit text")) == ["1"] and tab.texts(css(".marker text")).last() == "1"
+  expect is_readable(tab, ".lit")
+  expect tab.bounding_box(css(".lit circle")).x >= tab.bounding_box(css(".park")).x - 1.5
+}
+
+test "in a narrow window, the switch leaves the list room for two entries" {
+  tab = open_tab("/")
+  tab.resize(910, 800)
+  expect tab.bounding_box(css("ol")).height >= 2.0 * tab.bounding_box(css("li:first-child")).height
 }

@@ -3,10 +3,13 @@ import ./ride
 import ./unveiling
 import ./workshop
 
-pub view Ledger() {
-  live rail = ride.motion.rail
-  live lap = workshop.built.drawn.size - 1
+// A finger stops pointing as it lifts, and a tap doesn't always move the focus.
+fn watch(position: Int, rail: Size) {
+  workshop.point_at(position)
+  ride.watch(rail)
+}
 
+pub view Ledger() {
   <section aria-labelledby="ledger-title">
     <h2 id="ledger-title">
       {workshop.notes.size.with_noun("change", "changes")}
@@ -20,8 +23,8 @@ pub view Ledger() {
         <li class={note.kind.name} class.unreached={i >= unveiling.notes_reached}>
           <button
             class="plain"
-            aria-current={if note.covers(@rail, @lap) { "step" } else { none }}
-            on.click={ride.watch(note.at)}
+            aria-current={if ride.passing.has(i) { "step" } else { none }}
+            on.click={watch(i, note.at)}
             on.pointerenter={workshop.point_at(i)}
             on.pointerleave={workshop.point_at(none)}
             on.focus={workshop.point_at(i)}

@@ -9,18 +9,26 @@ import ./vector { Vector }
 
 const radius = 15.0
 
+// The most that markers.css enlarges a lit marker to.
+const lit_radius = 36.0
+
 // An arrow under a raised crest starts at least this far below it.
 const least_arrow = 32.0
 
-// Only the first `shown` of them are drawn.
-pub view Markers(built: Coaster, notes: List<Note>, shown: Int) {
+// Only the first `shown` of them are drawn. Those that are lit go on top, the last one uppermost.
+pub view Markers(built: Coaster, notes: List<Note>, shown: Int, lit: List<Int>) {
   live spots = built.tuned.points().map(point => on_screen(place_of(point)))
   live centers = placed(notes, @spots, @spots + arrow_spots(built, notes))
+  live order = List.filled_by(shown, i => i).sorted_by(i => lit.find_last(i) else -1)
 
-  for i, note in notes key i {
-    if i >= shown { continue }
-    center = @centers[i]
-    <g class="marker {note.kind.name}">
+  for i in @order {
+    (note, center) = (notes[i], @centers[i])
+    shift = lit_center(center, target_of(note, @spots)) - center
+    <g
+      class="marker {note.kind.name}"
+      class.lit={lit.has(i)}
+      style.--shift="{shift.x}px {shift.y}px"
+    >
       if arrow_for(built, note) is some((from, to)) { <Arrow from={from} to={to}/> }
       <circle
         cx={center.x}
@@ -74,11 +82,11 @@ fn arrow_spots(built: Coaster, notes: [Note]) -> List<Vector> {
 fn placed(notes: [Note], spots: [Vector], obstacles: [Vector]) -> List<Vector> {
   var centers = List<Vector>()
   for note in notes {
-    target = spots[note.middle() % (spots.size - 1)]
+    target = target_of(note, spots)
     taken = obstacles.filter(spot => spot.distance(target) < 80.0)
     choices = List.filled_by(24, i => {
       angle = F64(i) * tau / 24.0
-      in_frame(target + Vector { x: angle.cos(), y: -angle.sin() } * 36.0)
+      in_frame(target + Vector { x: angle.cos(), y: -angle.sin() } * 36.0, radius)
     })
 
     clearest = choices.max_by(choice => clearance(choice, taken, centers))
@@ -88,6 +96,13 @@ fn placed(notes: [Note], spots: [Vector], obstacles: [Vector]) -> List<Vector> {
   centers
 }
 
+fn target_of(note: Note, spots: [Vector]) -> Vector { spots[note.middle() % (spots.size - 1)] }
+
+// An enlarged marker stands back from its rail, so that the car doesn't hide it.
+fn lit_center(center: Vector, target: Vector) -> Vector {
+  in_frame(center + (center - target).unit() * lit_radius, lit_radius)
+}
+
 fn clearance(center: Vector, taken: [Vector], markers: [Vector]) -> F64 {
   var least = F64.infinity()
   for spot in taken { least = min(least, center.distance(spot)) }
@@ -95,9 +110,9 @@ fn clearance(center: Vector, taken: [Vector], markers: [Vector]) -> F64 {
   least
 }
 
-fn in_frame(center: Vector) -> Vector {
+fn in_frame(center: Vector, room: F64) -> Vector {
   Vector {
-    x: center.x.clamp(radius, shapes.width - radius),
-    y: center.y.clamp(radius, shapes.ground - radius),
+    x: center.x.clamp(room, shapes.width - room),
+    y: center.y.clamp(room, shapes.ground - room),
   }
 }

@@ -44,6 +44,8 @@ pub view Park() {
 }
 
 view Attraction() {
+  live lit = if workshop.pointed is some(i) { ride.passing + [i] } else { ride.passing }
+
   <g class="attraction">
     <g class="supports" class.unbuilt={not unveiling.is_done}>
       <Trestle laid={workshop.built.tuned}/>
@@ -52,7 +54,12 @@ view Attraction() {
     <path class="original" d={shapes.sketch_path(workshop.drawing)}/>
     if workshop.pointed_note is some(note) { <Glow laid={workshop.built.tuned} note={note}/> }
     <GrowingTrack/>
-    <Markers built={workshop.built} notes={workshop.notes} shown={unveiling.notes_reached}/>
+    <Markers
+      built={workshop.built}
+      notes={workshop.notes}
+      shown={unveiling.notes_reached}
+      lit={@lit}
+    />
     <Car/>
   </g>
 }

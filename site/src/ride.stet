@@ -17,6 +17,12 @@ live pacing = Pace(workshop.built.tuned, @schedule)
 pub live motion = @schedule.motion_at(@time)
 pub live distance = @route.distance_of(@motion)
 pub live feeling = mood_at(workshop.built.tuned, @schedule, @time)
+
+// The positions in the list of the notes whose stretches the car is in.
+pub live passing = List.filled_by(workshop.notes.size, i => i).filter(i => {
+  workshop.notes[i].covers(@motion.rail, workshop.built.drawn.size - 1)
+})
+
 pub live has_arrived = @time >= @schedule.duration()
 pub live is_moving = @is_playing and not @has_arrived
 

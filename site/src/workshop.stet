@@ -30,7 +30,7 @@ pub live built = Coaster(@shape, @limit * 1000, has_close_calls: @has_close_call
 pub live notes = notes_for(@built)
 
 // The position in the list of the note that the pointer or the focus is on.
-var pointed: Int? = none
+pub var pointed: Int? = none
 pub live pointed_note: Note? = @notes.get(@pointed else -1)
 
 live code =
