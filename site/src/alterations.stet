@@ -57,8 +57,8 @@ fn begins(built: Coaster, at: Size, kind: Kind) -> Bool {
     :rounded => begins_bend(built, at)
     :chained => begins_chain(built.track, at)
     :lowered => is_lowered_crest(built.track, at)
-    :raised => built.tuned.crests.any(crest => crest.at == at and crest.verdict == :raised)
-    :braked => built.tuned.brakes().any(brake => brake.from + 1 == at)
+    :raised => is_raised_crest(built, at)
+    :braked => begins_brake(built, at)
   }
 }
 
@@ -119,6 +119,17 @@ fn is_first_chained(laid: Track, hill: Hill, at: Size) -> Bool {
 
 fn is_lowered_crest(laid: Track, at: Size) -> Bool {
   laid.hills.any(hill => hill.crest == at and hill.fix(laid.limit) == :lower)
+}
+
+fn is_raised_crest(built: Coaster, at: Size) -> Bool {
+  proved require at < built.drawn.size
+  claim result == shows(built, Alteration { at, kind: :raised })
+
+  built.tuned.crests.any(crest => crest.at == at and crest.verdict == :raised)
+}
+
+fn begins_brake(built: Coaster, at: Size) -> Bool {
+  built.tuned.crests.any(crest => crest.verdict is :braked(brake) and brake.from + 1 == at)
 }
 
 spec fn comes_before(a: Alteration, b: Alteration) -> Bool {

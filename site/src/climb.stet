@@ -14,6 +14,15 @@ pub data Climb { foot: Size, top: Size, rise: Int }
 
 pub fn Climb.new(rails: [Rail], hill: Hill) -> Climb {
   require hill.from < hill.crest < rails.size
+  claim hill.from <= result.foot < result.top <= hill.crest
+  claim result.rise == rails[result.top].point.height - rails[result.foot].point.height
+  claim every i in hill.from + 1..=hill.crest {
+    rails[i].point.height <= rails[result.top].point.height
+  }
+
+  claim every i in hill.from..result.top {
+    rails[i].point.height >= rails[result.foot].point.height
+  }
 
   var top: Size = hill.from + 1
   for i in hill.from + 1..=hill.crest {
@@ -32,6 +41,7 @@ pub fn Climb.new(rails: [Rail], hill: Hill) -> Climb {
 // even a short climb leaves the car a rail or two to coast.
 pub fn Climb.place_for_brake(self, rails: [Rail]) -> (Size, Size) {
   require @foot < @top < rails.size
+  claim @foot <= result.0 < result.1 <= @top
 
   level = rails[@top].point.height - min(coasted, @rise / 3)
   var best: (Size, Size) = (@foot, @foot + 1), best_fit = (0, 0), from = @foot

@@ -22,12 +22,21 @@ pub type Coaster {
       and -7000 <= @drawn[i].height - rail.point.height <= 7000 + @track.limit
   }
 
-// The limit is the most that a hill may be lowered, in millimeters.
+  claim @tuned.is_made_from(@track)
+  claim every i, rail in @tuned.rails {
+    (rail.point.x - @drawn[i].x).abs() <= 7000
+      and (@drawn[i].height - rail.point.height).abs() <= 7000 + @track.limit
+  }
+
+// The limit is the most that a hill may be lowered or raised, in millimeters.
 pub fn Coaster.new(shape: Outline, limit: Size, has_close_calls: Bool = false) -> Coaster {
-  claim result.track.limit == limit
+  claim result.track.limit == limit and result.tuned.is_on == has_close_calls
   claim result.drawn == shape.drawn and identical(result.joint, shape.joint)
   claim result.track.rails[0].point.height == shape.line[0].height
   claim terminates
+
+  // The switch has no say in the rounding, the chains or the lowering.
+  claim identical(result.track, settled(shape, limit))
 
   // A chain is judged by the outline, so nothing that's done to the track later can cause one.
   claim result.track.has_only_chains_for(shape.line)

@@ -5,8 +5,8 @@ import ./energy { Point, heights }
 import ./hills { Hill }
 import ./meters { meters, place_of }
 import ./stretches {
-  every_change_has_entry, has_entry, is_below_crest, is_changed, is_in_bend, is_on_climb,
-  is_part_of,
+  every_change_has_entry, has_entry, is_below_crest, is_changed, is_in_bend, is_in_brake,
+  is_on_climb, is_on_hill, is_part_of,
 }
 import ./track { Track }
 
@@ -141,6 +141,12 @@ fn lowering_note(laid: Track, at: Size) -> Note {
 }
 
 fn raising_note(built: Coaster, at: Size) -> Note {
+  claim every rail in 0..built.drawn.size {
+    if built.lift_at(rail) > 0 and is_on_hill(built.track, rail, at) {
+      result.from <= rail <= result.to
+    }
+  }
+
   hill = built.track.hills[hill_at(built.track, at)]
   var from: Int = hill.from, to: Int = hill.to
   while from + 1 < at and built.lift_at(from + 1) == 0 { from += 1 }
@@ -151,6 +157,10 @@ fn raising_note(built: Coaster, at: Size) -> Note {
 }
 
 fn brake_note(built: Coaster, at: Size) -> Note {
+  claim every rail in 0..built.drawn.size {
+    if is_in_brake(built.tuned, rail, at) { result.from <= rail <= result.to }
+  }
+
   :braked(brake) = built.tuned.crests[hill_at(built.track, at)].verdict
     else panic("a brake is listed, but its hill has none")
   detail = "The hill was {rounded_up(brake.excess)} m too low."

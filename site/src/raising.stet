@@ -22,6 +22,7 @@ const noise = 0.000_001
 // Gives a lift for each rail from `hill.from` to `hill.to`, or none if every try pinches a bend.
 pub fn lifts_for(lap: [Point], hill: Hill, way_up: Climb, amount: Size) -> List<Int>? {
   require hill.from <= way_up.foot < way_up.top <= hill.crest <= hill.to < lap.size
+  claim if result is some(lifts) { are_lifts_for(lifts, hill, amount) }
 
   // Only the steps that go the way of their slope may stretch, so a wobble isn't made deeper.
   var give = gives(lap)
@@ -45,8 +46,21 @@ pub fn lifts_for(lap: [Point], hill: Hill, way_up: Climb, amount: Size) -> List<
   none
 }
 
+// The crest goes up by the whole amount, and nothing by more. The hill's two ends stay where they
+// are, unless it ends at its crest.
+pub spec fn are_lifts_for(lifts: [Int], hill: Hill, amount: Int) -> Bool {
+  lifts.size == hill.to - hill.from + 1
+    and lifts[hill.crest - hill.from] == amount
+    and every lift in lifts { 0 <= lift <= amount }
+    and lifts[0] == 0
+    and (hill.crest == hill.to or lifts[lifts.size - 1] == 0)
+}
+
 // The lift at the start of each step up a slope. The steps share the amount by what each can give.
 fn ramp(amount: Size, give: [F64]) -> List<Int> {
+  claim result.size == give.size and every lift in result { 0 <= lift <= amount }
+  claim result.size == 0 or result[0] == 0
+
   total = give.sum()
   var lifts = List<Int>(), lift = 0, passed = 0.0
   for step in give {

@@ -2,7 +2,7 @@
 import ./alterations { Alteration, Kind, has_no_gap, is_gap, is_unmoved, shows }
 import ./coaster { Coaster }
 import ./track { Track }
-import ./tuning { Tuned, is_slowed }
+import ./tuning { Tuned, is_slowed, only_brakes_slow }
 
 pub spec fn is_changed(built: Coaster, rail: Int, kind: Kind) -> Bool {
   0 <= rail < built.drawn.size and match kind {
@@ -90,6 +90,7 @@ pub proof fn every_change_has_entry(built: Coaster, rail: Size, kind: Kind) {
 
   if kind == :chained { chain_has_entry(built, rail, rail) }
   if kind == :lowered { drop_has_entry(built, rail) }
+  if kind is :raised | :braked { low_hill_has_entry(built, rail, kind, 0) }
 }
 
 // This walks back from `at` to where the bend begins.
@@ -152,5 +153,25 @@ proof fn drop_has_entry(built: Coaster, rail: Size) {
     if not is_kept(laid, k) and goes_with(laid, rail, k) { has_entry(built, rail, :lowered) }
   } by {
     prove answers_for(built, rail, Alteration { at: hill.crest, kind: :lowered })
+  }
+}
+
+// This walks on from hill `k` to the one that the rail is on.
+proof fn low_hill_has_entry(built: Coaster, rail: Size, kind: Kind, k: Size) {
+  require kind is :raised | :braked and is_changed(built, rail, kind)
+  require k < built.track.hills.size and built.track.hills[k].from < rail
+  claim has_entry(built, rail, kind)
+  decreases built.track.hills.size - k
+
+  hill = built.track.hills[k]
+  if rail > hill.to {
+    low_hill_has_entry(built, rail, kind, k + 1)
+  } else if kind == :raised {
+    prove answers_for(built, rail, Alteration { at: hill.crest, kind })
+  } else {
+    only_brakes_slow(built.tuned, built.track, k, rail)
+    if built.tuned.crests[k].verdict is :braked(brake) {
+      prove answers_for(built, rail, Alteration { at: brake.from + 1, kind })
+    }
   }
 }

@@ -92,6 +92,28 @@ pub proof fn never_coasts_too_high(laid: Track, from: Size, to: Size) {
   if from < to { never_coasts_too_high(laid, from + 1, to) }
 }
 
+// On a hill that isn't too high, the car is slowest at the crest, and doesn't climb above it
+// afterward.
+pub proof fn is_slowest_at_crest(laid: Track, hill: Hill, at: Size) {
+  require laid.hills.has(hill) and hill.needed <= 0 and hill.from < at <= hill.to
+  claim laid.rails[at].spare >= laid.rails[hill.crest].spare
+  claim at <= hill.crest or laid.rails[at].point.height <= laid.rails[hill.crest].point.height
+
+  is_given_nothing(laid, min(at, hill.crest), max(at, hill.crest))
+}
+
+proof fn is_given_nothing(laid: Track, from: Size, to: Size) {
+  require from <= to < laid.rails.size
+  require every i in from + 1..=to { not laid.rails[i].is_chained }
+
+  spec (first, last) = (laid.rails[from], laid.rails[to])
+  claim last.point.height + last.spare <= first.point.height + first.spare
+  claim given(laid.rails[..=to], laid.line, efforts(laid.line))
+    == given(laid.rails[..=from], laid.line, efforts(laid.line))
+
+  if from < to { is_given_nothing(laid, from + 1, to) }
+}
+
 // No point is raised, moved sideways, lowered by more than the limit or sunk below the station.
 spec fn is_faithful(rails: [Rail], line: [Point], limit: Size) -> Bool {
   rails.size <= line.size and every i, rail in rails {
