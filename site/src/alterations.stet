@@ -67,6 +67,8 @@ pub fn is_rounded(built: Coaster, at: Int) -> Bool { built.track.line[at] != bui
 // It takes a gap, which is two unmoved points in a row, to part two bends. A bend that the station
 // stands on counts once, where the car enters it near the end of the lap.
 fn begins_bend(built: Coaster, at: Size) -> Bool {
+  claim result == shows(built, Alteration { at, kind: :rounded })
+
   if at >= built.drawn.size - 1 or not is_rounded(built, at) { return false }
   if at > 0 and is_rounded(built, at - 1) { return false }
   follows_gap(built, at) or start_of_endless_bend(built) == at
@@ -129,6 +131,8 @@ fn is_raised_crest(built: Coaster, at: Size) -> Bool {
 }
 
 fn begins_brake(built: Coaster, at: Size) -> Bool {
+  claim result == shows(built, Alteration { at, kind: :braked })
+
   built.tuned.crests.any(crest => crest.verdict is :braked(brake) and brake.from + 1 == at)
 }
 

@@ -15,14 +15,14 @@ pub type Coaster {
   pub readonly joint: Joint?,
 } where drawn.size == track.rails.size
   claim is_near(@track.line, @drawn) and @drawn[0] == @drawn[@drawn.size - 1]
+  claim @tuned.is_made_from(@track)
 
-  // Whatever a move counts as, the finished track can't stray from the drawing.
+  // Whatever a move counts as, neither track can stray from the drawing.
   claim every i, rail in @track.rails {
     (rail.point.x - @drawn[i].x).abs() <= 7000
       and -7000 <= @drawn[i].height - rail.point.height <= 7000 + @track.limit
   }
 
-  claim @tuned.is_made_from(@track)
   claim every i, rail in @tuned.rails {
     (rail.point.x - @drawn[i].x).abs() <= 7000
       and (@drawn[i].height - rail.point.height).abs() <= 7000 + @track.limit

@@ -50,6 +50,7 @@ pub type Tuned {
     every earlier in 0..later { @crests[earlier].at < @crests[later].at }
   }
 
+// Whether this is that track, with nothing done to it but what the rules for low hills call for.
 pub spec fn Tuned.is_made_from(self, laid: Track) -> Bool {
   keeps_to(@rails, laid)
     and (@is_on or @rails == laid.rails)
@@ -94,6 +95,8 @@ spec fn is_left_alone(rails: [Rail], laid: Track, from: Int, to: Int) -> Bool {
   }
 }
 
+// The rules for one hill. Whether a raise would pinch a bend is judged in floats, so they let any
+// hill go unraised.
 spec fn is_tuned(hill: Hill, crest: Crest, rails: [Rail], laid: Track, is_on: Bool) -> Bool {
   way_up = Climb(laid.rails, hill)
   taken = taken_by(rails, laid, hill.from)
