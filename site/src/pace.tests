@@ -2,7 +2,7 @@ import ./coaster { Coaster }
 import ./link { Limit }
 import ./outline { Outline }
 import ./samples { Sample }
-import ./sketch { Dot, Sketch, rough_shed }
+import ./sketch { Dot, Sketch, mountain_range, rough_shed }
 
 const second = 1_000_000
 
@@ -143,4 +143,10 @@ test "a scribble is shown as the model says" (dots: [Dot], limit: Limit) {
   set_time_limit(120s)
   if not Sketch(dots).is_big_enough() { return }
   expect_to_match_model(Coaster(Outline(Sketch(dots)), limit * 1000).tuned, 100_000)
+}
+
+test "raised and braked hills are shown as the model says" (seed: u32, limit: Limit) {
+  set_time_limit(120s)
+  shape = Outline(mountain_range(seed))
+  expect_to_match_model(Coaster(shape, limit * 1000, has_close_calls: true).tuned, 100_000)
 }
