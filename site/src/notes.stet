@@ -18,11 +18,14 @@ pub data Note {
   // The first and last rails of the stretch. If it runs through the station, `to` goes on counting.
   from: Int,
   to: Int,
+  // Whether it's a bend whose figure reads less than 1.0 m.
+  is_small: Bool = false,
 }
 
 // There's one note for each alteration, in the same order.
 pub fn notes_for(built: Coaster) -> List<Note> {
   claim result.map(note => Alteration { at: note.at, kind: note.kind }) == alterations.list(built)
+  claim every note in result { note.kind == :rounded or not note.is_small }
 
   // No rail is moved, chained, lowered, raised or braked without being in the stretch of a note
   // that says so.
@@ -51,6 +54,7 @@ spec fn Note.reaches(self, rail: Int, built: Coaster) -> Bool {
 
 fn note_for(built: Coaster, entry: Alteration) -> Note {
   claim result.kind == entry.kind and result.at == entry.at
+  claim result.kind == :rounded or not result.is_small
   claim every rail in 0..built.drawn.size {
     if is_part_of(built, rail, entry) { result.reaches(rail, built) }
   }
@@ -99,8 +103,11 @@ fn bend_note(built: Coaster, at: Size) -> Note {
     }
   }
 
-  detail = "The track moved by up to {moved.to_fixed(1)} m."
-  Note { kind: :rounded, at, title: "Harsh bend rounded", detail, from: at, to }
+  // It goes by the figure that's shown, so a move of 0.96 m, which reads 1.0, isn't small.
+  figure = moved.to_fixed(1)
+  is_small = figure.starts_with("0.")
+  detail = "The track moved by up to {figure} m."
+  Note { kind: :rounded, at, title: "Harsh bend rounded", detail, from: at, to, is_small }
 }
 
 fn chain_note(laid: Track, at: Size) -> Note {

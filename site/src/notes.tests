@@ -72,6 +72,7 @@ test "a sloping hill's top is its high end, although the car is slowest at the o
 fn expect_exact_notes(built: Coaster) {
   (laid, lap) = (built.track, built.drawn.size - 1)
   for note in notes_for(built) {
+    expect note.is_small == (note.kind == :rounded and figure_in(note.detail) < 1.0)
     match note.kind {
       :joined => {
         joint = built.joint else panic("there's no joint")
@@ -209,4 +210,16 @@ test "however the points of a small lap are moved, its bends are listed as the m
     expect notes.map(note => (Int(note.at), note.to, note.detail)) == expected
     expect notes.all(note => note.from == note.at)
   }
+}
+
+test "a bend is small if its figure reads less than 1.0 m" {
+  (move, figure, is_small) =
+    each((1, 0.1, true), (949, 0.9, true), (951, 1.0, false), (999, 1.0, false), (1000, 1.0, false))
+  [note] = notes_for(moved_by([0, move, 0, 0])) else panic("not one bend")
+  expect figure_in(note.detail) == figure and note.is_small == is_small
+}
+
+test "a bend that's halfway between two figures goes by the one that's shown" {
+  [note] = notes_for(moved_by([0, 950, 0, 0])) else panic("not one bend")
+  expect note.is_small == (figure_in(note.detail) < 1.0)
 }
