@@ -16,7 +16,7 @@
 
 /* Each kind of alteration has one color, on the track and in the list. */
 .lowered { --kind: #1769b5; --on-kind: white }
-.rounded { --kind: #14795a; --on-kind: white }
+.rounded, .tucked { --kind: #14795a; --on-kind: white }
 .chained { --kind: var(--gold); --on-kind: var(--ink) }
 .raised { --kind: #b8237d; --on-kind: white }
 .braked { --kind: var(--ice); --on-kind: var(--ink) }

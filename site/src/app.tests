@@ -98,9 +98,9 @@ test "on a phone the switch fits, and a lit marker can be read" {
 
   // The second tap doesn't move the focus.
   for _ in 0..2 {
-    tab.tap(css("li.braked button"))
+    tab.tap(css("li.braked > .entry"))
     expect speed_shown(tab) > 80 and tab.count(css(".marker.braked.lit")) == 1
-    expect becomes_true(2s, () => tab.count(css("li.braked [aria-current]")) == 1)
+    expect becomes_true(2s, () => tab.count(css("li.braked > [aria-current]")) == 1)
     expect becomes_true(3s, () => speed_shown(tab) < 10)
     expect is_readable(tab, ".marker.braked") and not is_readable(tab, ".marker.raised")
   }

@@ -18,8 +18,8 @@ button {
   transition: background 0.2s, opacity 0.2s;
 }
 
-button:hover, button[aria-current] { background: color-mix(in srgb, var(--kind) 16%, transparent) }
-.unreached button { opacity: 0.2 }
+.entry:hover, button[aria-current] { background: color-mix(in srgb, var(--kind) 16%, transparent) }
+.entry.unreached { opacity: 0.2 }
 button small { font-size: 0.75rem }
 
 .count {
@@ -35,3 +35,17 @@ button small { font-size: 0.75rem }
 }
 
 .detail { grid-column: span 2 }
+
+/* Small bends line up with the words of the row above, and have a bend's color whatever that is. */
+.tucked { margin-inline-start: 2.125rem }
+ul { margin: 0; padding: 0; list-style: none }
+.tucked .entry { grid-template-columns: 1fr auto; padding-block: 0.25rem }
+.tucked strong { font-weight: 500 }
+
+.line { display: flex; justify-content: start; gap: 0.25rem; min-height: 1.75rem; padding: 0 0.25rem }
+.line:hover small { text-decoration: underline }
+.chevron { display: flex; transition: rotate 0.2s }
+.line[aria-expanded="true"] .chevron { rotate: 90deg }
+
+/* This leaves room to see the last line open, when the list is scrolled to its end. */
+ol > li:last-child .line[aria-expanded="false"] { margin-bottom: 2.5rem }

@@ -1,11 +1,13 @@
 // The list of alterations.
+import icons { Icon }
+import ./notes { Note }
 import ./ride
 import ./unveiling
-import ./workshop
+import ./workshop { Entry }
 
 // A finger stops pointing as it lifts, and a tap doesn't always move the focus.
-fn watch(position: Int, rail: Size) {
-  workshop.point_at(position)
+fn watch(entry: Entry, rail: Size) {
+  workshop.point_at(entry)
   ride.watch(rail)
 }
 
@@ -19,24 +21,54 @@ pub view Ledger() {
       <p class="muted">"The car can finish this just as you drew it. Try a taller one!"</p>
     }
     <ol>
-      for i, note in workshop.notes key i {
-        <li class={note.kind.name} class.unreached={i >= unveiling.notes_reached}>
-          <button
-            class="plain"
-            aria-current={if ride.passing.has(i) { "step" } else { none }}
-            on.click={watch(i, note.at)}
-            on.pointerenter={workshop.point_at(i)}
-            on.pointerleave={workshop.point_at(none)}
-            on.focus={workshop.point_at(i)}
-            on.blur={workshop.point_at(none)}
-          >
-            <span class="count">"{i + 1}"</span>
-            <strong>{note.title}</strong>
-            <small class="along muted">"at {ride.route.distances[note.at].to_fixed(0)} m"</small>
-            <small class="detail muted">{note.detail}</small>
-          </button>
+      if not workshop.listed.first_bends.is_empty() {
+        <li><SmallBends line={0} bends={workshop.listed.first_bends}/></li>
+      }
+      for i, row in workshop.listed.rows key i {
+        <li class={row.note.kind.name}>
+          <Change note={row.note} entry={:row(i)}/>
+          if not row.bends.is_empty() { <SmallBends line={i + 1} bends={row.bends}/> }
         </li>
       }
     </ol>
   </section>
+}
+
+view Change(note: Note, entry: Entry) {
+  <button
+    class="plain entry"
+    class.unreached={not unveiling.has_reached(note)}
+    aria-current={if ride.is_in(note) { "step" } else { none }}
+    on.click={watch(entry, note.at)}
+    on.pointerenter={workshop.point_at(entry)}
+    on.pointerleave={workshop.point_at(none)}
+    on.focus={workshop.point_at(entry)}
+    on.blur={workshop.point_at(none)}
+  >
+    if entry is :row(i) { <span class="count">"{i + 1}"</span> }
+    <strong>{note.title}</strong>
+    <small class="along muted">"at {ride.route.distances[note.at].to_fixed(0)} m"</small>
+    <small class="detail muted">{note.detail}</small>
+  </button>
+}
+
+view SmallBends(line: Int, bends: List<Note>) {
+  live is_open = workshop.open_lines.has(line)
+  count = bends.size.with_noun("small bend", "small bends")
+
+  <div class="tucked">
+    <button class="plain line" aria-expanded={@is_open} on.click={workshop.open_or_close(line)}>
+      <span class="chevron"><Icon name={icons.chevron_right}/></span>
+      <small class="muted">
+        {if line == 0 { count } else { "Then {count}" }}
+      </small>
+    </button>
+    if @is_open {
+      <ul>
+        for bend in bends key bend.at {
+          <li><Change note={bend} entry={:small_bend(bend)}/></li>
+        }
+      </ul>
+    }
+  </div>
 }

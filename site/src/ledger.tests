@@ -1,7 +1,7 @@
 import test_tabs { BrowserTab, css, open_tab }
 import ./reading {
-  car_spot, draw, falling_hills, open_with_close_calls, speed_shown, spot_in, spots_of, switch,
-  tally, top_of, twin_peaks,
+  all_entries, car_spot, draw, falling_hills, open_with_close_calls, speed_shown, spot_in, spots_of,
+  switch, tally, top_of, twin_peaks,
 }
 import ./vector { Vector }
 
@@ -30,6 +30,7 @@ test "moving the limit trades lowering for chains" {
   // Without the first chain, the second hill is too high by both amounts. Halving the first hill
   // also pinches two of its corners.
   tab.type("Raise or lower a hill by at most", "18")
+  tab.click("2 small bends")
   expect tab.texts(css("ol strong"))
     == ["Harsh bend rounded", "Harsh bend rounded", "Hill lowered by 17.6 m", "Lifting chain added"]
   expect tab.is_visible("The hill was 24.1 m too high.")
@@ -114,16 +115,15 @@ test "a corner with one unmoved point in it has one entry" {
 
 test "two bends that become one are listed where the first began, and light up together" {
   tab = open_tab("/#EgAoAeQDeAExBIgCLw")
-  tab.click("Pause")
-  expect tab.texts(css("ol li")) == [
-    "1 Harsh bend rounded at 0 m The track moved by up to 0.1 m.",
-    "2 Harsh bend rounded at 30 m The track moved by up to 0.3 m.",
-    "3 Ends joined at 31 m The line stopped 112.3 m from its start.",
-    "4 Hill lowered by 13.0 m at 74 m Its top is now 50.2 m up.",
-    "5 Harsh bend rounded at 138 m The track moved by up to 3.3 m.",
+  expect all_entries(tab) == [
+    "Harsh bend rounded at 0 m The track moved by up to 0.1 m.",
+    "Harsh bend rounded at 30 m The track moved by up to 0.3 m.",
+    "1 Ends joined at 31 m The line stopped 112.3 m from its start.",
+    "2 Hill lowered by 13.0 m at 74 m Its top is now 50.2 m up.",
+    "3 Harsh bend rounded at 138 m The track moved by up to 3.3 m.",
   ]
 
-  tab.focus(css("li:nth-child(2) button"))
+  tab.focus(css(".tucked li:nth-child(2) .entry"))
   glow = spots_of(tab, ".glow")
   for meters in 30..=35 {
     tab.type("Meters along the track", "{meters}")
@@ -135,12 +135,12 @@ test "two unmoved points still part the Dinosaur's closest bends" {
   tab = open_tab("/")
   tab.click("Dinosaur")
   tab.click(switch)
-  expect tab.count(css("ol li")) == 18
+  expect all_entries(tab).size == 18
 }
 
 test "a small ring with only lone unmoved points is one bend" {
   tab = open_tab("/#BQBmASMAXwD9AIgAXQ")
-  expect tab.count(css("li.rounded")) == 1
+  expect all_entries(tab).count(entry => entry.contains("Harsh bend")) == 1
 }
 
 fn low_hills(tab: BrowserTab) -> List<Text> {
@@ -169,11 +169,10 @@ test "the other samples are the same with the switch on or off" {
   set_time_limit(120s)
   tab = open_tab("/")
   tab.click(each("Loops", "Cat", "Heart"))
-  tab.click("Pause")
-  shown = (tab.texts(css("ol li")), tally(tab), spots_of(tab, ".rail"))
+  shown = (all_entries(tab), tally(tab), spots_of(tab, ".rail"))
   tab.click(switch)
   expect not tab.is_checked(switch)
-  expect (tab.texts(css("ol li")), tally(tab), spots_of(tab, ".rail")) == shown
+  expect (all_entries(tab), tally(tab), spots_of(tab, ".rail")) == shown
 }
 
 test "moving the limit trades raising for brakes" {
@@ -250,9 +249,9 @@ test "a brake and a raised hill are drawn where the list says, and light up" {
   // The third hill climbs from (72, 14) to (92, 40).
   brake = spots_of(tab, ".park .brake")
   expect brake.size == 8 and brake.all(spot => 800.0 < spot.x < 890.0 and 320.0 < spot.y < 430.0)
-  tab.focus(css("li.braked button"))
+  tab.focus(css("li.braked > .entry"))
   expect spots_of(tab, ".glow") == brake
-  tab.focus(css("li.raised button"))
+  tab.focus(css("li.raised > .entry"))
   expect top_of(tab, ".glow").is_near(52.4, 0.06)
   expect spots_of(tab, ".glow").all(spot => 350.0 < spot.x < 730.0)
 

@@ -44,7 +44,7 @@ pub view Park() {
 }
 
 view Attraction() {
-  live lit = if workshop.pointed is some(i) { ride.passing + [i] } else { ride.passing }
+  live lit = if workshop.pointed is some(:row(i)) { ride.passing + [i] } else { ride.passing }
 
   <g class="attraction">
     <g class="supports" class.unbuilt={not unveiling.is_done}>
@@ -56,7 +56,7 @@ view Attraction() {
     <GrowingTrack/>
     <Markers
       built={workshop.built}
-      notes={workshop.notes}
+      notes={workshop.numbered}
       shown={unveiling.notes_reached}
       lit={@lit}
     />

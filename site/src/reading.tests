@@ -80,7 +80,23 @@ pub fn open_with_close_calls(code: Str) -> BrowserTab {
   tab
 }
 
-// How many entries the list has, and what's said beside the switch.
+// How many changes the heading counts.
+pub fn change_count(tab: BrowserTab) -> Int {
+  tab.texts(css("h2"))[0].cut(' ').0.to_int() else panic("the heading has no number")
+}
+
+// How many changes there are, and what's said beside the switch.
 pub fn tally(tab: BrowserTab) -> (Int, Text) {
-  (tab.count(css("ol li")), tab.texts(css(".close-calls p"))[0])
+  (change_count(tab), tab.texts(css(".close-calls p"))[0])
+}
+
+// Ends any unveiling, opens every line of small bends, and reads the whole list.
+pub fn all_entries(tab: BrowserTab) -> List<Text> {
+  if tab.is_visible("Pause") { tab.click("Pause") }
+  for place in 1..=tab.count(css("ol > li")) {
+    line = css("ol > li:nth-child({place}) [aria-expanded=false]")
+    if tab.count(line) == 1 { tab.click(line) }
+  }
+
+  tab.texts(css(".entry"))
 }

@@ -1,6 +1,7 @@
 // The clock of the ride, and where that puts the car.
 import ./course { Course }
 import ./mood { mood_at }
+import ./notes { Note }
 import ./pace { Pace }
 import ./pen
 import ./timetable { Timetable }
@@ -18,10 +19,14 @@ pub live motion = @schedule.motion_at(@time)
 pub live distance = @route.distance_of(@motion)
 pub live feeling = mood_at(workshop.built.tuned, @schedule, @time)
 
-// The positions in the list of the notes whose stretches the car is in.
-pub live passing = List.filled_by(workshop.notes.size, i => i).filter(i => {
-  workshop.notes[i].covers(@motion.rail, workshop.built.drawn.size - 1)
-})
+// This changes less often than the motion does, so the list isn't gone through on every frame.
+live last_rail = @motion.rail
+
+pub fn is_in(note: Note) -> Bool { note.covers(@last_rail, workshop.built.drawn.size - 1) }
+
+// The positions of the numbered notes whose stretches the car is in.
+pub live passing =
+  List.filled_by(workshop.numbered.size, i => i).filter(i => is_in(workshop.numbered[i]))
 
 pub live has_arrived = @time >= @schedule.duration()
 pub live is_moving = @is_playing and not @has_arrived

@@ -1,8 +1,8 @@
 import test_tabs { BrowserTab, becomes_true, css, open_blank_tab, open_tab, wait }
 import ./link { Design }
 import ./reading {
-  car_spot, draw, falling_hills, open_with_close_calls, speed_shown, spots_of, start_drawing,
-  twin_peaks,
+  car_spot, change_count, draw, falling_hills, open_with_close_calls, speed_shown, spots_of,
+  start_drawing, twin_peaks,
 }
 import ./samples { Sample }
 import ./sketch { rough_shed }
@@ -67,9 +67,9 @@ test "clicking a lowered hill in the list shows the car crossing it" {
   set_time_limit(120s)
   tab = open_tab("/")
   tab.click("Heart")
-  tab.click(css("li.lowered button"))
+  tab.click(css("li.lowered > .entry"))
   wait(1s)
-  expect speed_shown(tab) == 4 and tab.count(css("li.lowered [aria-current]")) == 1
+  expect speed_shown(tab) == 4 and tab.count(css("li.lowered > [aria-current]")) == 1
   expect 780.0 < car_spot(tab).x < 820.0
   expect tab.count(css("li [aria-current]")) == 1
 }
@@ -115,7 +115,7 @@ fn meters_shown(tab: BrowserTab) -> Int {
 test "the shed takes 18.5 s to watch" {
   set_time_limit(120s)
   tab = launch(shed)
-  expect tab.count(css("ol li")) == 5
+  expect change_count(tab) == 5
   expect not becomes_true(9s, () => is_fast_forward(tab))
   wait(2s)
   expect tab.is_visible("Fast-forward") and speed_shown(tab) == 4
@@ -190,7 +190,7 @@ test "clicking an entry in the middle of a hurried part plays it at its own pace
   tab = launch(gentle_hill)
   wait(8s)
   expect is_fast_forward(tab)
-  tab.click(css("li.lowered button"))
+  tab.click(css("li.lowered > .entry"))
   expect meters_shown(tab) == 73 and not is_fast_forward(tab)
 
   // It starts 1 s before the crest, at 1.1 m/s, and is hurried from 1.5 s after it.

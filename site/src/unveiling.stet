@@ -1,6 +1,7 @@
 // Shows a correction happening. A spark follows the drawing from the station, and the track settles
 // into place behind it.
 import ./meters { place_of }
+import ./notes { Note }
 import ./vector { Vector }
 import ./workshop
 
@@ -16,8 +17,10 @@ pub live is_done = @share >= 1.0
 
 live spark = @share * F64(workshop.built.drawn.size + trail)
 
-// How many of the notes the spark has come to.
-pub live notes_reached = workshop.notes.count(note => F64(note.at) <= @spark)
+pub fn has_reached(note: Note) -> Bool { F64(note.at) <= @spark }
+
+// How many of the numbered notes the spark has come to.
+pub live notes_reached = workshop.numbered.count(note => has_reached(note))
 
 // Where each rail is, as far as the spark has gone.
 pub live places = places_behind(@spark)

@@ -25,7 +25,7 @@ test "using a control in the middle never leaves half a track" {
   wait(500ms)
   match each(0..4) {
     0 => tab.click("Pause")
-    1 => tab.click(css("li.lowered button"))
+    1 => tab.click(css("li.lowered > .entry"))
     2 => tab.type("Meters along the track", "150")
     else => tab.type("Raise or lower a hill by at most", "2")
   }

@@ -6,6 +6,7 @@ import extra/undo
 import widgets/toasts
 import ./coaster { Coaster }
 import ./link { Design, Limit }
+import ./listing { Listing }
 import ./notes { Note, notes_for }
 import ./outline { Outline }
 import ./ride
@@ -28,15 +29,43 @@ pub live can_redo = @history.can_redo()
 live shape = Outline(@drawing)
 pub live built = Coaster(@shape, @limit * 1000, has_close_calls: @has_close_calls)
 pub live notes = notes_for(@built)
+pub live listed = Listing(@notes)
 
-// The position in the list of the note that the pointer or the focus is on.
-pub var pointed: Int? = none
-pub live pointed_note: Note? = @notes.get(@pointed else -1)
+// The notes that have a row and a marker. Both are numbered by the position here.
+pub live numbered = @listed.rows.map(row => row.note)
+
+// The open lines of small bends, each by the number of the row above it, which is 0 for the top.
+pub var open_lines = Set<Int>()
+
+pub type Entry = row(position: Int) | small_bend(Note)
+
+// What the pointer or the focus is on in the list.
+pub var pointed: Entry? = none
+
+pub live pointed_note: Note? = match @pointed {
+  some(:row(position)) => @numbered.get(position)
+  some(:small_bend(note)) => note
+  none => none
+}
 
 live code =
   link.encode(Design { drawing: @drawing, limit: @limit, has_close_calls: @has_close_calls })
 
-pub fn point_at(position: Int?) { @pointed = position }
+pub fn point_at(entry: Entry?) { @pointed = entry }
+
+pub fn open_or_close(line: Int) {
+  if @open_lines.swap_remove(line) { stop_pointing_at_small_bend() } else { @open_lines.add(line) }
+}
+
+fn close_lines() {
+  @open_lines.clear()
+  stop_pointing_at_small_bend()
+}
+
+// A bend that's taken off the page doesn't hear the pointer or the focus leave it.
+fn stop_pointing_at_small_bend() {
+  if @pointed is some(:small_bend(_)) { @pointed = none }
+}
 
 pub fn build(take chosen: Sketch) {
   if chosen != @drawing { @history.record(@drawing) }
@@ -54,18 +83,21 @@ pub fn redo_drawing() {
 
 pub fn set_limit(meters: Limit) {
   @limit = meters
+  close_lines()
   keep_in_address()
   ride.restart()
 }
 
 pub fn set_close_calls(is_on: Bool) {
   @has_close_calls = is_on
+  close_lines()
   keep_in_address()
   ride.restart()
 }
 
 fn present() {
   @pointed = none
+  close_lines()
   keep_in_address()
   ride.unveil()
 }

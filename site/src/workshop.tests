@@ -1,5 +1,5 @@
 import test_tabs { css, open_blank_tab, open_tab, role, wait }
-import ./reading { falling_hills, spot_in, spots_of, switch, tally }
+import ./reading { all_entries, falling_hills, spot_in, spots_of, switch, tally }
 
 with test_tabs
 
@@ -82,7 +82,7 @@ test "a friend who opens the link sees the same coaster" {
   expect tab.is_visible("Link copied. Send it to a friend!")
   (_, some(fragment)) = (tab.copied() else "").cut('#') else panic("the link has no fragment")
   friend = open_tab("/#{fragment}", browser: "friend")
-  expect friend.texts(css("ol li")) == tab.texts(css("ol li"))
+  expect all_entries(friend) == all_entries(tab)
 }
 
 test "a damaged link says so, and shows a sample" {
@@ -148,20 +148,20 @@ test "the switch works by keyboard, goes with the link, and outlasts Undo and a 
   expect not tab.texts(css(".traveled"))[0].starts_with("0 of")
   tab.press_in(switch, "space")
   expect tab.is_checked(switch) and tab.texts(css(".traveled"))[0].starts_with("0 of")
-  entries = tab.texts(css("ol li"))
+  entries = all_entries(tab)
   expect entries.size == 10
 
   tab.click("Copy link")
   (_, some(fragment)) = (tab.copied() else "").cut('#') else panic("the link has no fragment")
   friend = open_tab("/#{fragment}", browser: "friend")
-  expect friend.is_checked(switch) and friend.texts(css("ol li")) == entries
+  expect friend.is_checked(switch) and all_entries(friend) == entries
 
   tab.click("Cat")
   tab.click("Undo")
-  expect tab.is_checked(switch) and tab.texts(css("ol li")) == entries
+  expect tab.is_checked(switch) and all_entries(tab) == entries
   tab.click(switch)
   tab.reload()
-  expect not tab.is_checked(switch) and tab.count(css("ol li")) == 8
+  expect not tab.is_checked(switch) and all_entries(tab).size == 8
 }
 
 test "Undo and Redo leave the switch as it is, and an address with no link turns it on" {
