@@ -37,7 +37,8 @@ button small { font-size: 0.75rem }
 .detail { grid-column: span 2 }
 
 /* Small bends line up with the words of the row above, and have a bend's color whatever that is. */
-.tucked { margin-inline-start: 2.125rem }
+.tucked { margin-inline-start: 2.125rem; transition: opacity 0.2s }
+.tucked.unreached { visibility: hidden; opacity: 0; transition: none }
 ul { margin: 0; padding: 0; list-style: none }
 .tucked .entry { grid-template-columns: 1fr auto; padding-block: 0.25rem }
 .tucked strong { font-weight: 500 }

@@ -54,10 +54,16 @@ view Change(note: Note, entry: Entry) {
 
 view SmallBends(line: Int, bends: List<Note>) {
   live is_open = workshop.open_lines.has(line)
+  live is_lit = not @is_open and bends.any(bend => ride.is_in(bend))
   count = bends.size.with_noun("small bend", "small bends")
 
-  <div class="tucked">
-    <button class="plain line" aria-expanded={@is_open} on.click={workshop.open_or_close(line)}>
+  <div class="tucked" class.unreached={not unveiling.has_reached(bends[0])}>
+    <button
+      class="plain line"
+      aria-expanded={@is_open}
+      aria-current={if @is_lit { "step" } else { none }}
+      on.click={workshop.open_or_close(line)}
+    >
       <span class="chevron"><Icon name={icons.chevron_right}/></span>
       <small class="muted">
         {if line == 0 { count } else { "Then {count}" }}

@@ -187,3 +187,50 @@ test "small bends that come before any row have a line at the top" {
   expect tab.texts(css("ol > li"))[0] == "2 small bends" and change_count(tab) == 5
   expect_numbered(tab, 3)
 }
+
+test "the car lights a closed line, or the bend that it's in once the line is open" {
+  set_time_limit(120s)
+  tab = open_sample("Dinosaur")
+  expect tab.count(css("[aria-current]")) == 0
+  tab.type("Meters along the track", "320")
+  expect tab.attribute(line_under(12), "aria-current") == "step"
+  expect tab.count(css("[aria-current]")) == 1 and open_count(tab) == 0
+  expect tab.count(css(".marker.lit")) == 0
+
+  tab.click(line_under(12))
+  wait(1s)
+  expect tab.texts(css(".traveled")) == ["320 of 338 m"]
+  expect tab.texts(css("[aria-current]"))
+    == ["Harsh bend rounded at 319 m The track moved by up to 0.5 m."]
+}
+
+test "a line isn't lit between its bends, and a row's marker is lit by its new number" {
+  set_time_limit(120s)
+  tab = open_sample("Dinosaur")
+  tab.type("Meters along the track", "317")
+  expect tab.count(css("[aria-current]")) == 0
+  tab.type("Meters along the track", "50")
+  expect tab.texts(css("[aria-current] .count")) == ["2"] and tab.texts(css(".lit text")) == ["2"]
+  tab.hover(row(12))
+  expect tab.texts(css(".lit text")) == ["2", "12"]
+  expect spots_of(tab, ".glow") == spots_of(tab, ".park .brake")
+}
+
+test "during the unveiling, a line appears when its first bend is reached" {
+  set_time_limit(120s)
+  tab = open_tab("/")
+  tab.click("Dinosaur")
+  expect not tab.is_visible(line_under(1))
+
+  // The raised tail is at 234 m, and the bends in its line are at 282, 290 and 302 m.
+  expect becomes_true(3s, () => tab.count(css(".marker")) == 11)
+  expect tab.is_visible(line_under(9)) and not tab.is_visible(line_under(11))
+  expect becomes_true(1s, () => tab.is_visible(line_under(11)))
+  expect tab.count(css(".marker")) == 11 and not tab.is_visible(line_under(12))
+
+  // Opening it doesn't cut the show short.
+  tab.click(line_under(11))
+  expect tab.count(css(".spark")) == 1 and tab.count(css(".tucked .entry.unreached")) > 0
+  wait(1s)
+  expect lines(tab).size == 4 and tab.count(css(".unreached")) == 0
+}
