@@ -1,6 +1,6 @@
 // The lines of small bends, as the page shows them.
-import test_tabs { BrowserTab, becomes_true, css, open_tab, wait }
-import ./reading { all_entries, car_spot, change_count, spots_of, switch }
+import test_tabs { BrowserTab, becomes_true, css, open_blank_tab, open_tab, wait }
+import ./reading { all_entries, car_spot, change_count, draw, spots_of, switch }
 
 with test_tabs
 
@@ -233,4 +233,60 @@ test "during the unveiling, a line appears when its first bend is reached" {
   expect tab.count(css(".spark")) == 1 and tab.count(css(".tucked .entry.unreached")) > 0
   wait(1s)
   expect lines(tab).size == 4 and tab.count(css(".unreached")) == 0
+}
+
+test "Enter opens a line, and Tab goes through its bends only while it's open" {
+  set_time_limit(120s)
+  tab = open_sample("Dinosaur")
+  tab.focus(row(11))
+  tab.press("tab")
+  expect tab.is_focused(line_under(11))
+  tab.press("enter")
+  for meters in [282, 290, 302] {
+    tab.press("tab")
+    expect tab.texts(css(":focus .along")) == ["at {meters} m"] and tab.count(css(".glow")) == 1
+  }
+
+  for _ in 0..3 { tab.press("shift+tab") }
+  tab.press("space")
+  expect open_count(tab) == 0 and tab.is_visible("Ride")
+  tab.press("tab")
+  expect tab.is_focused(row(12))
+}
+
+test "on a phone the open lines fit, and a tap on one leaves the car where it is" {
+  set_time_limit(120s)
+  tab = open_blank_tab()
+  tab.add_touch_screen()
+  tab.resize(390, 800)
+  tab.visit("/")
+  tab.set_frame_rate(10)
+  tab.tap("Dinosaur")
+  tab.type("Meters along the track", "100")
+
+  // Each line is scrolled to the same place, where taps with no time between are one double tap.
+  for number in [1, 9, 11, 12] {
+    tab.tap(line_under(number))
+    wait(1s)
+    expect tab.bounding_box(line_under(number)).height >= 24.0
+  }
+
+  expect open_count(tab) == 4 and tab.texts(css(".traveled")) == ["100 of 338 m"]
+  expect not tab.overflows_horizontally(css("html")) and not tab.overflows_horizontally(css("ol"))
+
+  // A tapped bend stays lit on the track, until its line closes.
+  tab.tap(bend_at(319))
+  wait(1s)
+  expect tab.count(css(".glow")) == 1
+  tab.tap(line_under(12))
+  expect open_count(tab) == 3 and tab.count(css(".glow")) == 0
+}
+
+test "a hexagon whose corners are all small bends has one line, and no rows or markers" {
+  set_time_limit(120s)
+  tab = open_tab("/")
+  tab.click(switch)
+  draw(tab, [(50, 10), (70, 10), (74, 15), (70, 20), (30, 20), (26, 15), (30, 10), (50, 10)])
+  expect tab.texts(css("section")) == ["6 changes from start to finish 6 small bends"]
+  expect_numbered(tab, 0)
 }
