@@ -38,3 +38,41 @@ These follow from gaps that README.md or the claims name.
 2. **May a lifting chain run downhill?** `#igBtAU0AqwCZAQICMwQpAi4AbQFN` has 65 m of chain on a gentle slope down.
 3. **Should a hill that the correction makes be counted?** Hills are parted before lowering. `#igJhAdcCVQEaAl8BVwJeAWM` ends up with three humps, parted by dips of over 6 m, and reads "Close calls: 1 of 1 hill".
 4. **Is a long crawl after a lowered crest acceptable?** In `#lADBAT0AnwJkAx4CNwMnAgMCjgG2AMEBPQ` the car stays under 5 km/h for 56 m. Four of 20,000 drawings had such a crawl of over 30 m.
+
+## 2027-01-08, a second review, at eab7dca
+
+The code is as it was in the review above, so its bugs stand, and the numbers here go on from its own.
+
+### What I tried
+
+- **Other screens and devices,** on the built page in Chromium: phones held sideways and tablets (both by touch emulation), a stylus, two mouse buttons at once, and dark and forced colors. I also tried the keys after using each kind of control, a reload after dragging the limit about, and a 2 km scribble, which ran at 60 frames a second.
+- **Whether the changes are called for,** through a caller that isn't committed, on about 60,000 generated drawings: stars, spirals, coils, castles, roofs, and frames as wide as the park with one spike or knot. I looked for track that moved with no harsh bend near it, loops that were gained or lost, and chains that the drawing didn't need. None panicked. Each link below was then opened on the built page.
+
+### Bugs
+
+**4. On a phone held sideways, the park fills the screen, and trying to scroll replaces the drawing.**
+
+- Input: open the page on a touch screen of 844 × 390 px. Swipe up from the heading, which scrolls about 90 px, and then swipe up again to get to the controls.
+- Right answer: the whole park can be seen, and Pause, the limit and the list can be reached. The page is meant for phones and fingers, and at 915 × 412 px the park does fit, with the panel beside it.
+- What it did: the park is 826 × 496 px, so it never fits, and all of those controls are below it. The second swipe didn't scroll. It replaced the coaster with a 100 m upright stroke, and later swipes drew too. For about 100 px of scrolling, the park leaves nothing else to touch but a 9 px margin at each side, and Undo is off the screen. The same happens at 844 × 340, 800 × 360 and 667 × 375 px.
+
+**5. A spike in the middle pulls in both sides of a wide drawing, and the list calls them harsh bends.**
+
+- Input: `#igJYADIAeAAyAFkAOAA_AEkALgBjACgAggAoAPAALgEPAD8BKQBZAToAeAFAAcwBQAHMAXwB4AFABDgBQARXAToEcQEpBIIBDwSIAPAEiACCBIIAYwRxAEkEVwA4BDgAMgJYADI`, a box as wide as the park, with gently curved corners and a 6 m spike on top, at 46 across. The limit is the usual 10 m.
+- Right answer: the right side stays where it was drawn, with no entry. SPEC.md rounds only harsh bends. That side has no radius under 5.2 m, isn't lowered, and is 60 m from the spike. It does stay without the spike, or with the spike's tip 1 m further right.
+- What it did: the whole right side, including its straight part, came in by about 4 m. Row 5 reads "Harsh bend rounded", "The track moved by up to 4.1 m", though its tightest bend went from a radius of 5.2 m down to 3.0 m. The left side came in by 2 m, as row 1. Both sides came in on 6 of 6,000 such frames.
+
+**6. The correction ties a loop into track that was drawn straight and level.**
+
+- Input: `#igJYADIAeAAyAFkAOAA_AEkALgBjACgAggAoAJYALgC1AD8AzwBZAOAAeADmAhwA5gH-AV4COgDmBDgA5gRXAOAEcQDPBIIAtQSIAJYEiACCBIIAYwRxAEkEVwA4BDgAMgJYADI`, a lower box of the same kind, whose top is level at 23 up from 57 to 108 across. It happens at every limit from 10 to 20 m.
+- Right answer: that stretch climbs back to the drawn line with no loop. SPEC.md has the line "gently corrected", and README.md lets only a knot sprawl.
+- What it did: at about 101 across, 44 m from the spike, the track crosses itself in a full loop with sharp corners, 7 m tall. The list gives it as "Harsh bend rounded", by 6.9 m, and as "Hill lowered by 1.0 m", where neither a bend nor a hill was drawn. It's close to bug 2, but opening its corners would still leave the loop. I saw it only once, in a search of 45,000 drawings.
+
+### For the owner to decide
+
+The first two follow from README.md's "Hills are found and measured after rounding".
+
+5. **May rounding cause a chain?** In `#igNmAXwEBgFKAUABNgPKAXwARgIc` the closed line needs 4.3 m of lowering, against a limit of 10 m. Rounding takes the station down 3.1 m and the top up 2.5 m, so it gets a chain and reads "The hill was 10.3 m too high". Of 12,000 drawings, 69 got a chain that the unrounded line didn't need.
+6. **May a "lowered" hill end up higher than it was drawn?** Row 4 of `#igQGAFADegGaAhICCAJOAbgAUAHMAtoBVAR-AeAEEAISAoAAoAQGAFA` reads "Hill lowered by 0.4 m", and its top is 2.5 m above the faint line. In 121 of the 12,000, such a top was over 1 m higher.
+7. **Is the list tall enough on a tablet?** On a touch screen of 1024 × 768 px it's 76 px high, which is a row and a half, while the bottom 118 px of the screen are empty. The test that keeps room for two entries in a narrow window doesn't use touch.
+8. **Should Undo do anything on a link that has just been opened?** In a fresh tab it's enabled, and swaps the friend's coaster for Loops, which that person never saw. Redo brings it back.
