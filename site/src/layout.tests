@@ -1,4 +1,4 @@
-import test_tabs { BrowserTab, css, open_blank_tab }
+import test_tabs { BoundingBox, BrowserTab, css, open_blank_tab }
 import ./reading { park, spots_of }
 
 with test_tabs
@@ -62,4 +62,43 @@ test "an upright phone has the panel under the park, and a laptop has it beside"
   tab = touch_screen(width, height)
   (picture, panel) = (tab.bounding_box(park()), tab.bounding_box(css("aside")))
   expect (picture.x, picture.width) == park_span and (panel.x, panel.width) == panel_span
+}
+
+// Whether some square of 44 px in this part of the page is clear of all the boxes.
+fn has_clear_square(shown: BoundingBox, taken: [BoundingBox]) -> Bool {
+  lefts = [0.0] + taken.map(box => box.x + box.width)
+  tops = [shown.y] + taken.map(box => max(shown.y, box.y + box.height))
+  lefts.any(x => tops.any(y => {
+    square = BoundingBox { x, y, width: 44.0, height: 44.0 }
+    x + 44.0 <= shown.width
+      and y + 44.0 <= shown.y + shown.height
+      and not taken.any(box => box.overlaps(square))
+  }))
+}
+
+// The sizes include both sides of each place where the styles change.
+test "on any screen from 667 by 340 px, the park fits, and there's always a place to swipe" {
+  set_time_limit(120s)
+  tab = touch_screen(667, 340)
+  tab.tap("Dinosaur")
+  for width in [667, 800, 896, 897, 1024, 1366] {
+    for height in [340, 412, 520, 641, 704, 705, 768, 1024] {
+      tab.resize(width, height)
+      expect tab.bounding_box(park()).height <= F64(height)
+      expect not tab.overflows_horizontally(css("html"))
+
+      page = tab.bounding_box(css("html"))
+      taken = tab.bounding_boxes(css(".park, header button, .controls button, input, label, ol"))
+      for scrolled in 0..=max(0, page.height.to_int_clamped() - height) by 10 {
+        shown = BoundingBox {
+          x: 0.0,
+          y: page.y + F64(scrolled),
+          width: F64(width),
+          height: F64(height),
+        }
+
+        expect has_clear_square(shown, taken)
+      }
+    }
+  }
 }
