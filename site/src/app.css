@@ -1,9 +1,10 @@
 /* The page is no wider than lets the park and its controls fit in the window's height. */
 main {
+  --beside-park: 23.5rem;
   display: grid;
   grid-template-columns: minmax(0, 1fr) 20rem;
   gap: 0.75rem 1rem;
-  max-width: max(62rem, (100dvh - 15.5rem) * 5 / 3 + 23.5rem);
+  max-width: max(62rem, (100dvh - 15.5rem) * 5 / 3 + var(--beside-park));
   margin: 0 auto;
   padding: 0.75rem 1.25rem;
 }
@@ -45,8 +46,14 @@ aside { display: flex; flex-direction: column; min-height: 33rem; contain: size 
 .setting strong { font: 700 1.375rem var(--font-heading) }
 
 @media (max-width: 56rem) {
-  main { grid-template-columns: minmax(0, 1fr); padding: 0.75rem 0.5rem }
+  main { --beside-park: 1rem; grid-template-columns: minmax(0, 1fr); padding: 0.75rem 0.5rem }
   h1 { font-size: 1.5rem }
   .group { display: contents }
   aside { min-height: 0; max-height: 42rem; contain: none }
+}
+
+/* A swipe on the park draws. So on a short screen, which the park could fill, it's kept a little
+   shorter than the screen, and each side of the page has a finger's width to scroll by. */
+@media (orientation: landscape) and (max-height: 44rem) {
+  main { width: min(100% - 5rem, (100svh - 2rem) * 5 / 3 + var(--beside-park)) }
 }
