@@ -2,7 +2,7 @@
 import ./energy { Point }
 import ./leeway { is_near }
 import ./outline { Joint, Outline }
-import ./settling { settled }
+import ./settling { loose_rails, settled }
 import ./track { Track }
 import ./tuning { Tuned }
 
@@ -40,6 +40,11 @@ pub fn Coaster.new(shape: Outline, limit: Size, has_close_calls: Bool = false) -
 
   // A chain is judged by the outline, so nothing that's done to the track later can cause one.
   claim result.track.has_only_chains_for(shape.line)
+
+  // Rounding only moves track that's near a bend that was drawn harsh, or that lowering pinched.
+  claim every i, point in result.track.line {
+    point == shape.drawn[i] or loose_rails(shape, limit)[i]
+  }
 
   laid = settled(shape, limit)
   Coaster {

@@ -12,7 +12,7 @@ pub fn point_of(place: Vector) -> Point {
 }
 
 // A lap goes once round a ring, and ends on the point that it started from.
-pub fn lap_of(ring: [Point], first: Size = 0) -> List<Point> { ring[first..] + ring[..=first] }
+pub fn lap_of<T: Copy>(ring: [T], first: Size = 0) -> List<T> { ring[first..] + ring[..=first] }
 
 pub fn ring_of(lap: [Point]) -> List<Vector> { lap[..lap.size - 1].map(place_of) }
 

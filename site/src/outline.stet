@@ -5,6 +5,7 @@ import ./circuit { Circuit }
 import ./energy { Point }
 import ./leeway { is_near, kept_near }
 import ./meters { lap_of, point_of }
+import ./reach { moves_only, near_harsh_bends }
 import ./sketch { Sketch }
 import ./track { is_lap }
 
@@ -15,11 +16,14 @@ pub type Outline {
   // The lap before and after its bends were rounded, point for point.
   pub readonly drawn: List<Point>,
   pub readonly line: List<Point>,
+  // Whether each point is at or near a bend that was drawn harsh.
+  pub readonly is_near_harsh: List<Bool>,
   // It's none if the pen ended where it began.
   pub readonly joint: Joint?,
 }
   claim is_lap(@line) and is_near(@line, @drawn)
   claim @drawn[0] == @drawn[@drawn.size - 1]
+  claim moves_only(@is_near_harsh, @line, @drawn)
 
 pub fn Outline.new(drawing: Sketch) -> Outline {
   require drawing.is_big_enough()
@@ -28,11 +32,13 @@ pub fn Outline.new(drawing: Sketch) -> Outline {
   closed = Circuit(drawing)
   drawn = closed.ring.map(point_of)
   smooth = rounded(closed.ring)
+  is_near_harsh = near_harsh_bends(closed.ring)
   ring = List.filled_by(drawn.size, i => kept_near(point_of(smooth[i]), drawn[i]))
   station = lowest(ring)
   Outline {
     drawn: lap_of(drawn, first: station),
     line: lap_of(ring, first: station),
+    is_near_harsh: lap_of(is_near_harsh, first: station),
     joint: joint_of(closed, station),
   }
 }

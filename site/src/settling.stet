@@ -8,6 +8,7 @@ import ./hills { Hill }
 import ./leeway { is_near, kept_near, leeway }
 import ./meters { lap_of, meters, place_of, point_of, ring_of }
 import ./outline { Outline }
+import ./reach { moves_only, near_harsh_bends }
 import ./track { Track, is_lap }
 import ./vector { Vector }
 
@@ -41,6 +42,15 @@ pub fn settled(shape: Outline, limit: Size) -> Track {
   }
 
   best
+}
+
+// Marks the rails that rounding may move, which are those near a bend that was drawn harsh, or
+// that's harsh once the outline's hills are lowered.
+pub fn loose_rails(shape: Outline, limit: Size) -> List<Bool> {
+  claim moves_only(result, shape.line, shape.drawn)
+
+  is_near_pinch = lap_of(near_harsh_bends(ring_of(Track(shape.line, limit).points())))
+  List.filled_by(shape.line.size, i => shape.is_near_harsh[i] or is_near_pinch[i])
 }
 
 spec fn keeps_to(laid: Track, shape: Outline) -> Bool {

@@ -11,6 +11,10 @@ fn coaster_of(drawing: Sketch, limit: Limit, is_on: Bool = true) -> Coaster {
   Coaster(Outline(drawing), limit * 1000, has_close_calls: is_on)
 }
 
+fn pen_through(places: [(F64, F64)]) -> Sketch {
+  Sketch(places.map(((x, height)) => Dot.nearest(x * 10.0, height * 10.0)))
+}
+
 test "a spike on a box as wide as the park leaves the far side where it was drawn" {
   box = drawing_in(
     "igJYADIAeAAyAFkAOAA_AEkALgBjACgAggAoAPAALgEPAD8BKQBZAToAeAFAAcwBQAHMAXwB4AFABDgBQARXAToEcQEpBIIBDwSIAPAEiACCBIIAYwRxAEkEVwA4BDgAMgJYADI"
@@ -23,4 +27,63 @@ test "a spike on a box as wide as the park leaves the far side where it was draw
   expect built.tuned.points().any(point => point.x > 115_900)
   bends = notes_for(built).filter(note => note.kind == :rounded)
   expect bends.map(note => built.drawn[note.at].x / 10_000) == [4]
+}
+
+// How far a ring turns left at a point, in radians. The tests work this out for themselves.
+fn turn_of(ring: [Vector], at: Int) -> F64 {
+  [a, b, c] = [at - 1, at, at + 1].map(i => ring[i.floor_mod(ring.size)]) else panic("not three")
+  turn = (c - b).angle() - (b - a).angle()
+  turn - tau * (turn / tau).round()
+}
+
+// This is the README's rule, with a little to spare for whole millimeters.
+fn is_harsh(ring: [Vector], at: Int) -> Bool {
+  [a, b, c] = [at - 1, at, at + 1].map(i => ring[i.floor_mod(ring.size)]) else panic("not three")
+  turn = turn_of(ring, at).abs()
+  turn > 0.91
+    or turn * 2.55 > (a.distance(b) + b.distance(c)) / 2.0
+    or min(a.distance(b), b.distance(c)) < 0.13
+}
+
+// A box as wide as the park, with gently curved corners and one spike on top.
+fn spiked_box(seed: u32) -> Sketch {
+  var dice = random.new(seed)
+  (top, foot) = (22.0 + dice.float() * 10.0, 20.0 + dice.float() * 70.0)
+  spike = [
+    (foot, top),
+    (foot - 4.0 + dice.float() * 8.0, top + 3.0 + dice.float() * 11.0),
+    (foot + 1.0 + dice.float() * 7.0, top),
+  ]
+
+  left = curve(12.0, 13.0, 3) + curve(12.0, top - 8.0, 2)
+  right = curve(108.0, top - 8.0, 1) + curve(108.0, 13.0, 0)
+  pen_through([(60.0, 5.0)] + left + spike + right + [(60.0, 5.0)])
+}
+
+// A clockwise quarter of a circle of 8 m, which starts this many quarters round from the right.
+fn curve(x: F64, height: F64, quarters: Int) -> List<(F64, F64)> {
+  List.filled_by(5, step => {
+    angle = F64(4 * quarters - step) * pi / 8.0
+    (x + 8.0 * angle.cos(), height + 8.0 * angle.sin())
+  })
+}
+
+// The claim takes the marks on trust.
+test "rounding only moves track within 15 rails of a harsh bend" (
+  dots: [Dot],
+  seed: u32,
+  limit: Limit,
+) {
+  set_time_limit(120s)
+  drawing = each(Sketch(dots), spiked_box(seed), shaky_loop(seed))
+  if not drawing.is_big_enough() { return }
+  shape = Outline(drawing)
+  (drawn, lowered) = (ring_of(shape.drawn), ring_of(Track(shape.line, limit * 1000).points()))
+  is_loose = loose_rails(shape, limit * 1000)
+  for i in 0..drawn.size {
+    nearby = List.filled_by(31, step => i - 15 + step)
+    if is_loose[i] {
+      expect nearby.any(at => is_harsh(drawn, at) or is_harsh(lowered, at))
+    }
+  }
 }
