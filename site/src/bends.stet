@@ -6,6 +6,7 @@ import math { pi }
 import ./circuit { inside_park, spacing }
 import ./leeway { leeway }
 import ./meters { meters }
+import ./reach { near_harsh_bends }
 import ./vector { Vector }
 
 // A bend whose radius is less than this many meters is harsh.
@@ -53,7 +54,20 @@ pub fn room_around(drawn: Vector) -> Room {
   }
 }
 
-pub fn rounded(ring: [Vector]) -> List<Vector> { rounded_within(ring, ring.map(room_around)) }
+pub fn no_room(place: Vector) -> Room {
+  Room { left: place.x, right: place.x, floor: place.y, roof: place.y }
+}
+
+pub fn rounded(ring: [Vector]) -> List<Vector> {
+  is_loose = near_harsh_bends(ring)
+  rooms = List.filled_by(ring.size, i => if is_loose[i] {
+    room_around(ring[i])
+  } else {
+    no_room(ring[i])
+  })
+
+  rounded_within(ring, rooms)
+}
 
 pub fn rounded_within(
   take ring: List<Vector>,
@@ -62,12 +76,14 @@ pub fn rounded_within(
 ) -> List<Vector> {
   claim result.size == old ring.size
 
+  can_move = movable_bends(rooms)
   var is_due = List.filled_by(ring.size, i => radius_at(ring, i) < harsh_radius)
   for sweep in 0..sweeps {
     if not is_due.has(true) { break }
     wanted = if sweep > exacting_sweeps { cramped_radius } else { rounded_radius }
     for i in 0..ring.size {
-      is_due[i] = is_due[i] and radius_at(ring, i) < wanted
+      if not is_due[i] { continue }
+      is_due[i] = can_move[i] and radius_at(ring, i) < wanted
       if not is_due[i] { continue }
       even_out(edit ring, i)
       is_cut = sweep < cutting_sweeps and not is_loop(ring, i)
@@ -83,6 +99,15 @@ pub fn rounded_within(
   }
 
   ring
+}
+
+// A bend can be worked on if any of its three points has room to move.
+fn movable_bends(rooms: [Room]) -> List<Bool> {
+  has_room = rooms.map(room => room.left < room.right or room.floor < room.roof)
+  List.filled_by(
+    rooms.size,
+    i => [i - 1, i, i + 1].any(near => has_room[near.floor_mod(rooms.size)]),
+  )
 }
 
 pub fn least_radius(ring: [Vector]) -> F64 {

@@ -33,7 +33,10 @@ pub fn Outline.new(drawing: Sketch) -> Outline {
   drawn = closed.ring.map(point_of)
   smooth = rounded(closed.ring)
   is_near_harsh = near_harsh_bends(closed.ring)
-  ring = List.filled_by(drawn.size, i => kept_near(point_of(smooth[i]), drawn[i]))
+  ring = List.filled_by(drawn.size, i => {
+    if is_near_harsh[i] { kept_near(point_of(smooth[i]), drawn[i]) } else { drawn[i] }
+  })
+
   station = lowest(ring)
   Outline {
     drawn: lap_of(drawn, first: station),

@@ -1,7 +1,9 @@
 // Lowering a hill can pinch a bend, and rounding that bend changes the energy a little, so the two
 // take turns. Laying the track always comes last, since that's what keeps the rules.
 import math { tau }
-import ./bends { Room, harsh_radius, least_radius, most_sweeps, room_around, rounded_within }
+import ./bends {
+  Room, harsh_radius, least_radius, most_sweeps, no_room, room_around, rounded_within,
+}
 import ./circuit { inside_park }
 import ./energy { Point, crawl, efforts }
 import ./hills { Hill }
@@ -18,9 +20,24 @@ import ./vector { Vector }
 const strict_turns = 4
 const most_turns = 40
 
+// Which points may only move up or down. Friction goes by the distance across, so the more of them
+// are held, the less it changes. That lets a bend be mended beside a hill that's just at the limit.
+type Held = no_points | turning_points
+
 // A knot can jam in a shape that no more turns will undo. Which shape it takes depends on how long
-// the strict turns work at it, so each fresh start gives them another number of sweeps.
-const fresh_starts = [300, 50, 1000, 150, 600]
+// the strict turns work at it, so each fresh start goes about it in another way.
+data Start { strict_sweeps: Int, held: Held = :no_points }
+
+const first_start = Start { strict_sweeps: most_sweeps }
+
+const fresh_starts = [
+  Start { strict_sweeps: 300 },
+  Start { strict_sweeps: 50 },
+  Start { strict_sweeps: 1000 },
+  Start { strict_sweeps: 150 },
+  Start { strict_sweeps: 600 },
+  Start { strict_sweeps: 2000, held: :turning_points },
+]
 
 // A knot that's moved by more than this many meters has sprawled, and another start may do better.
 // That's only worth the wait on a lap of few rails.
@@ -29,15 +46,18 @@ const few_rails = 100
 
 // If no start is free of faults, this gives the best of them.
 pub fn settled(shape: Outline, limit: Size) -> Track {
-  claim result.limit == limit and keeps_to(result, shape)
+  claim result.limit == limit and keeps_to(result, shape, loose_rails(shape, limit))
 
   laid = Track(shape.line, limit)
-  var best = after_turns(laid, shape, most_sweeps)
-  for attempt, strict_sweeps in fresh_starts {
+  is_loose = loose_rails(shape, limit)
+  var best = after_turns(laid, shape, is_loose, first_start)
+  for attempt, start in fresh_starts {
     (kink, stray) = faults(best, shape)
     if kink == 0.0 and (stray == 0.0 or laid.rails.size > few_rails) { break }
-    start = if kink > 0.0 { pushed_from_sides(laid, shape, attempt) } else { laid }
-    other = after_turns(start, shape, strict_sweeps)
+    is_pushed = kink > 0.0 and is_all_knot(shape) and start.held == :no_points
+    from = if is_pushed { pushed_from_sides(laid, shape, is_loose, attempt) } else { laid }
+
+    other = after_turns(from, shape, is_loose, start)
     if faults(other, shape) < (kink, stray) { best = other }
   }
 
@@ -53,8 +73,9 @@ pub fn loose_rails(shape: Outline, limit: Size) -> List<Bool> {
   List.filled_by(shape.line.size, i => shape.is_near_harsh[i] or is_near_pinch[i])
 }
 
-spec fn keeps_to(laid: Track, shape: Outline) -> Bool {
+spec fn keeps_to(laid: Track, shape: Outline, is_loose: [Bool]) -> Bool {
   is_near(laid.line, shape.drawn)
+    and moves_only(is_loose, laid.line, shape.drawn)
     and laid.line[0].height == shape.line[0].height
     and laid.has_only_chains_for(shape.line)
 }
@@ -66,14 +87,21 @@ fn faults(laid: Track, shape: Outline) -> (F64, F64) {
     farthest = max(farthest, place_of(point).distance(place_of(shape.drawn[i])))
   }
 
-  (max(0.0, harsh_radius - least_radius(ring_of(laid.points()))), max(0.0, farthest - sprawl))
+  ring = ring_of(laid.points())
+  kink = max(0.0, harsh_radius - least_radius(ring))
+  (kink, max(0.0, farthest - sprawl))
 }
 
-// A knot at the side of the park has only half its room, unless it moves inward first. The way
-// up and the way down take turns to move further, which helps to untwist them.
-fn pushed_from_sides(laid: Track, shape: Outline, attempt: Int) -> Track {
-  proved require keeps_to(laid, shape)
-  claim result.limit == laid.limit and keeps_to(result, shape)
+// A short stroke or a small tangle has no smooth stretch to keep.
+fn is_all_knot(shape: Outline) -> Bool {
+  shape.line.size <= few_rails and not shape.is_near_harsh.has(false)
+}
+
+// A lap that's all knot has only half its room at the side of the park, unless it moves inward
+// first. The way up and the way down take turns to move further, which helps to untwist them.
+fn pushed_from_sides(laid: Track, shape: Outline, is_loose: [Bool], attempt: Int) -> Track {
+  proved require keeps_to(laid, shape, is_loose)
+  claim result.limit == laid.limit and keeps_to(result, shape, is_loose)
 
   ring = ring_of(laid.points())
   lean = if attempt % 2 == 0 { 0.3 } else { -0.3 }
@@ -82,37 +110,45 @@ fn pushed_from_sides(laid: Track, shape: Outline, attempt: Int) -> Track {
     point_of(ring[i].toward(inner, 0.4 + lean * (tau * F64(i) / F64(ring.size)).sin()))
   })
 
-  relaid(laid, shape, lap_of(pushed))
+  relaid(laid, shape, is_loose, lap_of(pushed))
 }
 
-fn after_turns(take laid: Track, shape: Outline, strict_sweeps: Int) -> Track {
-  proved require keeps_to(laid, shape)
-  claim result.limit == old laid.limit and keeps_to(result, shape)
+fn after_turns(take laid: Track, shape: Outline, is_loose: [Bool], start: Start) -> Track {
+  proved require keeps_to(laid, shape, is_loose)
+  claim result.limit == old laid.limit and keeps_to(result, shape, is_loose)
 
   for turn in 0..most_turns {
     is_strict = turn < strict_turns
-    sweeps = if is_strict { strict_sweeps } else { most_sweeps }
+    sweeps = if is_strict { start.strict_sweeps } else { most_sweeps }
     ring = ring_of(laid.points())
-    eased = rounded_within(ring, rooms_for(laid, shape.drawn, is_strict: is_strict), sweeps: sweeps)
+    rooms = rooms_for(laid, shape.drawn, is_loose, is_strict: is_strict, held: start.held)
+    eased = rounded_within(ring, rooms, sweeps: sweeps)
     if eased == ring { break }
-    laid = relaid(laid, shape, lap_of(eased.map(point_of)))
+    laid = relaid(laid, shape, is_loose, lap_of(eased.map(point_of)))
 
-    is_jammed = not is_strict and least_radius(eased) < harsh_radius
-    if is_jammed { break }
+    is_jammed = least_radius(eased) < harsh_radius or ring_of(laid.points()) == ring
+    if is_jammed and not is_strict { break }
   }
 
   laid
 }
 
 // The station keeps its height, and nothing may go below it.
-fn rooms_for(laid: Track, drawn: [Point], is_strict: Bool = false) -> List<Room> {
+fn rooms_for(
+  laid: Track,
+  drawn: [Point],
+  is_loose: [Bool],
+  is_strict: Bool = false,
+  held: Held = :no_points,
+) -> List<Room> {
   station = laid.line[0].height
   var rooms = List<Room>()
   for i, rail in laid.rails {
     floor = if is_strict { max(laid.line[i].height - laid.limit, station) } else { station }
     roof = if i == 0 { station } else { rail.point.height + rail.spare - crawl }
+    is_held = held == :turning_points and turns_back(laid.line, i)
     rooms.push(Room {
-      ..room_around(place_of(drawn[i])),
+      ..(if is_held { no_room(place_of(rail.point)) } else { room_around(place_of(drawn[i])) }),
       floor: meters(max(floor, drawn[i].height - laid.drop_at(i) - leeway)),
       roof: meters(min(roof, drawn[i].height + leeway)),
     })
@@ -122,14 +158,25 @@ fn rooms_for(laid: Track, drawn: [Point], is_strict: Bool = false) -> List<Room>
     if is_strict and hill.needed > 0 { rooms[hill.crest].floor = rooms[hill.crest].roof }
   }
 
+  for i, rail in laid.rails {
+    if not is_loose[i] { rooms[i] = no_room(place_of(rail.point)) }
+  }
+
   rooms
 }
 
+// Whether the lap stops going right here, or stops going left.
+fn turns_back(lap: [Point], i: Int) -> Bool {
+  count = lap.size - 1
+  (before, after) = (lap[(i - 1).floor_mod(count)], lap[(i + 1) % count])
+  (lap[i].x - before.x) * (after.x - lap[i].x) <= 0
+}
+
 // Lays the track again, as near to the eased lap as the rules allow.
-fn relaid(laid: Track, shape: Outline, eased: [Point]) -> Track {
-  proved require keeps_to(laid, shape)
+fn relaid(laid: Track, shape: Outline, is_loose: [Bool], eased: [Point]) -> Track {
+  proved require keeps_to(laid, shape, is_loose)
   proved require eased.size == laid.line.size and eased[0] == eased[eased.size - 1]
-  claim result.limit == laid.limit and keeps_to(result, shape)
+  claim result.limit == laid.limit and keeps_to(result, shape, is_loose)
 
   station = laid.line[0].height
   var line = List.filled_by(eased.size, i => {
@@ -140,8 +187,13 @@ fn relaid(laid: Track, shape: Outline, eased: [Point]) -> Track {
   })
 
   // Rounding changes the friction, which can tip a hill past the limit. The drawing didn't need
-  // that chain, so rounding has to make up the difference, or else this turn is given up.
+  // that chain, so rounding has to make up the difference. If it can't reach the hill's top, this
+  // turn is given up.
   for _ in 0..=laid.hills.size {
+    for i, point in line {
+      if not is_loose[i] and point != shape.drawn[i] { return laid }
+    }
+
     draft = List.filled_by(eased.size, i => line[i].height - eased[i].height)
     next = Track(line, laid.limit, draft: draft)
     tipped = next.needless_chain_for(shape.line) else return next

@@ -87,3 +87,11 @@ test "rounding only moves track within 15 rails of a harsh bend" (
     }
   }
 }
+
+test "a bend is mended beside a hill that's just at the limit, and the hill's top isn't shaved" {
+  roof = drawing_in("DwMkAQoC5AGYAcMBvQE1AasARgESAIwAsQGsAL8CJgDCAyQBCg")
+  built = coaster_of(roof, 15)
+  [hill] = built.track.hills else panic("there isn't one hill")
+  expect 14_900 < hill.needed <= 15_000 and built.track.line[hill.crest] == built.drawn[hill.crest]
+  expect least_radius(ring_of(built.track.points())) > 2.4
+}
