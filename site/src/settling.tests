@@ -95,3 +95,28 @@ test "a bend is mended beside a hill that's just at the limit, and the hill's to
   expect 14_900 < hill.needed <= 15_000 and built.track.line[hill.crest] == built.drawn[hill.crest]
   expect least_radius(ring_of(built.track.points())) > 2.4
 }
+
+fn sharpest_degrees(built: Coaster) -> F64 {
+  ring = ring_of(built.tuned.points())
+  List.filled_by(ring.size, i => turn_of(ring, i).abs() * 180.0 / pi).max() else panic("no rails")
+}
+
+const plain_l = "lAJYAGQBwgBkAcIBkAQaAZAEGgDIAlgAyAJYAGQ"
+
+test "an L that's lowered a long way curves back up to its level arm" {
+  built = coaster_of(drawing_in(plain_l), each(18, 19, 20), is_on: each(false, true))
+  expect not built.tuned.rails.any(rail => rail.is_chained)
+  expect 17_400 <= built.track.drop_at(built.track.hills[0].crest) <= 17_800
+
+  // A corner that's rounded to 3 m turns by this much, so nothing shows as sharper than those.
+  expect sharpest_degrees(built) < 20.0
+}
+
+test "the L has a chain if the limit is 17 m" {
+  expect coaster_of(drawing_in(plain_l), 17).tuned.rails.any(rail => rail.is_chained)
+}
+
+test "drawings that once had a corner at the usual limit have none" {
+  code = each("igOEASwAlgEsAJYAZAEsAGQBLACWAMgAlgDIASwDhAEsA4QBLA", "igHiAnYEiAE9AygB-w")
+  expect sharpest_degrees(coaster_of(drawing_in(code), 10, is_on: each(false, true))) < 60.0
+}
