@@ -120,3 +120,37 @@ test "drawings that once had a corner at the usual limit have none" {
   code = each("igOEASwAlgEsAJYAZAEsAGQBLACWAMgAlgDIASwDhAEsA4QBLA", "igHiAnYEiAE9AygB-w")
   expect sharpest_degrees(coaster_of(drawing_in(code), 10, is_on: each(false, true))) < 60.0
 }
+
+// Level and upright lines, which generated dots seldom give.
+fn stairs(seed: u32) -> Sketch {
+  var dice = random.new(seed)
+  var places: List<(Int, Int)> = [(60, 10), (20, 10)]
+  for _ in 0..2 + Int(dice.below(4)) {
+    (x, height) = (5 + 5 * Int(dice.below(23)), 5 + 5 * Int(dice.below(9)))
+    places.extend([(places[places.size - 1].0, height), (x, height)])
+  }
+
+  sketch_of(places + [(places[places.size - 1].0, 10), (60, 10)])
+}
+
+// This is the README's rule: 80 m of the line in a row fit in a square of 12 m.
+fn is_shading(built: Coaster) -> Bool {
+  List
+    .filled_by(max(0, built.drawn.size - 80), from => built.drawn[from..=from + 80])
+    .any(piece => {
+      piece.all(a => piece.all(b => a.x - b.x <= 12_000 and a.height - b.height <= 12_000))
+    })
+}
+
+test "shading aside, no track turns by 60° at one point" (dots: [Dot], seed: u32, limit: Limit) {
+  set_time_limit(120s)
+  drawing = each(Sketch(dots), mountain_range(seed))
+  if not drawing.is_big_enough() { return }
+  built = coaster_of(drawing, limit)
+  expect sharpest_degrees(built) < 60.0 or is_shading(built)
+}
+
+test "no level track that's lowered turns by 60° at one point" {
+  seed = u32(each(0..150))
+  expect sharpest_degrees(coaster_of(each(stairs(seed), spiked_box(seed)), 20)) < 60.0
+}
