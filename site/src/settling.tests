@@ -154,3 +154,33 @@ test "no level track that's lowered turns by 60° at one point" {
   seed = u32(each(0..150))
   expect sharpest_degrees(coaster_of(each(stairs(seed), spiked_box(seed)), 20)) < 60.0
 }
+
+// Each pair of rails whose steps cross, of those that are at most this many rails apart.
+fn crossings(ring: [Vector], within: Int) -> List<(Int, Int)> {
+  var found = List<(Int, Int)>()
+  for from in 0..ring.size {
+    (a, b) = (ring[from], ring[(from + 1) % ring.size])
+    for to in from + 2..=from + min(within, ring.size / 2) {
+      (c, d) = (ring[to % ring.size], ring[(to + 1) % ring.size])
+      if is_left(a, b, c) != is_left(a, b, d) and is_left(c, d, a) != is_left(c, d, b) {
+        found.push((from, to))
+      }
+    }
+  }
+
+  found
+}
+
+fn is_left(from: Vector, to: Vector, place: Vector) -> Bool {
+  (to.x - from.x) * (place.y - from.y) > (to.y - from.y) * (place.x - from.x)
+}
+
+test "the level top of a low box climbs back to its line without a loop" {
+  box = drawing_in(
+    "igJYADIAeAAyAFkAOAA_AEkALgBjACgAggAoAJYALgC1AD8AzwBZAOAAeADmAhwA5gH-AV4COgDmBDgA5gRXAOAEcQDPBIIAtQSIAJYEiACCBIIAYwRxAEkEVwA4BDgAMgJYADI"
+  )
+  built = coaster_of(box, each(10..=20))
+  ring = ring_of(built.tuned.points())
+  expect crossings(ring, ring.size).all(((from, _)) => ring[from].x < 70.0)
+  expect sharpest_degrees(built) < 60.0
+}
