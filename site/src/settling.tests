@@ -184,3 +184,34 @@ test "the level top of a low box climbs back to its line without a loop" {
   expect crossings(ring, ring.size).all(((from, _)) => ring[from].x < 70.0)
   expect sharpest_degrees(built) < 60.0
 }
+
+// A loop is new if the track turns much further in it than the line did.
+fn expect_no_loop_in_smooth_track(built: Coaster) {
+  (ring, drawn) = (ring_of(built.tuned.points()), ring_of(built.drawn))
+  for (from, to) in crossings(ring, 40) {
+    rails = List.filled_by(to - from, step => from + 1 + step)
+    gained = rails.sum(at => turn_of(ring, at) - turn_of(drawn, at))
+    expect gained.abs() < 2.0 or rails.any(at => is_harsh(drawn, at))
+  }
+}
+
+test "a smooth stretch of a scribble gains no loop" (dots: [Dot], seed: u32, limit: Limit) {
+  set_time_limit(120s)
+  drawing = each(Sketch(dots), shaky_loop(seed))
+  if drawing.is_big_enough() { expect_no_loop_in_smooth_track(coaster_of(drawing, limit)) }
+}
+
+test "a smooth stretch gains no loop, however far it's squashed or stretched" {
+  seed = u32(each(0..150))
+  expect_no_loop_in_smooth_track(coaster_of(each(stairs(seed), spiked_box(seed)), 20))
+}
+
+// Rounding would open such a fold into a loop.
+test "lowering never folds an upright step over" {
+  shape = Outline(stairs(u32(each(0..150))))
+  (line, lowered) = (shape.line, Track(shape.line, 20_000).points())
+  for i in 1..line.size {
+    if line[i].x != line[i - 1].x { continue }
+    expect (line[i].height - line[i - 1].height) * (lowered[i].height - lowered[i - 1].height) >= 0
+  }
+}
