@@ -47,7 +47,7 @@ test "the slider warns that a sharp top may lose more than the limit, in words t
   tab = open_tab("/#CgJYADwCHAA8AlgBHgKUADwCWAA8")
   expect tab.count(css("li.chained")) == 0
   expect tab.texts(css("li.lowered strong, li.lowered .detail"))
-    == ["Hill lowered by 9.8 m", "Its top is now 15.7 m up."]
+    == ["Hill lowered by 9.9 m", "Its top is now 15.6 m up."]
 
   tab.resize(320, 640)
   words = css(".limit small")

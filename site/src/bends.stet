@@ -69,10 +69,12 @@ pub fn rounded(ring: [Vector]) -> List<Vector> {
   rounded_within(ring, rooms)
 }
 
+// A bolder nudge settles sooner, but sprawls more.
 pub fn rounded_within(
   take ring: List<Vector>,
   rooms: [Room],
   sweeps: Int = most_sweeps,
+  boldness: F64 = 1.0,
 ) -> List<Vector> {
   claim result.size == old ring.size
 
@@ -87,7 +89,7 @@ pub fn rounded_within(
       if not is_due[i] { continue }
       even_out(edit ring, i)
       is_cut = sweep < cutting_sweeps and not is_loop(ring, i)
-      if is_cut { cut_corner(edit ring, i) } else { open_bend(edit ring, i) }
+      if is_cut { cut_corner(edit ring, i) } else { open_bend(edit ring, i, boldness) }
       if patient_sweeps < sweep < swelling_sweeps { swell(edit ring, i) }
 
       keep_in_bounds(edit ring, i, rooms)
@@ -155,11 +157,11 @@ fn swell(edit ring: [Vector], i: Int) {
 }
 
 // Swings both arms of a tight bend outward a little.
-fn open_bend(edit ring: [Vector], i: Int) {
+fn open_bend(edit ring: [Vector], i: Int, boldness: F64) {
   (arriving, leaving) = arms(ring, i)
   turn = arriving.turn_to(leaving)
   arm = (arriving.length() + leaving.length()) / 2.0
-  excess = (turn.abs() - arm / aimed_radius).clamp(0.0, 0.5)
+  excess = ((turn.abs() - arm / aimed_radius) * boldness).clamp(0.0, 0.5)
 
   // These are the changes to the arms that open the bend fastest. Each swings out and grows.
   first = swing(arriving) * turn.sign() + arriving.unit() / (2.0 * aimed_radius)

@@ -25,16 +25,16 @@ const most_turns = 40
 type Held = no_points | turning_points
 
 // A knot can jam in a shape that no more turns will undo. Which shape it takes depends on how long
-// the strict turns work at it, so each fresh start goes about it in another way.
-data Start { strict_sweeps: Int, held: Held = :no_points }
+// and how boldly the strict turns work at it, so each fresh start goes about it in another way.
+data Start { strict_sweeps: Int, boldness: F64 = 1.0, held: Held = :no_points }
 
-const first_start = Start { strict_sweeps: most_sweeps }
+const first_start = Start { strict_sweeps: 2000 }
 
 const fresh_starts = [
-  Start { strict_sweeps: 300 },
+  Start { strict_sweeps: 300, boldness: 1.8 },
   Start { strict_sweeps: 50 },
-  Start { strict_sweeps: 1000 },
-  Start { strict_sweeps: 150 },
+  Start { strict_sweeps: 1000, boldness: 1.8 },
+  Start { strict_sweeps: 150, boldness: 1.8 },
   Start { strict_sweeps: 600 },
   Start { strict_sweeps: 2000, held: :turning_points },
 ]
@@ -117,17 +117,18 @@ fn after_turns(take laid: Track, shape: Outline, is_loose: [Bool], start: Start)
   proved require keeps_to(laid, shape, is_loose)
   claim result.limit == old laid.limit and keeps_to(result, shape, is_loose)
 
+  var is_strict = true
   for turn in 0..most_turns {
-    is_strict = turn < strict_turns
     sweeps = if is_strict { start.strict_sweeps } else { most_sweeps }
     ring = ring_of(laid.points())
     rooms = rooms_for(laid, shape.drawn, is_loose, is_strict: is_strict, held: start.held)
-    eased = rounded_within(ring, rooms, sweeps: sweeps)
+    eased = rounded_within(ring, rooms, sweeps: sweeps, boldness: start.boldness)
     if eased == ring { break }
     laid = relaid(laid, shape, is_loose, lap_of(eased.map(point_of)))
 
     is_jammed = least_radius(eased) < harsh_radius or ring_of(laid.points()) == ring
     if is_jammed and not is_strict { break }
+    if is_jammed or turn + 1 == strict_turns { is_strict = false }
   }
 
   laid
