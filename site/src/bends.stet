@@ -112,6 +112,12 @@ fn movable_bends(rooms: [Room]) -> List<Bool> {
   )
 }
 
+// It's positive for a turn to the left.
+pub fn turn_at(ring: [Vector], i: Int) -> F64 {
+  (arriving, leaving) = arms(ring, i)
+  arriving.turn_to(leaving)
+}
+
 pub fn least_radius(ring: [Vector]) -> F64 {
   List.filled_by(ring.size, i => radius_at(ring, i)).min() else F64.infinity()
 }
@@ -136,11 +142,7 @@ fn arms(ring: [Vector], i: Int) -> (Vector, Vector) {
 // Whether the ring turns more than halfway round near here. Cutting would only shrink such a loop.
 fn is_loop(ring: [Vector], i: Int) -> Bool {
   var turn = 0.0
-  for near in i - 6..=i + 6 {
-    (arriving, leaving) = arms(ring, near.floor_mod(ring.size))
-    turn += arriving.turn_to(leaving)
-  }
-
+  for near in i - 6..=i + 6 { turn += turn_at(ring, near.floor_mod(ring.size)) }
   turn.abs() > pi
 }
 

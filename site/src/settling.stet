@@ -2,7 +2,8 @@
 // take turns. Laying the track always comes last, since that's what keeps the rules.
 import math { tau }
 import ./bends {
-  Room, harsh_radius, least_radius, most_sweeps, no_room, room_around, rounded_within,
+  Room, radius_at, harsh_radius, least_radius, most_sweeps, no_room, room_around, rounded_within,
+  turn_at,
 }
 import ./circuit { inside_park }
 import ./energy { Point, crawl, efforts }
@@ -52,13 +53,13 @@ pub fn settled(shape: Outline, limit: Size) -> Track {
   is_loose = loose_rails(shape, limit)
   var best = after_turns(laid, shape, is_loose, first_start)
   for attempt, start in fresh_starts {
-    (kink, stray) = faults(best, shape)
-    if kink == 0.0 and (stray == 0.0 or laid.rails.size > few_rails) { break }
+    (has_loop, kink, stray) = faults(best, shape)
+    if not has_loop and kink == 0.0 and (stray == 0.0 or laid.rails.size > few_rails) { break }
     is_pushed = kink > 0.0 and is_all_knot(shape) and start.held == :no_points
     from = if is_pushed { pushed_from_sides(laid, shape, is_loose, attempt) } else { laid }
 
     other = after_turns(from, shape, is_loose, start)
-    if faults(other, shape) < (kink, stray) { best = other }
+    if faults(other, shape) < (has_loop, kink, stray) { best = other }
   }
 
   best
@@ -80,8 +81,9 @@ spec fn keeps_to(laid: Track, shape: Outline, is_loose: [Bool]) -> Bool {
     and laid.has_only_chains_for(shape.line)
 }
 
-// How much too tight the tightest bend is, which matters most, and how far the track has sprawled.
-fn faults(laid: Track, shape: Outline) -> (F64, F64) {
+// Whether a loop was tied, how much too tight the tightest bend is, and how far the track has
+// sprawled. Each matters more than the next.
+fn faults(laid: Track, shape: Outline) -> (Bool, F64, F64) {
   var farthest = 0.0
   for i, point in laid.line {
     farthest = max(farthest, place_of(point).distance(place_of(shape.drawn[i])))
@@ -89,7 +91,26 @@ fn faults(laid: Track, shape: Outline) -> (F64, F64) {
 
   ring = ring_of(laid.points())
   kink = max(0.0, harsh_radius - least_radius(ring))
-  (kink, max(0.0, farthest - sprawl))
+  (
+    not is_all_knot(shape) and has_new_loop(ring, ring_of(shape.drawn)),
+    kink,
+    max(0.0, farthest - sprawl),
+  )
+}
+
+// Whether a stretch that was drawn with no harsh bend has gained or lost most of a full turn.
+fn has_new_loop(ring: [Vector], drawn: [Vector]) -> Bool {
+  first = List.filled_by(drawn.size, i => radius_at(drawn, i) < harsh_radius).find(true) else 0
+  var gained = 0.0, least = 0.0, most = 0.0
+  for step in first..first + ring.size {
+    i = step % ring.size
+    gained += turn_at(ring, i) - turn_at(drawn, i)
+    if radius_at(drawn, i) < harsh_radius { (least, most) = (gained, gained) }
+    (least, most) = (min(least, gained), max(most, gained))
+    if most - least > 0.75 * tau { return true }
+  }
+
+  false
 }
 
 // A short stroke or a small tangle has no smooth stretch to keep.
