@@ -21,6 +21,10 @@ const aimed_radius = 3.7
 // Points that are closer than this many meters are bunched.
 const least_arm = 0.15
 
+// Long arms would make a sharp corner measure as a wide bend, so none counts for more than this
+// many meters. A turn of 53° at one point is then harsh, however long they are.
+const longest_arm = 2.3
+
 // A bend at the park's edge may swell this far past it.
 const edge_room = 3.5
 
@@ -79,16 +83,19 @@ pub fn rounded_within(
   claim result.size == old ring.size
 
   can_move = movable_bends(rooms)
-  var is_due = List.filled_by(ring.size, i => radius_at(ring, i) < harsh_radius)
+  var is_due = List.filled_by(ring.size, i => felt_radius(ring, i) < harsh_radius)
   for sweep in 0..sweeps {
     if not is_due.has(true) { break }
     wanted = if sweep > exacting_sweeps { cramped_radius } else { rounded_radius }
     for i in 0..ring.size {
       if not is_due[i] { continue }
-      is_due[i] = can_move[i] and radius_at(ring, i) < wanted
+      is_due[i] = can_move[i] and felt_radius(ring, i) < wanted
       if not is_due[i] { continue }
-      even_out(edit ring, i)
-      is_cut = sweep < cutting_sweeps and not is_loop(ring, i)
+
+      // A corner between long arms only needs them swung. Sliding or cutting would move it meters.
+      is_tight = radius_at(ring, i) < wanted
+      if is_tight { even_out(edit ring, i) }
+      is_cut = is_tight and sweep < cutting_sweeps and not is_loop(ring, i)
       if is_cut { cut_corner(edit ring, i) } else { open_bend(edit ring, i, boldness) }
       if patient_sweeps < sweep < swelling_sweeps { swell(edit ring, i) }
 
@@ -119,14 +126,17 @@ pub fn turn_at(ring: [Vector], i: Int) -> F64 {
 }
 
 pub fn least_radius(ring: [Vector]) -> F64 {
-  List.filled_by(ring.size, i => radius_at(ring, i)).min() else F64.infinity()
+  List.filled_by(ring.size, i => felt_radius(ring, i)).min() else F64.infinity()
 }
 
-// It's infinite where the ring is straight.
-pub fn radius_at(ring: [Vector], i: Int) -> F64 {
+// The radius by which a bend is judged, which is less than its true one if its arms are long.
+pub fn felt_radius(ring: [Vector], i: Int) -> F64 { radius_at(ring, i, longest: longest_arm) }
+
+// It's infinite where the ring is straight. No arm counts as longer than `longest`.
+pub fn radius_at(ring: [Vector], i: Int, longest: F64 = F64.infinity()) -> F64 {
   (arriving, leaving) = arms(ring, i)
   turn = arriving.turn_to(leaving).abs()
-  arm = (arriving.length() + leaving.length()) / 2.0
+  arm = min((arriving.length() + leaving.length()) / 2.0, longest)
   radius = if turn == 0.0 { F64.infinity() } else { arm / turn }
 
   // Bunched points could hide a turn, or gain one when they're rounded to whole millimeters.
@@ -137,6 +147,11 @@ pub fn radius_at(ring: [Vector], i: Int) -> F64 {
 
 fn arms(ring: [Vector], i: Int) -> (Vector, Vector) {
   (ring[i] - ring[(i - 1).floor_mod(ring.size)], ring[(i + 1) % ring.size] - ring[i])
+}
+
+fn arm_at(ring: [Vector], i: Int) -> F64 {
+  (arriving, leaving) = arms(ring, i)
+  (arriving.length() + leaving.length()) / 2.0
 }
 
 // Whether the ring turns more than halfway round near here. Cutting would only shrink such a loop.
@@ -160,14 +175,21 @@ fn swell(edit ring: [Vector], i: Int) {
 
 // Swings both arms of a tight bend outward a little.
 fn open_bend(edit ring: [Vector], i: Int, boldness: F64) {
+  arm = arm_at(ring, i)
+  growth = if arm < longest_arm { 0.5 / aimed_radius } else { 0.0 }
+  swing_arms(edit ring, i, min(arm, longest_arm) / aimed_radius, growth: growth, boldness: boldness)
+}
+
+// Eases a turn toward `aim`. `growth` is how much more it may turn for each meter that an arm
+// grows.
+fn swing_arms(edit ring: [Vector], i: Int, aim: F64, growth: F64 = 0.0, boldness: F64 = 1.0) {
   (arriving, leaving) = arms(ring, i)
   turn = arriving.turn_to(leaving)
-  arm = (arriving.length() + leaving.length()) / 2.0
-  excess = ((turn.abs() - arm / aimed_radius) * boldness).clamp(0.0, 0.5)
+  excess = ((turn.abs() - aim) * boldness).clamp(0.0, 0.5)
 
   // These are the changes to the arms that open the bend fastest. Each swings out and grows.
-  first = swing(arriving) * turn.sign() + arriving.unit() / (2.0 * aimed_radius)
-  second = swing(leaving) * -turn.sign() + leaving.unit() / (2.0 * aimed_radius)
+  first = swing(arriving) * turn.sign() + arriving.unit() * growth
+  second = swing(leaving) * -turn.sign() + leaving.unit() * growth
 
   // One step of Newton's method then moves the three points as little as it can.
   moves = [first * -1.0, first - second, second]

@@ -2,7 +2,7 @@
 // take turns. Laying the track always comes last, since that's what keeps the rules.
 import math { tau }
 import ./bends {
-  Room, radius_at, harsh_radius, least_radius, most_sweeps, no_room, room_around, rounded_within,
+  Room, felt_radius, harsh_radius, least_radius, most_sweeps, no_room, room_around, rounded_within,
   turn_at,
 }
 import ./circuit { inside_park }
@@ -100,12 +100,12 @@ fn faults(laid: Track, shape: Outline) -> (Bool, F64, F64) {
 
 // Whether a stretch that was drawn with no harsh bend has gained or lost most of a full turn.
 fn has_new_loop(ring: [Vector], drawn: [Vector]) -> Bool {
-  first = List.filled_by(drawn.size, i => radius_at(drawn, i) < harsh_radius).find(true) else 0
+  first = List.filled_by(drawn.size, i => felt_radius(drawn, i) < harsh_radius).find(true) else 0
   var gained = 0.0, least = 0.0, most = 0.0
   for step in first..first + ring.size {
     i = step % ring.size
     gained += turn_at(ring, i) - turn_at(drawn, i)
-    if radius_at(drawn, i) < harsh_radius { (least, most) = (gained, gained) }
+    if felt_radius(drawn, i) < harsh_radius { (least, most) = (gained, gained) }
     (least, most) = (min(least, gained), max(most, gained))
     if most - least > 0.75 * tau { return true }
   }
