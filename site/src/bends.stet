@@ -25,6 +25,13 @@ const least_arm = 0.15
 // many meters. A turn of 53° at one point is then harsh, however long they are.
 const longest_arm = 2.3
 
+// A turn of more than this many radians, or 54°, is a corner, which is worse than any harsh bend.
+pub const sharp_turn = 0.95
+
+// A corner is blunted this far, and each nudge aims further.
+const blunt_turn = 0.85
+const aimed_turn = 0.65
+
 // A bend at the park's edge may swell this far past it.
 const edge_room = 3.5
 
@@ -110,6 +117,28 @@ pub fn rounded_within(
   ring
 }
 
+// Spreads each corner over the points around it, however tight that leaves the bend. That takes
+// far less work and room than rounding does.
+pub fn blunted(take ring: List<Vector>, rooms: [Room]) -> List<Vector> {
+  claim result.size == old ring.size
+
+  var is_due = List.filled_by(ring.size, i => turn_at(ring, i).abs() > sharp_turn)
+  for _ in 0..most_sweeps {
+    if not is_due.has(true) { break }
+    for i in 0..ring.size {
+      if not is_due[i] { continue }
+      is_due[i] = turn_at(ring, i).abs() > blunt_turn
+      if not is_due[i] { continue }
+      even_out(edit ring, i)
+      swing_arms(edit ring, i, aimed_turn)
+      keep_in_bounds(edit ring, i, rooms)
+      for near in i - 2..=i + 2 { is_due[near.floor_mod(ring.size)] = true }
+    }
+  }
+
+  ring
+}
+
 // A bend can be worked on if any of its three points has room to move.
 fn movable_bends(rooms: [Room]) -> List<Bool> {
   has_room = rooms.map(room => room.left < room.right or room.floor < room.roof)
@@ -117,6 +146,10 @@ fn movable_bends(rooms: [Room]) -> List<Bool> {
     rooms.size,
     i => [i - 1, i, i + 1].any(near => has_room[near.floor_mod(rooms.size)]),
   )
+}
+
+pub fn sharpest_turn(ring: [Vector]) -> F64 {
+  List.filled_by(ring.size, i => turn_at(ring, i).abs()).max() else 0.0
 }
 
 // It's positive for a turn to the left.

@@ -1,7 +1,7 @@
 // Finds how far to lift each rail of a hill, so that it keeps its shape and no bend turns harsh.
 //
 // The hill goes up in one piece from its top to its crest, and its two slopes stretch to follow.
-import ./bends { harsh_radius, radius_at }
+import ./bends { harsh_radius, radius_at, sharp_turn, turn_at }
 import ./climb { Climb }
 import ./energy { Point }
 import ./hills { Hill }
@@ -86,9 +86,9 @@ fn pinched_bends(ring: [Vector], first: Int, lifts: [Int]) -> List<Int> {
 
     // Long rails would make a sharp corner measure as a wide bend.
     stretch = max(1.0, span(after) / max(widest_span, span(before)))
-    if radius_at(after, 1) / stretch < min(harsh_radius, radius_at(before, 1) - noise) {
-      pinched.push(rail)
-    }
+    is_harsher = radius_at(after, 1) / stretch < min(harsh_radius, radius_at(before, 1) - noise)
+    is_sharper = turn_at(after, 1).abs() > max(sharp_turn, turn_at(before, 1).abs() + noise)
+    if is_harsher or is_sharper { pinched.push(rail) }
   }
 
   pinched

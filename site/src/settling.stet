@@ -2,8 +2,8 @@
 // take turns. Laying the track always comes last, since that's what keeps the rules.
 import math { tau }
 import ./bends {
-  Room, felt_radius, harsh_radius, least_radius, most_sweeps, no_room, room_around, rounded_within,
-  turn_at,
+  Room, blunted, felt_radius, harsh_radius, least_radius, most_sweeps, no_room, room_around,
+  rounded_within, sharp_turn, sharpest_turn, turn_at,
 }
 import ./circuit { inside_park }
 import ./energy { Point, crawl, efforts }
@@ -23,7 +23,7 @@ const most_turns = 40
 
 // Which points may only move up or down. Friction goes by the distance across, so the more of them
 // are held, the less it changes. That lets a bend be mended beside a hill that's just at the limit.
-type Held = no_points | turning_points
+type Held = no_points | turning_points | all_points
 
 // A knot can jam in a shape that no more turns will undo. Which shape it takes depends on how long
 // and how boldly the strict turns work at it, so each fresh start goes about it in another way.
@@ -45,7 +45,7 @@ const fresh_starts = [
 const sprawl = 5.0
 const few_rails = 100
 
-// If no start is free of faults, this gives the best of them.
+// If no start is free of faults, this gives the best of them, with any corners blunted.
 pub fn settled(shape: Outline, limit: Size) -> Track {
   claim result.limit == limit and keeps_to(result, shape, loose_rails(shape, limit))
 
@@ -62,7 +62,7 @@ pub fn settled(shape: Outline, limit: Size) -> Track {
     if faults(other, shape) < (has_loop, kink, stray) { best = other }
   }
 
-  best
+  without_corners(best, shape, is_loose)
 }
 
 // Marks the rails that rounding may move, which are those near a bend that was drawn harsh, or
@@ -155,6 +155,25 @@ fn after_turns(take laid: Track, shape: Outline, is_loose: [Bool], start: Start)
   laid
 }
 
+// A bend that couldn't be opened should at least be no corner.
+fn without_corners(take laid: Track, shape: Outline, is_loose: [Bool]) -> Track {
+  proved require keeps_to(laid, shape, is_loose)
+  claim result.limit == old laid.limit and keeps_to(result, shape, is_loose)
+
+  for held in Held.all {
+    for _ in 0..most_turns {
+      ring = ring_of(laid.points())
+      if sharpest_turn(ring) <= sharp_turn { return laid }
+      rooms = rooms_for(laid, shape.drawn, is_loose, is_strict: held != :no_points, held: held)
+      eased = blunted(ring, rooms)
+      laid = relaid(laid, shape, is_loose, lap_of(eased.map(point_of)))
+      if ring_of(laid.points()) == ring { break }
+    }
+  }
+
+  laid
+}
+
 // The station keeps its height, and nothing may go below it.
 fn rooms_for(
   laid: Track,
@@ -168,7 +187,7 @@ fn rooms_for(
   for i, rail in laid.rails {
     floor = if is_strict { max(laid.line[i].height - laid.limit, station) } else { station }
     roof = if i == 0 { station } else { rail.point.height + rail.spare - crawl }
-    is_held = held == :turning_points and turns_back(laid.line, i)
+    is_held = held == :all_points or (held == :turning_points and turns_back(laid.line, i))
     rooms.push(Room {
       ..(if is_held { no_room(place_of(rail.point)) } else { room_around(place_of(drawn[i])) }),
       floor: meters(max(floor, drawn[i].height - laid.drop_at(i) - leeway)),

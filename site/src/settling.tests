@@ -155,6 +155,13 @@ test "no level track that's lowered turns by 60° at one point" {
   expect sharpest_degrees(coaster_of(each(stairs(seed), spiked_box(seed)), 20)) < 60.0
 }
 
+test "a corner is blunted even if mending it would tip a hill past the limit" {
+  drawing = drawing_in(
+    "BwPIAD0DoABgA2kAkAMoAMsC4AEKApYBSQJOAYMCCwGyAdIB0gGgAeMBbwHpAUAB5gEVAd4A7gHRAMwBxACxAbgAnQGwAI8BqgCGAaQAggGeAIQBmACNAZEAnQGKALUBgwDWAXsBBwFyAUoBZQGZAVcB7gFKAkIBPgKOATUCzAEwAvcBMgMMATsDEAFKAwgBXgL5AXQC5QGNAtIBpALEAboCvgHMAr8B3ALAAeoCwgH4AscCBQLOAhEC2QIbAukCJAL_AiwDHwIxA0oCMwN9AjQDswIzA-YCMwQSAjIEMwIzBEMCNQRCAjsEMwJFBBoCUQP6AlwD1AJmA60CbAOIAmwDZgJlA0UCVAMgAjkC-AIZAtEB9QKsAdACigGuAm0BkgJYAX4"
+  )
+  expect sharpest_degrees(coaster_of(drawing, 7, is_on: false)) < 60.0
+}
+
 // Each pair of rails whose steps cross, of those that are at most this many rails apart.
 fn crossings(ring: [Vector], within: Int) -> List<(Int, Int)> {
   var found = List<(Int, Int)>()
