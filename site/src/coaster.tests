@@ -50,7 +50,7 @@ test "a car that obeys Newton crawls over raised and braked hills" (seed: u32, l
   expect_newton_to_finish(Coaster(shape, limit * 1000, has_close_calls: true).tuned)
 }
 
-fn expect_newton_to_finish(laid: Tuned) {
+pub fn expect_newton_to_finish(laid: Tuned) {
   speeds = rolled_speeds(laid) else panic("the car stalled")
 
   // The rules round friction to whole millimeters, and so can be out by one at each turn back.

@@ -1,6 +1,6 @@
 import math { pi, tau }
 import random
-import ./coaster { Coaster }
+import ./coaster { Coaster, expect_newton_to_finish }
 import ./link { Limit }
 import ./notes { notes_for }
 import ./sketch { Dot, Sketch, mountain_range, shaky_loop, sketch_of }
@@ -221,4 +221,14 @@ test "lowering never folds an upright step over" {
     if line[i].x != line[i - 1].x { continue }
     expect (line[i].height - line[i - 1].height) * (lowered[i].height - lowered[i - 1].height) >= 0
   }
+}
+
+// test/quick.mjs times these on the built page.
+test "the car gets round shading" {
+  set_time_limit(120s)
+  (count, width, rise) = each((100, 6.0, 0.4), (250, 5.0, 0.2), (30, 6.0, 0.5))
+  zigzag = pen_through(List.filled_by(count, i => (60.0 + F64(i % 2) * width, 8.0 + F64(i) * rise)))
+  built = coaster_of(zigzag, 10)
+  expect is_shading(built)
+  expect_newton_to_finish(built.tuned)
 }
