@@ -10,9 +10,9 @@ import { join } from "node:path"
 
 const longestPause = 2
 
-// Places are in meters. The switch is on, and the limit is 10 m.
-function link(count, placeAt) {
-  const bytes = Buffer.alloc(1 + 4 * count, 128 + 10)
+// Places and the limit are in meters. The switch is on.
+function link(count, placeAt, limit = 10) {
+  const bytes = Buffer.alloc(1 + 4 * count, 128 + limit)
   for (let i = 0; i < count; i++) {
     placeAt(i).forEach((meters, k) => bytes.writeUInt16BE(Math.round(meters * 10), 1 + 4 * i + 2 * k))
   }
@@ -21,10 +21,21 @@ function link(count, placeAt) {
 
 const zigzag = (count, width, rise) => link(count, i => [60 + (i % 2) * width, 8 + i * rise])
 
+// The same numbers from 0 to 1 on every run.
+let seed = 1
+const random = () => (seed = (seed * 48271) % 2147483647) / 2147483647
+
 const drawings = {
   "100 turns, 6 m wide": zigzag(100, 6, 0.4),
   "250 turns, 5 m wide": zigzag(250, 5, 0.2),
   "30 turns, 6 m wide": zigzag(30, 6, 0.5),
+
+  // Each of these loads another part of the correction, and all but the last use up the pen.
+  "one long, low hill of shading, to raise": link(800, i => [5 + i * 0.137, 6 + 6 * Math.sin(i / 255) + (i % 2) * 2.5]),
+  "a coil of hundreds of hills": link(2000, i => [8 + i * 0.05 + 1.6 * Math.cos(i * 0.63), 7 + i * 0.02 + 1.6 * Math.sin(i * 0.63)]),
+  "a ball of scribble": link(400, () => [50 + random() * 12, 30 + random() * 12]),
+  "a scribble over the whole park": link(60, () => [4 + random() * 112, 4 + random() * 59]),
+  "a stroke at the side, which takes every fresh start": link(2, i => [4 + i * 2, 20 + i * 28.2], 19),
 }
 
 const types = { html: "text/html", js: "text/javascript", css: "text/css" }
