@@ -100,7 +100,7 @@ pub fn rounded_within(
       if not is_due[i] { continue }
 
       // A corner between long arms only needs them swung. Sliding or cutting would move it meters.
-      is_tight = radius_at(ring, i) < wanted
+      is_tight = arm_at(ring, i) <= longest_arm or radius_at(ring, i) < wanted
       if is_tight { even_out(edit ring, i) }
       is_cut = is_tight and sweep < cutting_sweeps and not is_loop(ring, i)
       if is_cut { cut_corner(edit ring, i) } else { open_bend(edit ring, i, boldness) }
@@ -178,13 +178,21 @@ pub fn radius_at(ring: [Vector], i: Int, longest: F64 = F64.infinity()) -> F64 {
   if shortest < least_arm { min(radius, rounded_radius * shortest / least_arm) } else { radius }
 }
 
-fn arms(ring: [Vector], i: Int) -> (Vector, Vector) {
-  (ring[i] - ring[(i - 1).floor_mod(ring.size)], ring[(i + 1) % ring.size] - ring[i])
+inline fn arms(ring: [Vector], i: Int) -> (Vector, Vector) {
+  (ring[i] - ring[before(ring, i)], ring[after(ring, i)] - ring[i])
 }
 
 fn arm_at(ring: [Vector], i: Int) -> F64 {
   (arriving, leaving) = arms(ring, i)
   (arriving.length() + leaving.length()) / 2.0
+}
+
+fn before(ring: [Vector], i: Int) -> Int {
+  if i == 0 { ring.size - 1 } else { i - 1 }
+}
+
+fn after(ring: [Vector], i: Int) -> Int {
+  if i == ring.size - 1 { 0 } else { i + 1 }
 }
 
 // Whether the ring turns more than halfway round near here. Cutting would only shrink such a loop.
@@ -225,12 +233,14 @@ fn swing_arms(edit ring: [Vector], i: Int, aim: F64, growth: F64 = 0.0, boldness
   second = swing(leaving) * -turn.sign() + leaving.unit() * growth
 
   // One step of Newton's method then moves the three points as little as it can.
-  moves = [first * -1.0, first - second, second]
-  scale = excess / max(moves.sum(move => move.length() * move.length()), 0.1)
-  for step, move in moves { nudge(edit ring, i - 1 + step, move * scale) }
+  tip = first - second
+  scale = excess / max(first.squared() + tip.squared() + second.squared(), 0.1)
+  nudge(edit ring, before(ring, i), first * -scale)
+  nudge(edit ring, i, tip * scale)
+  nudge(edit ring, after(ring, i), second * scale)
 }
 
-fn swing(arm: Vector) -> Vector { arm.unit().turned_left() / max(arm.length(), 0.1) }
+inline fn swing(arm: Vector) -> Vector { arm.unit().turned_left() / max(arm.length(), 0.1) }
 
 // Slides a point along its longer arm, so that points don't bunch up. Pushing them apart instead
 // would add length, and the wire would buckle.
@@ -241,15 +251,14 @@ fn even_out(edit ring: [Vector], i: Int) {
 }
 
 fn keep_in_bounds(edit ring: [Vector], i: Int, rooms: [Room]) {
-  for near in i - 1..=i + 1 {
-    at = near.floor_mod(ring.size)
-    ring[at] = inside_park(ring[at], room: edge_room)
-    ring[at].x = ring[at].x.clamp(rooms[at].left, rooms[at].right)
-    ring[at].y = ring[at].y.clamp(rooms[at].floor, rooms[at].roof)
+  for at in [before(ring, i), i, after(ring, i)] {
+    inside = inside_park(ring[at], room: edge_room)
+    ring[at].x = inside.x.clamp(rooms[at].left, rooms[at].right)
+    ring[at].y = inside.y.clamp(rooms[at].floor, rooms[at].roof)
   }
 }
 
-fn nudge(edit ring: [Vector], i: Int, shift: Vector) {
-  at = i.floor_mod(ring.size)
-  ring[at] = ring[at] + shift
+inline fn nudge(edit ring: [Vector], i: Int, shift: Vector) {
+  ring[i].x += shift.x
+  ring[i].y += shift.y
 }

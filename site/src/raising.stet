@@ -75,8 +75,8 @@ fn ramp(amount: Size, give: [F64]) -> List<Int> {
 }
 
 // The rails whose bends would be made harsh, or harsher, by lifting those from `first` on.
-fn pinched_bends(ring: [Vector], first: Int, lifts: [Int]) -> List<Int> {
-  var pinched = List<Int>()
+fn pinched_bends(ring: [Vector], first: Int, lifts: [Int]) -> Set<Int> {
+  var pinched = Set<Int>()
   for rail in first..=first + lifts.size {
     before = List.filled_by(3, i => ring[(rail - 1 + i).floor_mod(ring.size)])
     after = List.filled_by(3, i => {
@@ -88,7 +88,7 @@ fn pinched_bends(ring: [Vector], first: Int, lifts: [Int]) -> List<Int> {
     stretch = max(1.0, span(after) / max(widest_span, span(before)))
     is_harsher = radius_at(after, 1) / stretch < min(harsh_radius, radius_at(before, 1) - noise)
     is_sharper = turn_at(after, 1).abs() > max(sharp_turn, turn_at(before, 1).abs() + noise)
-    if is_harsher or is_sharper { pinched.push(rail) }
+    if is_harsher or is_sharper { pinched.add(rail) }
   }
 
   pinched

@@ -56,7 +56,11 @@ pub fn settled(shape: Outline, limit: Size) -> Track {
     (has_loop, kink, stray) = faults(best, shape)
     if not has_loop and kink == 0.0 and (stray == 0.0 or laid.rails.size > few_rails) { break }
     is_pushed = kink > 0.0 and is_all_knot(shape) and start.held == :no_points
-    from = if is_pushed { pushed_from_sides(laid, shape, is_loose, attempt) } else { laid }
+    from = if is_pushed {
+      pushed_from_sides(laid, shape, is_loose, attempt)
+    } else {
+      laid
+    }
 
     other = after_turns(from, shape, is_loose, start)
     if faults(other, shape) < (has_loop, kink, stray) { best = other }
@@ -120,7 +124,12 @@ fn is_all_knot(shape: Outline) -> Bool {
 
 // A lap that's all knot has only half its room at the side of the park, unless it moves inward
 // first. The way up and the way down take turns to move further, which helps to untwist them.
-fn pushed_from_sides(laid: Track, shape: Outline, is_loose: [Bool], attempt: Int) -> Track {
+fn pushed_from_sides(
+  laid: Track,
+  shape: Outline,
+  is_loose: [Bool],
+  attempt: Int,
+) -> Track {
   proved require keeps_to(laid, shape, is_loose)
   claim result.limit == laid.limit and keeps_to(result, shape, is_loose)
 
@@ -134,7 +143,12 @@ fn pushed_from_sides(laid: Track, shape: Outline, is_loose: [Bool], attempt: Int
   relaid(laid, shape, is_loose, lap_of(pushed))
 }
 
-fn after_turns(take laid: Track, shape: Outline, is_loose: [Bool], start: Start) -> Track {
+fn after_turns(
+  take laid: Track,
+  shape: Outline,
+  is_loose: [Bool],
+  start: Start,
+) -> Track {
   proved require keeps_to(laid, shape, is_loose)
   claim result.limit == old laid.limit and keeps_to(result, shape, is_loose)
 
