@@ -3,6 +3,7 @@
 // Corners are cut first, which looks best. But more of that would melt a narrow spike down to a
 // stump, so whatever is still tight is then sprung open, like a wire that was bent too hard.
 import math { pi }
+import ./budget
 import ./circuit { inside_park, spacing }
 import ./leeway { leeway }
 import ./meters { meters }
@@ -49,7 +50,7 @@ const cramped_radius = 2.6
 // By now a loop has filled its room, and more swelling would only press it into a corner.
 const swelling_sweeps = 5000
 
-// A tangle that hasn't settled by now is left as it is, so that the page never hangs.
+// A tangle that hasn't settled by now never will.
 pub const most_sweeps = 10_000
 
 // The box that a point has to stay in, in meters.
@@ -77,13 +78,15 @@ pub fn rounded(ring: [Vector]) -> List<Vector> {
     no_room(ring[i])
   })
 
-  rounded_within(ring, rooms)
+  var work = budget.rounding
+  rounded_within(ring, rooms, edit work)
 }
 
-// A bolder nudge settles sooner, but sprawls more.
+// It stops where it is once `work` runs out. A bolder nudge settles sooner, but sprawls more.
 pub fn rounded_within(
   take ring: List<Vector>,
   rooms: [Room],
+  edit work: Int,
   sweeps: Int = most_sweeps,
   boldness: F64 = 1.0,
 ) -> List<Vector> {
@@ -92,12 +95,15 @@ pub fn rounded_within(
   can_move = movable_bends(rooms)
   var is_due = List.filled_by(ring.size, i => felt_radius(ring, i) < harsh_radius)
   for sweep in 0..sweeps {
-    if not is_due.has(true) { break }
+    if work <= 0 or not is_due.has(true) { break }
+    work -= budget.per_sweep(ring.size)
     wanted = if sweep > exacting_sweeps { cramped_radius } else { rounded_radius }
     for i in 0..ring.size {
       if not is_due[i] { continue }
+      work -= budget.per_look
       is_due[i] = can_move[i] and felt_radius(ring, i) < wanted
       if not is_due[i] { continue }
+      work -= if sweep < cutting_sweeps { budget.per_cut } else { budget.per_nudge }
 
       // A corner between long arms only needs them swung. Sliding or cutting would move it meters.
       is_tight = arm_at(ring, i) <= longest_arm or radius_at(ring, i) < wanted
@@ -119,16 +125,19 @@ pub fn rounded_within(
 
 // Spreads each corner over the points around it, however tight that leaves the bend. That takes
 // far less work and room than rounding does.
-pub fn blunted(take ring: List<Vector>, rooms: [Room]) -> List<Vector> {
+pub fn blunted(take ring: List<Vector>, rooms: [Room], edit work: Int) -> List<Vector> {
   claim result.size == old ring.size
 
   var is_due = List.filled_by(ring.size, i => turn_at(ring, i).abs() > sharp_turn)
   for _ in 0..most_sweeps {
-    if not is_due.has(true) { break }
+    if work <= 0 or not is_due.has(true) { break }
+    work -= budget.per_sweep(ring.size)
     for i in 0..ring.size {
       if not is_due[i] { continue }
+      work -= budget.per_look
       is_due[i] = turn_at(ring, i).abs() > blunt_turn
       if not is_due[i] { continue }
+      work -= budget.per_nudge
       even_out(edit ring, i)
       swing_arms(edit ring, i, aimed_turn)
       keep_in_bounds(edit ring, i, rooms)

@@ -2,6 +2,7 @@
 //
 // The hill goes up in one piece from its top to its crest, and its two slopes stretch to follow.
 import ./bends { harsh_radius, radius_at, sharp_turn, turn_at }
+import ./budget
 import ./climb { Climb }
 import ./energy { Point }
 import ./hills { Hill }
@@ -32,7 +33,7 @@ pub fn lifts_for(lap: [Point], hill: Hill, way_up: Climb, amount: Size) -> List<
   }
 
   ring = ring_of(lap)
-  for _ in 0..most_tries {
+  for _ in 0..min(most_tries, budget.raising / lap.size) {
     lifts = ramp(amount, give[hill.from..way_up.top])
       + List.filled(hill.crest - way_up.top + 1, Int(amount))
       + ramp(amount, give[hill.crest..hill.to].reversed()).reversed()

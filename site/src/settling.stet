@@ -5,6 +5,7 @@ import ./bends {
   Room, blunted, felt_radius, harsh_radius, least_radius, most_sweeps, no_room, room_around,
   rounded_within, sharp_turn, sharpest_turn, turn_at,
 }
+import ./budget
 import ./circuit { inside_park }
 import ./energy { Point, crawl, efforts }
 import ./hills { Hill }
@@ -51,18 +52,19 @@ pub fn settled(shape: Outline, limit: Size) -> Track {
 
   laid = Track(shape.line, limit)
   is_loose = loose_rails(shape, limit)
-  var best = after_turns(laid, shape, is_loose, first_start)
+  var work = if laid.rails.size <= few_rails { budget.mending_knot } else { budget.mending }
+  var best = after_turns(laid, shape, is_loose, first_start, edit work)
   for attempt, start in fresh_starts {
     (has_loop, kink, stray) = faults(best, shape)
     if not has_loop and kink == 0.0 and (stray == 0.0 or laid.rails.size > few_rails) { break }
     is_pushed = kink > 0.0 and is_all_knot(shape) and start.held == :no_points
     from = if is_pushed {
-      pushed_from_sides(laid, shape, is_loose, attempt)
+      pushed_from_sides(laid, shape, is_loose, attempt, edit work)
     } else {
       laid
     }
 
-    other = after_turns(from, shape, is_loose, start)
+    other = after_turns(from, shape, is_loose, start, edit work)
     if faults(other, shape) < (has_loop, kink, stray) { best = other }
   }
 
@@ -129,6 +131,7 @@ fn pushed_from_sides(
   shape: Outline,
   is_loose: [Bool],
   attempt: Int,
+  edit work: Int,
 ) -> Track {
   proved require keeps_to(laid, shape, is_loose)
   claim result.limit == laid.limit and keeps_to(result, shape, is_loose)
@@ -140,7 +143,7 @@ fn pushed_from_sides(
     point_of(ring[i].toward(inner, 0.4 + lean * (tau * F64(i) / F64(ring.size)).sin()))
   })
 
-  relaid(laid, shape, is_loose, lap_of(pushed))
+  relaid(laid, shape, is_loose, lap_of(pushed), edit work)
 }
 
 fn after_turns(
@@ -148,39 +151,45 @@ fn after_turns(
   shape: Outline,
   is_loose: [Bool],
   start: Start,
+  edit work: Int,
 ) -> Track {
   proved require keeps_to(laid, shape, is_loose)
   claim result.limit == old laid.limit and keeps_to(result, shape, is_loose)
 
+  // Some work is held back for the starts after this one, which help a small lap the most.
+  held_back = work / (if laid.rails.size <= few_rails { 2 } else { 5 })
+  work -= held_back
   var is_strict = true
   for turn in 0..most_turns {
     sweeps = if is_strict { start.strict_sweeps } else { most_sweeps }
     ring = ring_of(laid.points())
     rooms = rooms_for(laid, shape.drawn, is_loose, is_strict: is_strict, held: start.held)
-    eased = rounded_within(ring, rooms, sweeps: sweeps, boldness: start.boldness)
+    eased = rounded_within(ring, rooms, edit work, sweeps: sweeps, boldness: start.boldness)
     if eased == ring { break }
-    laid = relaid(laid, shape, is_loose, lap_of(eased.map(point_of)))
+    laid = relaid(laid, shape, is_loose, lap_of(eased.map(point_of)), edit work)
 
     is_jammed = least_radius(eased) < harsh_radius or ring_of(laid.points()) == ring
     if is_jammed and not is_strict { break }
     if is_jammed or turn + 1 == strict_turns { is_strict = false }
   }
 
+  work += held_back
   laid
 }
 
-// A bend that couldn't be opened should at least be no corner.
+// This has work of its own, so that a bend that couldn't be opened is at least no corner.
 fn without_corners(take laid: Track, shape: Outline, is_loose: [Bool]) -> Track {
   proved require keeps_to(laid, shape, is_loose)
   claim result.limit == old laid.limit and keeps_to(result, shape, is_loose)
 
+  var work = budget.blunting
   for held in Held.all {
     for _ in 0..most_turns {
       ring = ring_of(laid.points())
-      if sharpest_turn(ring) <= sharp_turn { return laid }
+      if work <= 0 or sharpest_turn(ring) <= sharp_turn { return laid }
       rooms = rooms_for(laid, shape.drawn, is_loose, is_strict: held != :no_points, held: held)
-      eased = blunted(ring, rooms)
-      laid = relaid(laid, shape, is_loose, lap_of(eased.map(point_of)))
+      eased = blunted(ring, rooms, edit work)
+      laid = relaid(laid, shape, is_loose, lap_of(eased.map(point_of)), edit work)
       if ring_of(laid.points()) == ring { break }
     }
   }
@@ -228,7 +237,7 @@ fn turns_back(lap: [Point], i: Int) -> Bool {
 }
 
 // Lays the track again, as near to the eased lap as the rules allow.
-fn relaid(laid: Track, shape: Outline, is_loose: [Bool], eased: [Point]) -> Track {
+fn relaid(laid: Track, shape: Outline, is_loose: [Bool], eased: [Point], edit work: Int) -> Track {
   proved require keeps_to(laid, shape, is_loose)
   proved require eased.size == laid.line.size and eased[0] == eased[eased.size - 1]
   claim result.limit == laid.limit and keeps_to(result, shape, is_loose)
@@ -249,9 +258,11 @@ fn relaid(laid: Track, shape: Outline, is_loose: [Bool], eased: [Point]) -> Trac
       if not is_loose[i] and point != shape.drawn[i] { return laid }
     }
 
+    work -= budget.per_laying(line.size)
     draft = List.filled_by(eased.size, i => line[i].height - eased[i].height)
     next = Track(line, laid.limit, draft: draft)
     tipped = next.needless_chain_for(shape.line) else return next
+    if work <= 0 { break }
     line = shaved(next, tipped, shape.drawn)
   }
 
