@@ -33,7 +33,7 @@ const drawings = {
   // Each of these loads another part of the correction, and all but the last use up the pen.
   "one long, low hill of shading, to raise": link(800, i => [5 + i * 0.137, 6 + 6 * Math.sin(i / 255) + (i % 2) * 2.5]),
   "a coil of hundreds of hills": link(2000, i => [8 + i * 0.05 + 1.6 * Math.cos(i * 0.63), 7 + i * 0.02 + 1.6 * Math.sin(i * 0.63)]),
-  "a ball of scribble": link(400, () => [50 + random() * 12, 30 + random() * 12]),
+  "a ball of scribble": link(400, () => [50 + random() * 14, 30 + random() * 14]),
   "a scribble over the whole park": link(60, () => [4 + random() * 112, 4 + random() * 59]),
   "a stroke at the side, which takes every fresh start": link(2, i => [4 + i * 2, 20 + i * 28.2], 19),
 }
