@@ -47,11 +47,11 @@ const server = createServer((request, response) => {
   } catch {
     response.writeHead(404).end()
   }
-}).listen(process.env.PORT, "127.0.0.1")
+}).listen(0, "127.0.0.1")
 
 const profile = mkdtempSync(join(tmpdir(), "coaster-"))
 const browser = spawn(
-  process.env.CHROME_PATH ?? "chromium",
+  process.env.CHROME ?? process.env.CHROME_PATH ?? "chromium",
   ["--headless", "--no-sandbox", "--remote-debugging-pipe", `--user-data-dir=${profile}`],
   { stdio: ["ignore", "ignore", "ignore", "pipe", "pipe"], timeout: 600_000 },
 )
@@ -84,7 +84,7 @@ async function pausesFor(code) {
   // With less motion the car waits, so only the correction and its first picture are counted.
   await tab("Emulation.setEmulatedMedia", { features: [{ name: "prefers-reduced-motion", value: "reduce" }] })
   await tab("Performance.enable", { timeDomain: "threadTicks" })
-  await tab("Page.navigate", { url: `http://127.0.0.1:${process.env.PORT}/` })
+  await tab("Page.navigate", { url: `http://127.0.0.1:${server.address().port}/` })
   await run(`new Promise(function look(done) { document.querySelector(".rail") ? done() : setTimeout(look, 20, done) })`)
 
   const pauses = []
