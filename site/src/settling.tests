@@ -162,6 +162,14 @@ test "a corner is blunted even if mending it would tip a hill past the limit" {
   expect sharpest_degrees(coaster_of(drawing, 7, is_on: false)) < 60.0
 }
 
+test "a corner is blunted even if it's as high as the car can climb" {
+  set_time_limit(120s)
+  teeth = drawing_in(
+    "DwA8AQ8AVAFSAGwBDwCEAU4AnAEPALUBTgDNAQ8A5QFgAP0BDwEVAU4BLQEPAUUBVQFdAQ8BdgFtAY4BDwGmAWABvgEPAdYBVgHuAQ8CBgFyAh4BDwI3AVQCTwAyADwAMg"
+  )
+  expect sharpest_degrees(coaster_of(teeth, 15, is_on: false)) < 60.0
+}
+
 // Each pair of rails whose steps cross, of those that are at most this many rails apart.
 fn crossings(ring: [Vector], within: Int) -> List<(Int, Int)> {
   var found = List<(Int, Int)>()
