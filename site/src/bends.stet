@@ -138,7 +138,10 @@ pub fn blunted(take ring: List<Vector>, rooms: [Room], edit work: Int) -> List<V
       is_due[i] = turn_at(ring, i).abs() > blunt_turn
       if not is_due[i] { continue }
       work -= budget.per_nudge
+
+      // A slide that its room forbids would only seem to ease the turn, so it's undone first.
       even_out(edit ring, i)
+      keep_in_bounds(edit ring, i, rooms)
       swing_arms(edit ring, i, aimed_turn)
       keep_in_bounds(edit ring, i, rooms)
       for near in i - 2..=i + 2 { is_due[near.floor_mod(ring.size)] = true }
