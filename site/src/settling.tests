@@ -133,13 +133,16 @@ fn stairs(seed: u32) -> Sketch {
   sketch_of(places + [(places[places.size - 1].0, 10), (60, 10)])
 }
 
-// This is the README's rule: 80 m of the line in a row fit in a square of 12 m.
+// This is the README's rule: the line turns back on itself 10 times in one square of 12 m.
 fn is_shading(built: Coaster) -> Bool {
-  List
-    .filled_by(max(0, built.drawn.size - 80), from => built.drawn[from..=from + 80])
-    .any(piece => {
-      piece.all(a => piece.all(b => a.x - b.x <= 12_000 and a.height - b.height <= 12_000))
-    })
+  drawn = ring_of(built.drawn)
+  turns = List.filled_by(drawn.size, i => (drawn[i], turn_of(drawn, i).abs()))
+  drawn.any(middle => {
+    near = turns.filter(
+      ((place, _)) => max((place.x - middle.x).abs(), (place.y - middle.y).abs()) <= 6.0
+    )
+    near.sum(((_, turn)) => turn) >= 10.0 * pi
+  })
 }
 
 test "shading aside, no track turns by 60° at one point" (dots: [Dot], seed: u32, limit: Limit) {
