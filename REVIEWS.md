@@ -1,5 +1,7 @@
 # Reviews
 
+Bugs 1 to 6 have been mended, and the owner's answers to the eight questions are among the limits in README.md.
+
 ## 2027-01-08, at 4141d9f
 
 ### What I tried
