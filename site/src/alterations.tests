@@ -1,6 +1,6 @@
+import ./drawings { sketch_of }
 import ./outline { Outline }
 import ./samples { Sample }
-import ./sketch { Dot, Sketch, sketch_of }
 
 fn kinds(built: Coaster) -> List<Kind> { list(built).map(entry => entry.kind) }
 
@@ -30,6 +30,6 @@ test "with a limit of nothing, nothing is lowered" {
 
 test "a bend that isn't harsh gets no entry, even right beside one that is" {
   // Closing this line makes two sharp tips. The drawn corner at the station is only nearly harsh.
-  dots = [(40, 223), (215, 40), (260, 42)].map(((x, height)) => Dot { x, height })
-  expect kinds(Coaster(Outline(Sketch(dots)), 0)).count(kind => kind == :rounded) == 2
+  drawing = sketch_of([(4.0, 22.3), (21.5, 4.0), (26.0, 4.2)])
+  expect kinds(Coaster(Outline(drawing), 0)).count(kind => kind == :rounded) == 2
 }

@@ -1,5 +1,6 @@
 import test_tabs { BrowserTab, becomes_true, css, open_blank_tab, open_tab }
-import ./reading { falling_hills, speed_shown, spots_of, switch, top_of }
+import ./drawings { falling_hills, hills_and_bump, low_box }
+import ./reading { speed_shown, spots_of, switch, top_of }
 
 with test_tabs
 
@@ -66,9 +67,9 @@ test "nothing that's pressed at random breaks the page" {
 
 test "the count is of the crests that are taken at a crawl, and leaves out a floor" {
   (code, count) = each(
-    ("CADIADwAPABQALQCRAFoAIwCHAHgAtAAjAOYAZAETAB4AlgAUADIADw", "1 of 3 hills"),
-    ("CgBkADwAPABQALQCRAGQAHgD6AEsBHQAUAQkAEYD1ABuA4QARgBkADw", "1 of 3 hills"),
-    ("CgJYAIIBkACMAZAA0gJYANwDIAC-AyAAjAJYAII", "0 of 1 hill"),
+    (falling_hills, "1 of 3 hills"),
+    (hills_and_bump, "1 of 3 hills"),
+    (low_box, "0 of 1 hill"),
   )
   expect open_tab("/#{code}").is_visible("Close calls: {count}")
 }

@@ -1,5 +1,6 @@
 import ./circuit { Circuit }
-import ./sketch { Dot, Sketch, shaky_loop, sketch_of }
+import ./drawings { shaky_loop, sketch_of }
+import ./sketch { Dot, Sketch }
 
 fn tightest(ring: [Vector]) -> F64 {
   List.filled_by(ring.size, i => radius_at(ring, i)).min() else panic("the ring is empty")
@@ -21,13 +22,13 @@ test "a narrow spike keeps most of its height" {
 }
 
 test "a straight line opens out at its ends, even along the park's edge" {
-  height = each(4, 30, 63)
+  height = each(4.0, 30.0, 63.0)
   expect tightest(rounded(Circuit(sketch_of([(4, height), (each(16, 116), height)])).ring)) >= 2.5
 }
 
 test "a knot in the park's corner opens out" {
-  dots = [(160, 40), (40, 40), (97, 40), (40, 51)].map(((x, height)) => Dot { x, height })
-  expect tightest(rounded(Circuit(Sketch(dots)).ring)) >= 2.5
+  drawing = sketch_of([(16.0, 4.0), (4.0, 4.0), (9.7, 4.0), (4.0, 5.1)])
+  expect tightest(rounded(Circuit(drawing).ring)) >= 2.5
 }
 
 test "a line that doubles back gets a bulb at each end, and doesn't buckle in between" {
@@ -36,9 +37,10 @@ test "a line that doubles back gets a bulb at each end, and doesn't buckle in be
 }
 
 test "a tight coil opens out in the end" {
-  coil = [(54, 57), (41, 59), (99, 113), (121, 59), (129, 128), (128, 59), (256, 106)]
-  expect tightest(rounded(Circuit(Sketch(coil.map(((x, height)) => Dot { x, height }))).ring))
-    >= 2.5
+  coil = sketch_of([
+    (5.4, 5.7), (4.1, 5.9), (9.9, 11.3), (12.1, 5.9), (12.9, 12.8), (12.8, 5.9), (25.6, 10.6),
+  ])
+  expect tightest(rounded(Circuit(coil).ring)) >= 2.5
 }
 
 test "no harsh bend is left in a scribble" (dots: [Dot]) {
@@ -73,8 +75,8 @@ test "each stretch that rounding moves in a shaky line had a harsh bend in it" (
 }
 
 test "rounding doesn't jump from a harsh bend to a nearly harsh one beside it" {
-  dots = [(40, 223), (215, 40), (260, 42)].map(((x, height)) => Dot { x, height })
-  expect_only_harsh_bends_moved(Sketch(dots))
+  drawing = sketch_of([(4.0, 22.3), (21.5, 4.0), (26.0, 4.2)])
+  expect_only_harsh_bends_moved(drawing)
 }
 
 fn expect_only_harsh_bends_moved(drawing: Sketch) {

@@ -1,7 +1,6 @@
 import test_tabs { BrowserTab, css, open_tab, wait }
-import ./reading {
-  car_spot, draw, falling_hills, open_with_close_calls, speed_shown, spots_of, twin_peaks,
-}
+import ./drawings { falling_hills, twin_peaks }
+import ./reading { car_spot, draw, open_with_close_calls, speed_shown, spots_of }
 
 with test_tabs
 

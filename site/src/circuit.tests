@@ -1,4 +1,5 @@
-import ./sketch { sketch_of }
+import ./drawings { sketch_of }
+import ./sketch
 
 fn steps(ring: [Vector]) -> List<F64> {
   List.filled_by(ring.size, i => ring[i].distance(ring[(i + 1) % ring.size]))

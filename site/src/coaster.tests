@@ -1,9 +1,10 @@
+import ./drawings { mountain_range, shaky_loop, sketch_of }
 import ./energy { crawl, efforts }
 import ./link { Limit }
 import ./meters { lap_of, place_of, ring_of }
 import ./outline { Outline }
 import ./samples { Sample }
-import ./sketch { Dot, Sketch, mountain_range, shaky_loop, sketch_of }
+import ./sketch { Dot, Sketch }
 import ./bends
 import ./vector
 
@@ -76,54 +77,60 @@ test "lowering leaves no harsh bend in a scribble" (dots: [Dot], limit: Limit) {
 
 test "scribbles that once kept a harsh bend now settle" {
   // This one's hill flipped between a chain and lowering.
-  expect not has_harsh_bend(through([(100, 59), (999, 232)]), each(9..=14))
+  expect not has_harsh_bend(sketch_of([(10.0, 5.9), (99.9, 23.2)]), each(9..=14))
 
   // This one was torn open between two points.
-  expect not has_harsh_bend(through([(42, 255), (42, 128), (42, 242)]), 0)
+  expect not has_harsh_bend(sketch_of([(4.2, 25.5), (4.2, 12.8), (4.2, 24.2)]), 0)
 
   // This one's points bunched up where the pen went back and forth.
-  expect not has_harsh_bend(through([(40, 55), (278, 40), (296, 297), (294, 254), (296, 294)]), 0)
+  expect not has_harsh_bend(
+    sketch_of([(4.0, 5.5), (27.8, 4.0), (29.6, 29.7), (29.4, 25.4), (29.6, 29.4)]),
+    0,
+  )
 
   // This one kept a step beside the station.
-  expect not has_harsh_bend(through([(1000, 99), (1001, 40), (1001, 256)]), 12)
+  expect not has_harsh_bend(sketch_of([(100.0, 9.9), (100.1, 4.0), (100.1, 25.6)]), 12)
 
   // These jammed, and needed a fresh start.
-  expect not has_harsh_bend(through([(40, 505), (41, 279)]), 15)
-  expect not has_harsh_bend(through([(999, 300), (1000, 50), (1001, 300)]), 18)
+  expect not has_harsh_bend(sketch_of([(4.0, 50.5), (4.1, 27.9)]), 15)
+  expect not has_harsh_bend(sketch_of([(99.9, 30.0), (100.0, 5.0), (100.1, 30.0)]), 18)
 
   // These rolled about, and kinked at the station.
-  expect not has_harsh_bend(through([(40, 206), (40, 329)]), 6)
-  expect not has_harsh_bend(through([(257, 263), (259, 464)]), 15)
+  expect not has_harsh_bend(sketch_of([(4.0, 20.6), (4.0, 32.9)]), 6)
+  expect not has_harsh_bend(sketch_of([(25.7, 26.3), (25.9, 46.4)]), 15)
 
   // This one swelled until it was pressed against the end of its leeway.
-  knot = [
-    (725, 360), (754, 235), (768, 196), (729, 211), (706, 198), (732, 203), (692, 202), (542, 147),
-  ]
-  expect not has_harsh_bend(through(knot), 16)
+  knot = sketch_of([
+    (72.5, 36.0), (75.4, 23.5), (76.8, 19.6), (72.9, 21.1), (70.6, 19.8), (73.2, 20.3),
+    (69.2, 20.2), (54.2, 14.7),
+  ])
+  expect not has_harsh_bend(knot, 16)
 
   // These had a small loop, which was pressed into the ground.
-  expect not has_harsh_bend(through([(639, 310), (623, 120)]), 16)
-  expect not has_harsh_bend(through([(40, 218), (135, 305), (132, 96), (62, 217), (210, 149)]), 11)
+  expect not has_harsh_bend(sketch_of([(63.9, 31.0), (62.3, 12.0)]), 16)
+  expect not has_harsh_bend(
+    sketch_of([(4.0, 21.8), (13.5, 30.5), (13.2, 9.6), (6.2, 21.7), (21.0, 14.9)]),
+    11,
+  )
 }
 
 test "a stroke at either side of the park keeps no kink" {
-  expect not has_harsh_bend(through([(40, 314), (72, 488)]), 15)
-  expect not has_harsh_bend(through([(1160, 327), (1150, 117)]), 16)
+  expect not has_harsh_bend(sketch_of([(4.0, 31.4), (7.2, 48.8)]), 15)
+  expect not has_harsh_bend(sketch_of([(116.0, 32.7), (115.0, 11.7)]), 16)
 }
 
 // Generated dots seldom give these, which have the least room of any drawing.
 test "upright strokes along the sides keep no kink, however far they're lowered" {
   set_time_limit(120s)
-  (x, lean) = each((sketch.left, 0), (sketch.left, 20), (sketch.right, 0), (sketch.right, -20))
-  for length in 130..=290 by 20 {
-    expect not has_harsh_bend(through([(x, 200), (x + lean, 200 + length)]), 20)
+  (left, right) = (F64(sketch.left) / 10.0, F64(sketch.right) / 10.0)
+  (x, lean) = each((left, 0.0), (left, 2.0), (right, 0.0), (right, -2.0))
+  for length in 13..=29 by 2 {
+    expect not has_harsh_bend(sketch_of([(x, 20.0), (x + lean, 20.0 + F64(length))]), 20)
   }
 }
 
-fn through(dots: [(Int, Int)]) -> Sketch { Sketch(dots.map(((x, height)) => Dot { x, height })) }
-
 test "the station is at the lowest point, and the car sets off the way that the pen went" {
-  corners = [(60, 50), (90, 30), (70, 11), (60, 10), (50, 11), (30, 30), (60, 50)]
+  corners: List<(F64, F64)> = [(60, 50), (90, 30), (70, 11), (60, 10), (50, 11), (30, 30), (60, 50)]
   clockwise = Coaster(Outline(sketch_of(corners)), 0).track.rails
   backward = Coaster(Outline(sketch_of(corners.reversed())), 0).track.rails
   expect place_of(clockwise[0].point).distance(vector.Vector { x: 60.0, y: 10.0 }) < 1.0
@@ -132,7 +139,7 @@ test "the station is at the lowest point, and the car sets off the way that the 
 
 test "lowering a hill doesn't push the track below the station" {
   // With a limit of 20 m, this once dipped by 4.7 m.
-  drawing = through([(140, 170), (50, 440)])
+  drawing = sketch_of([(14.0, 17.0), (5.0, 44.0)])
   limit = each(10, 15, 20)
   shape = Outline(drawing)
   heights = Coaster(shape, limit * 1000).track.points().map(point => point.height)
@@ -159,13 +166,13 @@ fn farthest_rounding(drawing: Sketch, limit: Limit) -> F64 {
 
 test "a loop that's lowered just before a chain comes down in one piece" {
   // With a limit of 20 m it was once squashed flat, and rounding then threw it 78.5 m.
-  drawing = through([(320, 190), (560, 600), (870, 80), (230, 500)])
+  drawing = sketch_of([(32.0, 19.0), (56.0, 60.0), (87.0, 8.0), (23.0, 50.0)])
   expect farthest_rounding(drawing, each(15..=20)) < 3.0
 }
 
 test "a hill that's lowered to a third of its height is rounded without sprawling" {
   // Rounding once moved this by 22.2 m.
-  drawing = through([(each(137, 140, 143), 170), (50, each(437, 440, 443))])
+  drawing = sketch_of([(each(13.7, 14.0, 14.3), 17.0), (5.0, each(43.7, 44.0, 44.3))])
   expect farthest_rounding(drawing, 20) < 5.5
 }
 
@@ -188,7 +195,7 @@ test "a long, gentle dip parts a hill that can be lowered from one that needs a 
 }
 
 test "a hill that's just within the limit is lowered, even if that pinches its bends" {
-  drawing = through([(1142, 422), (989, 362), (934, 123)])
+  drawing = sketch_of([(114.2, 42.2), (98.9, 36.2), (93.4, 12.3)])
   [hill] = Coaster(Outline(drawing), 0).track.hills else panic("there isn't one hill")
   expect 18_900 < hill.needed <= 19_000
   expect not Coaster(Outline(drawing), 19_000).track.rails.any(rail => rail.is_chained)
@@ -196,7 +203,7 @@ test "a hill that's just within the limit is lowered, even if that pinches its b
 }
 
 test "the car doesn't crawl all the way down a gentle slope that was lowered" {
-  drawing = through([(40, 484), (888, 305), (1160, 559)])
+  drawing = sketch_of([(4.0, 48.4), (88.8, 30.5), (116.0, 55.9)])
   rails = Coaster(Outline(drawing), 18_000).track.rails
 
   // A rail is about a meter, and 100 mm to spare is 5 km/h.

@@ -1,7 +1,8 @@
 import test_tabs { BrowserTab, css, open_tab }
+import ./drawings { falling_hills, gentle_hill, hills_and_bump, low_box, twin_peaks }
 import ./reading {
-  all_entries, car_spot, draw, falling_hills, open_with_close_calls, speed_shown, spot_in, spots_of,
-  switch, tally, top_of, twin_peaks,
+  all_entries, car_spot, draw, open_with_close_calls, speed_shown, spot_in, spots_of, switch, tally,
+  top_of,
 }
 import ./vector { Vector }
 
@@ -114,7 +115,7 @@ test "a corner with one unmoved point in it has one entry" {
 }
 
 test "two bends that become one are listed where the first began, and light up together" {
-  tab = open_tab("/#EgAoAeQDeAExBIgCLw")
+  tab = open_tab("/#{gentle_hill}")
   expect all_entries(tab) == [
     "Harsh bend rounded at 0 m The track moved by up to 0.1 m.",
     "Harsh bend rounded at 30 m The track moved by up to 0.3 m.",
@@ -209,16 +210,16 @@ test "a low hill between two tall ones is left alone, until the limit lets it be
 }
 
 test "a bump gets no brake if the car would then stop on the floor home" {
-  tab = open_with_close_calls("CgBkADwAPABQALQCRAGQAHgD6AEsBHQAUAQkAEYD1ABuA4QARgBkADw")
+  tab = open_with_close_calls(hills_and_bump)
   expect low_hills(tab) == ["The hill was 20.4 m too low."]
   expect tally(tab) == (8, "Close calls: 2 of 3 hills") and speed_at(tab, 203) == 66
 }
 
 test "a hill gets a brake if its top would pass 63 m, or it climbs less than it needs" {
   set_time_limit(120s)
-  low_box = open_with_close_calls("CgJYAIIBkACMAZAA0gJYANwDIAC-AyAAjAJYAII")
-  expect low_box.texts(css(".raised strong, .braked strong")) == ["Hill raised by 2.4 m"]
-  expect low_box.is_visible("Close calls: 1 of 1 hill")
+  box = open_with_close_calls(low_box)
+  expect box.texts(css(".raised strong, .braked strong")) == ["Hill raised by 2.4 m"]
+  expect box.is_visible("Close calls: 1 of 1 hill")
   high_box = open_with_close_calls("CgJYAhIBkAIcAZACYgJYAmwDIAJOAyACHAJYAhI")
   expect low_hills(high_box) == ["The hill was 2.4 m too low."]
   short = open_with_close_calls("CgDIADwAPABQALQCRAFUAZACHAHMAtABVARMAHgCWABQAMgAPA")

@@ -1,3 +1,5 @@
+import ./drawings { low_box }
+
 test "a link gives back its drawing and settings" (dots: [Dot], limit: Limit, is_on: Bool) {
   design = Design { drawing: Sketch(dots), limit, has_close_calls: is_on }
   if design.drawing.is_big_enough() {
@@ -16,7 +18,7 @@ test "a link that's empty, cut short or past the greatest limit is refused" {
 }
 
 test "a link from before the switch has it off, and is still written the same way" {
-  design = decode("CgJYAIIBkACMAZAA0gJYANwDIAC-AyAAjAJYAII") else panic("the link is refused")
+  design = decode(low_box) else panic("the link is refused")
   expect design.limit == 10 and not design.has_close_calls
-  expect encode(design) == "CgJYAIIBkACMAZAA0gJYANwDIAC-AyAAjAJYAII"
+  expect encode(design) == low_box
 }

@@ -1,20 +1,21 @@
 import ./coaster { moved_by }
+import ./drawings { mountain_range, sketch_of }
 import ./energy { Point }
 import ./link { Limit }
 import ./outline { Outline }
 import ./samples { Sample }
-import ./sketch { Dot, Sketch, mountain_range, sketch_of }
+import ./sketch { Dot, Sketch }
 
 test "an amount is never rounded down to the limit, or to nothing" {
   expect [1, 10_000, 10_001].map(amount => rounded_up(amount)) == ["0.1", "10.0", "10.1"]
 }
 
 test "wherever the track differs from the drawing, a note covers it" (dots: [Dot], limit: Limit) {
-  if Sketch(dots).is_big_enough() { expect_all_covered(dots, limit) }
+  if Sketch(dots).is_big_enough() { expect_all_covered(Sketch(dots), limit) }
 }
 
 test "a hill that ends up not being lowered leaves no sag behind" {
-  expect_all_covered([Dot { x: 49, height: 59 }, Dot { x: 999, height: 255 }], 10)
+  expect_all_covered(sketch_of([(4.9, 5.9), (99.9, 25.5)]), 10)
 }
 
 test "a valley that's lowered by itself belongs to the hills beside it" {
@@ -30,8 +31,8 @@ fn loss_after(built: Coaster, rail: Int) -> Int {
   here.spare - energy.toll(here.point, next.point) - next.spare
 }
 
-fn expect_all_covered(dots: [Dot], limit: Limit) {
-  built = Coaster(Outline(Sketch(dots)), limit * 1000, has_close_calls: true)
+fn expect_all_covered(drawing: Sketch, limit: Limit) {
+  built = Coaster(Outline(drawing), limit * 1000, has_close_calls: true)
   notes = notes_for(built)
   lap = built.drawn.size - 1
   for rail in 0..lap {
@@ -155,8 +156,8 @@ test "the switch adds a note for each raise or brake, and changes no other" (
 
 test "the list says so when a drawing's legs are cut off to close it" {
   // The legs are 17.8 m long, and come within 3 m of each other without crossing.
-  body = [(48, 8), (59, 22), (40, 35), (45, 55), (75, 55), (80, 35), (62, 22), (73, 8)]
-  notes = notes_for(Coaster(Outline(sketch_of(body)), 0)).filter(note => note.kind == :joined)
+  body = sketch_of([(48, 8), (59, 22), (40, 35), (45, 55), (75, 55), (80, 35), (62, 22), (73, 8)])
+  notes = notes_for(Coaster(Outline(body), 0)).filter(note => note.kind == :joined)
   expect notes.map(note => "{note.title}. {note.detail}")
     == ["Ends trimmed and joined. About 36 m of the line was cut off."]
 }

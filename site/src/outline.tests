@@ -1,7 +1,8 @@
 // The claims measure the track against an outline's `drawn`. These tests tie that to the pen.
+import ./drawings { sketch_of }
 import ./meters { place_of, ring_of }
 import ./samples { Sample }
-import ./sketch { Dot, sketch_of }
+import ./sketch { Dot }
 import ./vector { Vector }
 
 // How far a place is from the nearest part of a path, in meters.

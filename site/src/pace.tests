@@ -1,8 +1,9 @@
 import ./coaster { Coaster }
+import ./drawings { gentle_hill, mountain_range, rough_shed }
 import ./link { Limit }
 import ./outline { Outline }
 import ./samples { Sample }
-import ./sketch { Dot, Sketch, mountain_range, rough_shed }
+import ./sketch { Dot, Sketch }
 
 const second = 1_000_000
 
@@ -25,7 +26,7 @@ fn seconds_until(pace: Pace, end: Int) -> F64 {
 }
 
 test "a slow stretch is hurried on both sides of its crest, and takes 8 s" {
-  laid = track_of("EgAoAeQDeAExBIgCLw")
+  laid = track_of(gentle_hill)
   schedule = Timetable(laid)
   pace = Pace(laid, schedule)
   [before, after] = pace.hurries else panic("there aren't two hurried parts")

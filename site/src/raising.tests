@@ -1,7 +1,8 @@
 import ./coaster { Coaster }
+import ./drawings { mountain_range, sketch_of }
 import ./link { Limit }
 import ./outline { Outline }
-import ./sketch { Dot, Sketch, mountain_range, sketch_of }
+import ./sketch { Dot, Sketch }
 import ./tuning { Verdict }
 
 fn tuned_coaster(drawing: Sketch, limit: Limit) -> Coaster {
@@ -33,8 +34,10 @@ test "raising pinches no bend of a range of hills, and keeps its slopes" (seed: 
 }
 
 test "a spike is raised with its tip in one piece" {
-  spikes = [(20, 6), (10, 10), (20, 58), (40, 14), (55, each(38, 41, 44, 47)), (70, 10), (20, 6)]
-  built = tuned_coaster(sketch_of(spikes), 20)
+  spikes = sketch_of([
+    (20, 6), (10, 10), (20, 58), (40, 14), (55, each(38, 41, 44, 47)), (70, 10), (20, 6),
+  ])
+  built = tuned_coaster(spikes, 20)
   crest = built.tuned.crests[1]
   lifts = List.filled_by(5, i => {
     built.tuned.rails[crest.at - 2 + i].point.height
@@ -47,15 +50,17 @@ test "a spike is raised with its tip in one piece" {
 
 test "a hill isn't raised if the dip after it would become a cliff" {
   // The second hill is 12 m too low and climbs 30 m. The third needs the speed.
-  (dip, verdict) = each(((60, 40), Verdict.left), ((60, 25), Verdict.raised))
-  first = [(20, 6), (10, 10), (12, 58), (25, 58), (35, 14), (50, 44), (56, 44)]
-  drawing = sketch_of(first + [dip, (75, 54), (85, 54), (90, 10), (20, 6)])
+  (dip, verdict) = each((40.0, Verdict.left), (25.0, Verdict.raised))
+  drawing = sketch_of([
+    (20, 6), (10, 10), (12, 58), (25, 58), (35, 14), (50, 44), (56, 44), (60, dip), (75, 54),
+    (85, 54), (90, 10), (20, 6),
+  ])
   expect tuned_coaster(drawing, 20).tuned.crests[1].verdict == verdict
 }
 
 test "a lap of one hill isn't pinched at the station, where both its slopes meet" {
-  dots = [(781, 40), (874, 160), (847, 81)].map(((x, height)) => Dot { x, height })
-  built = tuned_coaster(Sketch(dots), 2)
+  drawing = sketch_of([(78.1, 4.0), (87.4, 16.0), (84.7, 8.1)])
+  built = tuned_coaster(drawing, 2)
   expect built.tuned.crests.map(crest => crest.verdict) == [:raised]
   expect_gentle_raising(built)
 }

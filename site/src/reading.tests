@@ -40,20 +40,6 @@ pub fn draw(tab: BrowserTab, places: [(Int, Int)]) {
 
 pub fn park() -> Text { role(:img, "The park") }
 
-// A drawing with no harsh bend, whose figures can be worked out by hand.
-//
-// It starts at the station, which is 6.05 m up once the line is steadied. A lap is 192 m across,
-// which loses 12 m to friction, so the push is 12 + 9 = 21 m. The last rail on the first crest is
-// 73 m across from the start, where 4.56 m are lost. So the car could crawl over 6.05 + 21 - 4.56 -
-// 0.06 = 22.43 m, and 40 m is 17.57 m too high. The second crest is just over 56 m further across
-// and 3 m higher, so after a chain it's just over 3.5 + 3 = 6.5 m too high. The page rounds these
-// up.
-pub const twin_peaks = [
-  (60, 6), (24, 10), (16, 14), (12, 21), (12, 28), (16, 35), (23, 39), (28, 40), (38, 40), (45, 36),
-  (53, 29), (58, 27), (63, 27), (68, 30), (77, 40), (83, 43), (94, 43), (101, 39), (106, 32),
-  (108, 25), (107, 19), (103, 13), (96, 10), (60, 6),
-]
-
 // The middle of the car, which is between its two middle seats.
 pub fn car_spot(tab: BrowserTab) -> Vector {
   (seat_spot(tab, ".seat.second") + seat_spot(tab, ".seat.third")) / 2.0
@@ -69,9 +55,6 @@ pub fn speed_shown(tab: BrowserTab) -> Int {
 }
 
 pub const switch = "Make every hill a close call"
-
-// Three hills, each lower than the last, with a limit of 8 m.
-pub const falling_hills = "CADIADwAPABQALQCRAFoAIwCHAHgAtAAjAOYAZAETAB4AlgAUADIADw"
 
 // Opens a link from before there was a switch, and turns it on.
 pub fn open_with_close_calls(code: Str) -> BrowserTab {

@@ -1,11 +1,10 @@
 import test_tabs { BrowserTab, becomes_true, css, open_blank_tab, open_tab, wait }
+import ./drawings { falling_hills, gentle_hill, low_shed, rough_shed, shed, twin_peaks }
 import ./link { Design }
 import ./reading {
-  car_spot, change_count, draw, falling_hills, open_with_close_calls, speed_shown, spots_of,
-  start_drawing, twin_peaks,
+  car_spot, change_count, draw, open_with_close_calls, speed_shown, spots_of, start_drawing,
 }
 import ./samples { Sample }
-import ./sketch { rough_shed }
 
 with test_tabs
 
@@ -94,9 +93,6 @@ test "for someone who wants less motion, a new coaster is whole at once and wait
   expect tab.is_visible("Ride") and tab.count(css(".marker")) == tab.count(css("ol li"))
 }
 
-// Its roof slopes down just enough to keep the car at a crawl, for 69 s of an 80 s ride.
-const shed = "CgDIAFAAyAGQA-gBXgPoAFAAyABQ"
-
 // Opens a link, and sends the car off without waiting for the track to be unveiled.
 fn launch(code: Str, frame_rate: Int = 10) -> BrowserTab {
   tab = open_tab("/#{code}")
@@ -154,9 +150,6 @@ test "pausing or drawing stops a hurried ride, which then goes on from the same 
   wait(1s)
   expect 12 < meters_shown(tab) - held < 24
 }
-
-// It's slow from 6.3 s to 43.2 s, and has a lowered crest at 22.3 s, 74 m along.
-const gentle_hill = "EgAoAeQDeAExBIgCLw"
 
 test "the ride is hurried before a crest and after it, but not over it" {
   set_time_limit(120s)
@@ -227,9 +220,6 @@ test "the car takes three falling hills at a crawl, whether they're raised or br
     expect 4 <= speed_shown(tab) <= 5
   }
 }
-
-// Its second hill has a long roof that slopes down a little more than friction needs.
-const low_shed = "CgDIADwAPABQAIwCRADwAHgBQAEsBGAA-QRgAFAAyAA8"
 
 test "with the switch off, the low shed takes 19.7 s and is never hurried" {
   set_time_limit(120s)

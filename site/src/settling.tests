@@ -1,18 +1,12 @@
 import math { pi, tau }
-import random
 import ./coaster { Coaster, expect_newton_to_finish }
+import ./drawings { drawing_in, mountain_range, plain_l, shaky_loop, sketch_of, spiked_box, stairs }
 import ./link { Limit }
 import ./notes { notes_for }
-import ./sketch { Dot, Sketch, mountain_range, shaky_loop, sketch_of }
-
-fn drawing_in(code: Str) -> Sketch { link.decode(code)?.drawing else panic("the link is refused") }
+import ./sketch { Dot, Sketch }
 
 fn coaster_of(drawing: Sketch, limit: Limit, is_on: Bool = true) -> Coaster {
   Coaster(Outline(drawing), limit * 1000, has_close_calls: is_on)
-}
-
-fn pen_through(places: [(F64, F64)]) -> Sketch {
-  Sketch(places.map(((x, height)) => Dot.nearest(x * 10.0, height * 10.0)))
 }
 
 test "a spike on a box as wide as the park leaves the far side where it was drawn" {
@@ -43,29 +37,6 @@ fn is_harsh(ring: [Vector], at: Int) -> Bool {
   turn > 0.91
     or turn * 2.55 > (a.distance(b) + b.distance(c)) / 2.0
     or min(a.distance(b), b.distance(c)) < 0.13
-}
-
-// A box as wide as the park, with gently curved corners and one spike on top.
-fn spiked_box(seed: u32) -> Sketch {
-  var dice = random.new(seed)
-  (top, foot) = (22.0 + dice.float() * 10.0, 20.0 + dice.float() * 70.0)
-  spike = [
-    (foot, top),
-    (foot - 4.0 + dice.float() * 8.0, top + 3.0 + dice.float() * 11.0),
-    (foot + 1.0 + dice.float() * 7.0, top),
-  ]
-
-  left = curve(12.0, 13.0, 3) + curve(12.0, top - 8.0, 2)
-  right = curve(108.0, top - 8.0, 1) + curve(108.0, 13.0, 0)
-  pen_through([(60.0, 5.0)] + left + spike + right + [(60.0, 5.0)])
-}
-
-// A clockwise quarter of a circle of 8 m, which starts this many quarters round from the right.
-fn curve(x: F64, height: F64, quarters: Int) -> List<(F64, F64)> {
-  List.filled_by(5, step => {
-    angle = F64(4 * quarters - step) * pi / 8.0
-    (x + 8.0 * angle.cos(), height + 8.0 * angle.sin())
-  })
 }
 
 // The claim takes the marks on trust.
@@ -101,8 +72,6 @@ fn sharpest_degrees(built: Coaster) -> F64 {
   List.filled_by(ring.size, i => turn_of(ring, i).abs() * 180.0 / pi).max() else panic("no rails")
 }
 
-const plain_l = "lAJYAGQBwgBkAcIBkAQaAZAEGgDIAlgAyAJYAGQ"
-
 test "an L that's lowered a long way curves back up to its level arm" {
   built = coaster_of(drawing_in(plain_l), each(18, 19, 20), is_on: each(false, true))
   expect not built.tuned.rails.any(rail => rail.is_chained)
@@ -119,18 +88,6 @@ test "the L has a chain if the limit is 17 m" {
 test "drawings that once had a corner at the usual limit have none" {
   code = each("igOEASwAlgEsAJYAZAEsAGQBLACWAMgAlgDIASwDhAEsA4QBLA", "igHiAnYEiAE9AygB-w")
   expect sharpest_degrees(coaster_of(drawing_in(code), 10, is_on: each(false, true))) < 60.0
-}
-
-// Level and upright lines, which generated dots seldom give.
-fn stairs(seed: u32) -> Sketch {
-  var dice = random.new(seed)
-  var places: List<(Int, Int)> = [(60, 10), (20, 10)]
-  for _ in 0..2 + Int(dice.below(4)) {
-    (x, height) = (5 + 5 * Int(dice.below(23)), 5 + 5 * Int(dice.below(9)))
-    places.extend([(places[places.size - 1].0, height), (x, height)])
-  }
-
-  sketch_of(places + [(places[places.size - 1].0, 10), (60, 10)])
 }
 
 // This is the README's rule: the line turns back on itself 10 times in one square of 12 m.
@@ -238,7 +195,7 @@ test "lowering never folds an upright step over" {
 test "the car gets round shading" {
   set_time_limit(120s)
   (count, width, rise) = each((100, 6.0, 0.4), (250, 5.0, 0.2), (30, 6.0, 0.5))
-  zigzag = pen_through(List.filled_by(count, i => (60.0 + F64(i % 2) * width, 8.0 + F64(i) * rise)))
+  zigzag = sketch_of(List.filled_by(count, i => (60.0 + F64(i % 2) * width, 8.0 + F64(i) * rise)))
   built = coaster_of(zigzag, 10)
   expect is_shading(built)
   expect_newton_to_finish(built.tuned)

@@ -1,5 +1,6 @@
 // The lines of small bends, as the page shows them.
 import test_tabs { BrowserTab, becomes_true, css, open_blank_tab, open_tab, wait }
+import ./drawings { gentle_hill, low_shed }
 import ./reading { all_entries, car_spot, change_count, draw, spots_of, switch }
 
 with test_tabs
@@ -122,7 +123,7 @@ test "a line closes when the drawing or the limit changes, and going back doesn'
   match each(0..3) {
     0 => for limit in ["9", "10"] { tab.type(css("#limit"), limit) }
     1 => for step in ["Undo", "Redo"] { tab.click(step) }
-    else => for link in ["/#{two_hills}", address] { tab.visit(link) }
+    else => for link in ["/#{low_shed}", address] { tab.visit(link) }
   }
 
   tab.click("Pause")
@@ -158,11 +159,9 @@ test "the Heart has one small bend, and Loops and Cat have none" {
   }
 }
 
-const two_hills = "CgDIADwAPABQAIwCRADwAHgBQAEsBGAA-QRgAFAAyAA8"
-
 test "a line moves under a brake that comes before its bends, and is closed after a reload" {
   set_time_limit(120s)
-  tab = open_tab("/#{two_hills}")
+  tab = open_tab("/#{low_shed}")
   tab.click("Pause")
   expect change_count(tab) == 7 and lines(tab) == ["4: Then 3 small bends"]
   expect_numbered(tab, 4)
@@ -182,7 +181,7 @@ test "a line moves under a brake that comes before its bends, and is closed afte
 }
 
 test "small bends that come before any row have a line at the top" {
-  tab = open_tab("/#EgAoAeQDeAExBIgCLw")
+  tab = open_tab("/#{gentle_hill}")
   tab.click("Pause")
   expect tab.texts(css("ol > li"))[0] == "2 small bends" and change_count(tab) == 5
   expect_numbered(tab, 3)

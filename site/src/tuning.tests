@@ -1,8 +1,9 @@
 import ./coaster { Coaster }
+import ./drawings { mountain_range, rough_shed, sketch_of }
 import ./link { Limit }
 import ./outline { Outline }
 import ./samples { doodle }
-import ./sketch { Dot, Sketch, mountain_range, rough_shed }
+import ./sketch { Dot, Sketch }
 
 // A track through these heights in millimeters, straight up and down, so that there's no friction.
 // Until it meets a chain, the car could crawl over 8,940 mm.
@@ -150,7 +151,7 @@ test "nearly every hill that has room is raised" {
 }
 
 test "a brake keeps clear of a wobble on the way up" {
-  dots = [(80, 66), (40, 53), (272, 40)].map(((x, height)) => Dot { x, height })
-  laid = track_for(Sketch(dots), 0)
+  drawing = sketch_of([(8.0, 6.6), (4.0, 5.3), (27.2, 4.0)])
+  laid = track_for(drawing, 0)
   expect verdicts(Tuned(laid, is_on: true))[0] == :braked(Brake { from: 0, to: 7, excess: 2817 })
 }

@@ -1,5 +1,6 @@
 import test_tabs { BrowserTab, css, open_tab, wait }
-import ./reading { falling_hills, open_with_close_calls, speed_shown, spots_of }
+import ./drawings { falling_hills }
+import ./reading { open_with_close_calls, speed_shown, spots_of }
 
 with test_tabs
 

@@ -1,5 +1,6 @@
-import test_tabs { css, open_blank_tab, open_tab, role, wait }
-import ./reading { all_entries, falling_hills, spot_in, spots_of, switch, tally }
+import test_tabs { css, open_tab, role, wait }
+import ./drawings { falling_hills }
+import ./reading { all_entries, spot_in, spots_of, switch, tally }
 
 with test_tabs
 
