@@ -8,6 +8,11 @@ import ./sketch { Dot, Sketch }
 import ./bends
 import ./vector
 
+// The limit is in meters, as it is on the page.
+pub fn coaster_of(drawing: Sketch, limit: Limit, has_close_calls: Bool = false) -> Coaster {
+  Coaster(Outline(drawing), limit * 1000, has_close_calls: has_close_calls)
+}
+
 // A level lap whose points were moved by these many millimeters, starting at the station.
 pub fn moved_by(moves: [Int]) -> Coaster {
   line = List.filled_by(moves.size, i => Point { x: i * 1000, height: 0 })
@@ -41,14 +46,13 @@ fn rolled_speeds(laid: Tuned) -> List<F64>? {
 
 test "a car that obeys Newton finishes any scribble" (dots: [Dot], limit: Limit) {
   if not Sketch(dots).is_big_enough() { return }
-  built = Coaster(Outline(Sketch(dots)), limit * 1000, has_close_calls: true)
+  built = coaster_of(Sketch(dots), limit, has_close_calls: true)
   expect_newton_to_finish(Tuned(built.track))
   expect_newton_to_finish(built.tuned)
 }
 
 test "a car that obeys Newton crawls over raised and braked hills" (seed: u32, limit: Limit) {
-  shape = Outline(mountain_range(seed))
-  expect_newton_to_finish(Coaster(shape, limit * 1000, has_close_calls: true).tuned)
+  expect_newton_to_finish(coaster_of(mountain_range(seed), limit, has_close_calls: true).tuned)
 }
 
 pub fn expect_newton_to_finish(laid: Tuned) {
@@ -65,7 +69,7 @@ pub fn expect_newton_to_finish(laid: Tuned) {
 }
 
 fn has_harsh_bend(drawing: Sketch, limit: Limit) -> Bool {
-  ring = ring_of(Coaster(Outline(drawing), limit * 1000).track.points())
+  ring = ring_of(coaster_of(drawing, limit).track.points())
 
   // Rounding to whole millimeters can take a few centimeters off a radius.
   List.filled_by(ring.size, i => bends.radius_at(ring, i)).any(radius => radius < 2.4)
@@ -131,8 +135,8 @@ test "upright strokes along the sides keep no kink, however far they're lowered"
 
 test "the station is at the lowest point, and the car sets off the way that the pen went" {
   corners: List<(F64, F64)> = [(60, 50), (90, 30), (70, 11), (60, 10), (50, 11), (30, 30), (60, 50)]
-  clockwise = Coaster(Outline(sketch_of(corners)), 0).track.rails
-  backward = Coaster(Outline(sketch_of(corners.reversed())), 0).track.rails
+  clockwise = coaster_of(sketch_of(corners), 0).track.rails
+  backward = coaster_of(sketch_of(corners.reversed()), 0).track.rails
   expect place_of(clockwise[0].point).distance(vector.Vector { x: 60.0, y: 10.0 }) < 1.0
   expect clockwise[1].point.x < clockwise[0].point.x and backward[1].point.x > backward[0].point.x
 }
@@ -141,21 +145,20 @@ test "lowering a hill doesn't push the track below the station" {
   // With a limit of 20 m, this once dipped by 4.7 m.
   drawing = sketch_of([(14.0, 17.0), (5.0, 44.0)])
   limit = each(10, 15, 20)
-  shape = Outline(drawing)
-  heights = Coaster(shape, limit * 1000).track.points().map(point => point.height)
-  expect heights.min() == heights[0] and heights[0] == shape.line[0].height
+  heights = coaster_of(drawing, limit).track.points().map(point => point.height)
+  expect heights.min() == heights[0] and heights[0] == Outline(drawing).line[0].height
   expect not has_harsh_bend(drawing, limit)
 }
 
 test "of several points that are as low, the station takes the middle one" {
   box = sketch_of([(20, 36), (10, 36), (10, 10), (110, 10), (110, 36), (20, 36)])
-  station = Coaster(Outline(box), each(0, 20_000)).track.rails[0].point
+  station = coaster_of(box, each(0, 20)).track.rails[0].point
   expect station == Point { x: 60_000, height: 10_000 }
 }
 
 // The most that rounding moved any rail, in meters.
 fn farthest_rounding(drawing: Sketch, limit: Limit) -> F64 {
-  built = Coaster(Outline(drawing), limit * 1000)
+  built = coaster_of(drawing, limit)
   var farthest = 0.0
   for i, point in built.drawn {
     farthest = max(farthest, place_of(point).distance(place_of(built.track.line[i])))
@@ -188,7 +191,7 @@ test "a long, gentle dip parts a hill that can be lowered from one that needs a 
     (50, 5), (10, 7), (6, 20), (12, 30), (20, 31), (85, each(26, 28)), (100, 55), (108, 55),
     (114, 10), (50, 5),
   ])
-  rails = Coaster(Outline(drawing), 10_000).track.rails
+  rails = coaster_of(drawing, 10).track.rails
   first_hill = rails.filter(rail => rail.point.x < 80_000)
   expect not first_hill.any(rail => rail.is_chained)
   expect first_hill.all(rail => rail.point.height < 26_000) and rails.any(rail => rail.is_chained)
@@ -196,15 +199,15 @@ test "a long, gentle dip parts a hill that can be lowered from one that needs a 
 
 test "a hill that's just within the limit is lowered, even if that pinches its bends" {
   drawing = sketch_of([(114.2, 42.2), (98.9, 36.2), (93.4, 12.3)])
-  [hill] = Coaster(Outline(drawing), 0).track.hills else panic("there isn't one hill")
+  [hill] = coaster_of(drawing, 0).track.hills else panic("there isn't one hill")
   expect 18_900 < hill.needed <= 19_000
-  expect not Coaster(Outline(drawing), 19_000).track.rails.any(rail => rail.is_chained)
+  expect not coaster_of(drawing, 19).track.rails.any(rail => rail.is_chained)
   expect not has_harsh_bend(drawing, 19)
 }
 
 test "the car doesn't crawl all the way down a gentle slope that was lowered" {
   drawing = sketch_of([(4.0, 48.4), (88.8, 30.5), (116.0, 55.9)])
-  rails = Coaster(Outline(drawing), 18_000).track.rails
+  rails = coaster_of(drawing, 18).track.rails
 
   // A rail is about a meter, and 100 mm to spare is 5 km/h.
   expect 0 < rails.count(rail => rail.spare < 100) < 25

@@ -103,7 +103,8 @@ pub const twin_peaks = [
 // Three hills, each lower than the last, with a limit of 8 m.
 pub const falling_hills = "CADIADwAPABQALQCRAFoAIwCHAHgAtAAjAOYAZAETAB4AlgAUADIADw"
 
-// It's slow from 6.3 s to 43.2 s, and has a lowered crest at 22.3 s, 74 m along.
+// At its limit of 18 m, it's slow from 6.3 s to 43.2 s, and has a lowered crest at 22.3 s, 74 m
+// along.
 pub const gentle_hill = "EgAoAeQDeAExBIgCLw"
 
 // Its roof slopes down just enough to keep the car at a crawl, for 69 s of an 80 s ride.

@@ -1,8 +1,7 @@
-import ./coaster { moved_by }
+import ./coaster { coaster_of, moved_by }
 import ./drawings { mountain_range, sketch_of }
 import ./energy { Point }
 import ./link { Limit }
-import ./outline { Outline }
 import ./samples { Sample }
 import ./sketch { Dot, Sketch }
 
@@ -32,7 +31,7 @@ fn loss_after(built: Coaster, rail: Int) -> Int {
 }
 
 fn expect_all_covered(drawing: Sketch, limit: Limit) {
-  built = Coaster(Outline(drawing), limit * 1000, has_close_calls: true)
+  built = coaster_of(drawing, limit, has_close_calls: true)
   notes = notes_for(built)
   lap = built.drawn.size - 1
   for rail in 0..lap {
@@ -49,7 +48,7 @@ fn expect_all_covered(drawing: Sketch, limit: Limit) {
 
 test "each hill that's too high has exactly one note" (dots: [Dot], limit: Limit) {
   if not Sketch(dots).is_big_enough() { return }
-  built = Coaster(Outline(Sketch(dots)), limit * 1000)
+  built = coaster_of(Sketch(dots), limit)
   listed = notes_for(built).map(note => note.kind).filter(kind => kind is :chained | :lowered)
   too_high = built.track.hills.filter(hill => hill.needed > 0)
   expect listed
@@ -63,7 +62,7 @@ fn figure_in(text: Str) -> F64 {
 
 test "a sloping hill's top is its high end, although the car is slowest at the other" {
   roof = sketch_of([(60, 5), (10, 5), (10, 32), (110, 27), (110, 5), (60, 5)])
-  built = Coaster(Outline(roof), 20_000)
+  built = coaster_of(roof, 20)
   [note] = notes_for(built).filter(note => note.kind == :lowered) else panic("not one lowered hill")
   top = built.track.rails.map(rail => rail.point.height).max() else panic("there are no rails")
   expect figure_in(note.detail).is_near(meters(top), 0.051)
@@ -131,24 +130,24 @@ fn expect_exact_notes(built: Coaster) {
 
 test "each note's figures and ends are those of the track" (dots: [Dot], limit: Limit) {
   if Sketch(dots).is_big_enough() {
-    expect_exact_notes(Coaster(Outline(Sketch(dots)), limit * 1000, has_close_calls: true))
+    expect_exact_notes(coaster_of(Sketch(dots), limit, has_close_calls: true))
   }
 }
 
 test "the samples' notes have the track's figures and ends" {
-  shape = Outline(each(Sample.all).drawing())
-  expect_exact_notes(Coaster(shape, each(0, 10_000, 20_000), has_close_calls: true))
+  drawing = each(Sample.all).drawing()
+  expect_exact_notes(coaster_of(drawing, each(0, 10, 20), has_close_calls: true))
 }
 
 test "the switch adds a note for each raise or brake, and changes no other" (
   seed: u32,
   limit: Limit,
 ) {
-  shape = Outline(mountain_range(seed))
-  built = Coaster(shape, limit * 1000, has_close_calls: true)
+  drawing = mountain_range(seed)
+  built = coaster_of(drawing, limit, has_close_calls: true)
   notes = notes_for(built)
   expect notes.filter(note => note.kind is not (:raised | :braked))
-    == notes_for(Coaster(shape, limit * 1000))
+    == notes_for(coaster_of(drawing, limit))
   expect notes.count(note => note.kind is :chained | :lowered | :raised | :braked)
     == built.tuned.crests.count(crest => crest.is_corrected())
   expect_exact_notes(built)
@@ -157,7 +156,7 @@ test "the switch adds a note for each raise or brake, and changes no other" (
 test "the list says so when a drawing's legs are cut off to close it" {
   // The legs are 17.8 m long, and come within 3 m of each other without crossing.
   body = sketch_of([(48, 8), (59, 22), (40, 35), (45, 55), (75, 55), (80, 35), (62, 22), (73, 8)])
-  notes = notes_for(Coaster(Outline(body), 0)).filter(note => note.kind == :joined)
+  notes = notes_for(coaster_of(body, 0)).filter(note => note.kind == :joined)
   expect notes.map(note => "{note.title}. {note.detail}")
     == ["Ends trimmed and joined. About 36 m of the line was cut off."]
 }
@@ -167,7 +166,7 @@ test "every meter of the pen's line is in the track, or listed as cut off" (dots
   pen = Sketch(dots).dots.map(dot => dot.in_meters())
   length = List.filled_by(pen.size - 1, i => pen[i].distance(pen[i + 1])).sum()
 
-  built = Coaster(Outline(Sketch(dots)), 0)
+  built = coaster_of(Sketch(dots), 0)
   kept = built.drawn.size - 1 - (built.joint?.rail_count else 0)
   cuts = notes_for(built).filter(note => note.detail.contains("cut off"))
 

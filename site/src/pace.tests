@@ -1,16 +1,10 @@
-import ./coaster { Coaster }
-import ./drawings { gentle_hill, mountain_range, rough_shed }
+import ./coaster { coaster_of }
+import ./drawings { drawing_in, gentle_hill, mountain_range, rough_shed }
 import ./link { Limit }
-import ./outline { Outline }
 import ./samples { Sample }
 import ./sketch { Dot, Sketch }
 
 const second = 1_000_000
-
-fn track_of(code: Str) -> Tuned {
-  design = link.decode(code) else panic("the link is damaged")
-  Coaster(Outline(design.drawing), design.limit * 1000).tuned
-}
 
 fn seconds(time: Int) -> F64 { F64(time) / F64(second) }
 
@@ -26,7 +20,7 @@ fn seconds_until(pace: Pace, end: Int) -> F64 {
 }
 
 test "a slow stretch is hurried on both sides of its crest, and takes 8 s" {
-  laid = track_of(gentle_hill)
+  laid = coaster_of(drawing_in(gentle_hill), 18).tuned
   schedule = Timetable(laid)
   pace = Pace(laid, schedule)
   [before, after] = pace.hurries else panic("there aren't two hurried parts")
@@ -38,7 +32,7 @@ test "a slow stretch is hurried on both sides of its crest, and takes 8 s" {
 
 test "no sample is hurried at a limit of 10 m, and Loops takes 38 s" {
   sample = each(Sample.all)
-  laid = Coaster(Outline(sample.drawing()), 10_000).tuned
+  laid = coaster_of(sample.drawing(), 10).tuned
   schedule = Timetable(laid)
   pace = Pace(laid, schedule)
   expect pace.hurries.is_empty()
@@ -136,18 +130,20 @@ fn expect_to_match_model(laid: Tuned, frame: Size) {
 
 test "a roof is shown as the model says, at any frame rate" (seed: u32, limit: Limit) {
   set_time_limit(120s)
-  laid = Coaster(Outline(rough_shed(seed)), limit * 1000).tuned
+  laid = coaster_of(rough_shed(seed), limit).tuned
   for frame in [16_667, 250_000, 5 * second] { expect_to_match_model(laid, frame) }
 }
 
 test "a scribble is shown as the model says" (dots: [Dot], limit: Limit) {
   set_time_limit(120s)
   if not Sketch(dots).is_big_enough() { return }
-  expect_to_match_model(Coaster(Outline(Sketch(dots)), limit * 1000).tuned, 100_000)
+  expect_to_match_model(coaster_of(Sketch(dots), limit).tuned, 100_000)
 }
 
 test "raised and braked hills are shown as the model says" (seed: u32, limit: Limit) {
   set_time_limit(120s)
-  shape = Outline(mountain_range(seed))
-  expect_to_match_model(Coaster(shape, limit * 1000, has_close_calls: true).tuned, 100_000)
+  expect_to_match_model(
+    coaster_of(mountain_range(seed), limit, has_close_calls: true).tuned,
+    100_000,
+  )
 }

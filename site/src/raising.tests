@@ -1,13 +1,8 @@
-import ./coaster { Coaster }
+import ./coaster { Coaster, coaster_of }
 import ./drawings { mountain_range, sketch_of }
 import ./link { Limit }
-import ./outline { Outline }
 import ./sketch { Dot, Sketch }
 import ./tuning { Verdict }
-
-fn tuned_coaster(drawing: Sketch, limit: Limit) -> Coaster {
-  Coaster(Outline(drawing), limit * 1000, has_close_calls: true)
-}
 
 fn expect_gentle_raising(built: Coaster) {
   (before, after) = (ring_of(built.track.points()), ring_of(built.tuned.points()))
@@ -26,18 +21,20 @@ fn expect_gentle_raising(built: Coaster) {
 }
 
 test "raising pinches no bend of a scribble, and keeps its slopes" (dots: [Dot], limit: Limit) {
-  if Sketch(dots).is_big_enough() { expect_gentle_raising(tuned_coaster(Sketch(dots), limit)) }
+  if Sketch(dots).is_big_enough() {
+    expect_gentle_raising(coaster_of(Sketch(dots), limit, has_close_calls: true))
+  }
 }
 
 test "raising pinches no bend of a range of hills, and keeps its slopes" (seed: u32) {
-  expect_gentle_raising(tuned_coaster(mountain_range(seed), 20))
+  expect_gentle_raising(coaster_of(mountain_range(seed), 20, has_close_calls: true))
 }
 
 test "a spike is raised with its tip in one piece" {
   spikes = sketch_of([
     (20, 6), (10, 10), (20, 58), (40, 14), (55, each(38, 41, 44, 47)), (70, 10), (20, 6),
   ])
-  built = tuned_coaster(spikes, 20)
+  built = coaster_of(spikes, 20, has_close_calls: true)
   crest = built.tuned.crests[1]
   lifts = List.filled_by(5, i => {
     built.tuned.rails[crest.at - 2 + i].point.height
@@ -55,12 +52,12 @@ test "a hill isn't raised if the dip after it would become a cliff" {
     (20, 6), (10, 10), (12, 58), (25, 58), (35, 14), (50, 44), (56, 44), (60, dip), (75, 54),
     (85, 54), (90, 10), (20, 6),
   ])
-  expect tuned_coaster(drawing, 20).tuned.crests[1].verdict == verdict
+  expect coaster_of(drawing, 20, has_close_calls: true).tuned.crests[1].verdict == verdict
 }
 
 test "a lap of one hill isn't pinched at the station, where both its slopes meet" {
   drawing = sketch_of([(78.1, 4.0), (87.4, 16.0), (84.7, 8.1)])
-  built = tuned_coaster(drawing, 2)
+  built = coaster_of(drawing, 2, has_close_calls: true)
   expect built.tuned.crests.map(crest => crest.verdict) == [:raised]
   expect_gentle_raising(built)
 }

@@ -1,15 +1,13 @@
-import ./coaster { Coaster }
+import ./coaster { coaster_of }
 import ./notes { notes_for }
-import ./outline { Outline }
 
 test "each sample shows both a chain and a lowered hill, with a limit of 10 m" {
-  fixes =
-    Coaster(Outline(each(Sample.all).drawing()), 10_000).track.hills.map(hill => hill.fix(10_000))
+  fixes = coaster_of(each(Sample.all).drawing(), 10).track.hills.map(hill => hill.fix(10_000))
   expect fixes.has(:chain) and fixes.has(:lower)
 }
 
 test "a doodle has several hills, and some need correcting" (seed: u32) {
-  hills = Coaster(Outline(doodle(seed)), 10_000).track.hills
+  hills = coaster_of(doodle(seed), 10).track.hills
   expect hills.size >= 3 and hills.any(hill => hill.needed > 0)
 }
 
@@ -23,7 +21,7 @@ test "each sample has the chains, brakes, and lowered and raised hills that it a
     (Sample.cat, "chained 31.1, lowered 5.8"),
     (Sample.heart, "chained 34.4, lowered 5.2"),
   )
-  built = Coaster(Outline(sample.drawing()), 10_000, has_close_calls: true)
+  built = coaster_of(sample.drawing(), 10, has_close_calls: true)
   changes = notes_for(built).filter(note => note.kind != :rounded).map(note => {
     figures =
       "{note.title} {note.detail}".words().list().filter(word => word.to_float() is not none)

@@ -1,19 +1,15 @@
 import math { pi, tau }
-import ./coaster { Coaster, expect_newton_to_finish }
+import ./coaster { Coaster, coaster_of, expect_newton_to_finish }
 import ./drawings { drawing_in, mountain_range, plain_l, shaky_loop, sketch_of, spiked_box, stairs }
 import ./link { Limit }
 import ./notes { notes_for }
 import ./sketch { Dot, Sketch }
 
-fn coaster_of(drawing: Sketch, limit: Limit, is_on: Bool = true) -> Coaster {
-  Coaster(Outline(drawing), limit * 1000, has_close_calls: is_on)
-}
-
 test "a spike on a box as wide as the park leaves the far side where it was drawn" {
   box = drawing_in(
     "igJYADIAeAAyAFkAOAA_AEkALgBjACgAggAoAPAALgEPAD8BKQBZAToAeAFAAcwBQAHMAXwB4AFABDgBQARXAToEcQEpBIIBDwSIAPAEiACCBIIAYwRxAEkEVwA4BDgAMgJYADI"
   )
-  built = coaster_of(box, 10)
+  built = coaster_of(box, 10, has_close_calls: true)
   for i, point in built.drawn {
     if point.x > 100_000 { expect built.track.line[i] == point }
   }
@@ -61,7 +57,7 @@ test "rounding only moves track within 15 rails of a harsh bend" (
 
 test "a bend is mended beside a hill that's just at the limit, and the hill's top isn't shaved" {
   roof = drawing_in("DwMkAQoC5AGYAcMBvQE1AasARgESAIwAsQGsAL8CJgDCAyQBCg")
-  built = coaster_of(roof, 15)
+  built = coaster_of(roof, 15, has_close_calls: true)
   [hill] = built.track.hills else panic("there isn't one hill")
   expect 14_900 < hill.needed <= 15_000 and built.track.line[hill.crest] == built.drawn[hill.crest]
   expect least_radius(ring_of(built.track.points())) > 2.4
@@ -73,7 +69,7 @@ fn sharpest_degrees(built: Coaster) -> F64 {
 }
 
 test "an L that's lowered a long way curves back up to its level arm" {
-  built = coaster_of(drawing_in(plain_l), each(18, 19, 20), is_on: each(false, true))
+  built = coaster_of(drawing_in(plain_l), each(18, 19, 20), has_close_calls: each(false, true))
   expect not built.tuned.rails.any(rail => rail.is_chained)
   expect 17_400 <= built.track.drop_at(built.track.hills[0].crest) <= 17_800
 
@@ -82,12 +78,14 @@ test "an L that's lowered a long way curves back up to its level arm" {
 }
 
 test "the L has a chain if the limit is 17 m" {
-  expect coaster_of(drawing_in(plain_l), 17).tuned.rails.any(rail => rail.is_chained)
+  expect coaster_of(drawing_in(plain_l), 17, has_close_calls: true).tuned.rails
+    .any(rail => rail.is_chained)
 }
 
 test "drawings that once had a corner at the usual limit have none" {
   code = each("igOEASwAlgEsAJYAZAEsAGQBLACWAMgAlgDIASwDhAEsA4QBLA", "igHiAnYEiAE9AygB-w")
-  expect sharpest_degrees(coaster_of(drawing_in(code), 10, is_on: each(false, true))) < 60.0
+  expect sharpest_degrees(coaster_of(drawing_in(code), 10, has_close_calls: each(false, true)))
+    < 60.0
 }
 
 // This is the README's rule: the line turns back on itself 10 times in one square of 12 m.
@@ -106,20 +104,22 @@ test "shading aside, no track turns by 60° at one point" (dots: [Dot], seed: u3
   set_time_limit(120s)
   drawing = each(Sketch(dots), mountain_range(seed))
   if not drawing.is_big_enough() { return }
-  built = coaster_of(drawing, limit)
+  built = coaster_of(drawing, limit, has_close_calls: true)
   expect sharpest_degrees(built) < 60.0 or is_shading(built)
 }
 
 test "no level track that's lowered turns by 60° at one point" {
   seed = u32(each(0..150))
-  expect sharpest_degrees(coaster_of(each(stairs(seed), spiked_box(seed)), 20)) < 60.0
+  expect sharpest_degrees(
+    coaster_of(each(stairs(seed), spiked_box(seed)), 20, has_close_calls: true)
+  ) < 60.0
 }
 
 test "a corner is blunted even if mending it would tip a hill past the limit" {
   drawing = drawing_in(
     "BwPIAD0DoABgA2kAkAMoAMsC4AEKApYBSQJOAYMCCwGyAdIB0gGgAeMBbwHpAUAB5gEVAd4A7gHRAMwBxACxAbgAnQGwAI8BqgCGAaQAggGeAIQBmACNAZEAnQGKALUBgwDWAXsBBwFyAUoBZQGZAVcB7gFKAkIBPgKOATUCzAEwAvcBMgMMATsDEAFKAwgBXgL5AXQC5QGNAtIBpALEAboCvgHMAr8B3ALAAeoCwgH4AscCBQLOAhEC2QIbAukCJAL_AiwDHwIxA0oCMwN9AjQDswIzA-YCMwQSAjIEMwIzBEMCNQRCAjsEMwJFBBoCUQP6AlwD1AJmA60CbAOIAmwDZgJlA0UCVAMgAjkC-AIZAtEB9QKsAdACigGuAm0BkgJYAX4"
   )
-  expect sharpest_degrees(coaster_of(drawing, 7, is_on: false)) < 60.0
+  expect sharpest_degrees(coaster_of(drawing, 7)) < 60.0
 }
 
 test "a corner is blunted even if it's as high as the car can climb" {
@@ -127,7 +127,7 @@ test "a corner is blunted even if it's as high as the car can climb" {
   teeth = drawing_in(
     "DwA8AQ8AVAFSAGwBDwCEAU4AnAEPALUBTgDNAQ8A5QFgAP0BDwEVAU4BLQEPAUUBVQFdAQ8BdgFtAY4BDwGmAWABvgEPAdYBVgHuAQ8CBgFyAh4BDwI3AVQCTwAyADwAMg"
   )
-  expect sharpest_degrees(coaster_of(teeth, 15, is_on: false)) < 60.0
+  expect sharpest_degrees(coaster_of(teeth, 15)) < 60.0
 }
 
 // Each pair of rails whose steps cross, of those that are at most this many rails apart.
@@ -154,7 +154,7 @@ test "the level top of a low box climbs back to its line without a loop" {
   box = drawing_in(
     "igJYADIAeAAyAFkAOAA_AEkALgBjACgAggAoAJYALgC1AD8AzwBZAOAAeADmAhwA5gH-AV4COgDmBDgA5gRXAOAEcQDPBIIAtQSIAJYEiACCBIIAYwRxAEkEVwA4BDgAMgJYADI"
   )
-  built = coaster_of(box, each(10..=20))
+  built = coaster_of(box, each(10..=20), has_close_calls: true)
   ring = ring_of(built.tuned.points())
   expect crossings(ring, ring.size).all(((from, _)) => ring[from].x < 70.0)
   expect sharpest_degrees(built) < 60.0
@@ -173,12 +173,16 @@ fn expect_no_loop_in_smooth_track(built: Coaster) {
 test "a smooth stretch of a scribble gains no loop" (dots: [Dot], seed: u32, limit: Limit) {
   set_time_limit(120s)
   drawing = each(Sketch(dots), shaky_loop(seed))
-  if drawing.is_big_enough() { expect_no_loop_in_smooth_track(coaster_of(drawing, limit)) }
+  if drawing.is_big_enough() {
+    expect_no_loop_in_smooth_track(coaster_of(drawing, limit, has_close_calls: true))
+  }
 }
 
 test "a smooth stretch gains no loop, however far it's squashed or stretched" {
   seed = u32(each(0..150))
-  expect_no_loop_in_smooth_track(coaster_of(each(stairs(seed), spiked_box(seed)), 20))
+  expect_no_loop_in_smooth_track(
+    coaster_of(each(stairs(seed), spiked_box(seed)), 20, has_close_calls: true)
+  )
 }
 
 // Rounding would open such a fold into a loop.
@@ -196,7 +200,7 @@ test "the car gets round shading" {
   set_time_limit(120s)
   (count, width, rise) = each((100, 6.0, 0.4), (250, 5.0, 0.2), (30, 6.0, 0.5))
   zigzag = sketch_of(List.filled_by(count, i => (60.0 + F64(i % 2) * width, 8.0 + F64(i) * rise)))
-  built = coaster_of(zigzag, 10)
+  built = coaster_of(zigzag, 10, has_close_calls: true)
   expect is_shading(built)
   expect_newton_to_finish(built.tuned)
 }

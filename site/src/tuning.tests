@@ -1,7 +1,6 @@
-import ./coaster { Coaster }
+import ./coaster { coaster_of }
 import ./drawings { mountain_range, rough_shed, sketch_of }
 import ./link { Limit }
-import ./outline { Outline }
 import ./samples { doodle }
 import ./sketch { Dot, Sketch }
 
@@ -122,18 +121,16 @@ fn expect_to_match_model(laid: Track) -> Int {
   refused
 }
 
-fn track_for(drawing: Sketch, limit: Limit) -> Track {
-  Coaster(Outline(drawing), limit * 1000).track
-}
-
 test "a scribble's low hills are treated as the model says" (dots: [Dot], limit: Limit) {
-  if Sketch(dots).is_big_enough() { _ = expect_to_match_model(track_for(Sketch(dots), limit)) }
+  if Sketch(dots).is_big_enough() {
+    _ = expect_to_match_model(coaster_of(Sketch(dots), limit).track)
+  }
 }
 
 test "hills, loops and roofs are treated as the model says" (seed: u32, limit: Limit) {
   set_time_limit(120s)
   for drawing in [mountain_range(seed), doodle(seed), rough_shed(seed)] {
-    _ = expect_to_match_model(track_for(drawing, limit))
+    _ = expect_to_match_model(coaster_of(drawing, limit).track)
   }
 }
 
@@ -142,7 +139,7 @@ test "nearly every hill that has room is raised" {
   set_time_limit(120s)
   var raised = 0, refused = 0
   for seed in 0..100 {
-    laid = track_for(mountain_range(u32(seed)), 20)
+    laid = coaster_of(mountain_range(u32(seed)), 20).track
     refused += expect_to_match_model(laid)
     raised += verdicts(Tuned(laid, is_on: true)).count(verdict => verdict == :raised)
   }
@@ -152,6 +149,6 @@ test "nearly every hill that has room is raised" {
 
 test "a brake keeps clear of a wobble on the way up" {
   drawing = sketch_of([(8.0, 6.6), (4.0, 5.3), (27.2, 4.0)])
-  laid = track_for(drawing, 0)
+  laid = coaster_of(drawing, 0).track
   expect verdicts(Tuned(laid, is_on: true))[0] == :braked(Brake { from: 0, to: 7, excess: 2817 })
 }
