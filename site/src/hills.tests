@@ -1,3 +1,6 @@
+import ./coaster { coaster_of }
+import ./drawings { sketch_of }
+
 // With this much, the car crawls over a crest whose effort is 10 m.
 const launch = 10_000 + crawl
 
@@ -70,4 +73,17 @@ test "hills are parted at every real dip, and nowhere else" (profile: Profile) {
       expect depth(effort[hill.from..=next.to], own.size - 1) >= 1500
     }
   }
+}
+
+test "a long, gentle dip parts a hill that can be lowered from one that needs a chain" {
+  // The first hill is about 6 m too high. The car gains speed on the way to a dip at 26 m, and
+  // loses it on the way to one at 28 m.
+  drawing = sketch_of([
+    (50, 5), (10, 7), (6, 20), (12, 30), (20, 31), (85, each(26, 28)), (100, 55), (108, 55),
+    (114, 10), (50, 5),
+  ])
+  rails = coaster_of(drawing, 10).track.rails
+  first_hill = rails.filter(rail => rail.point.x < 80_000)
+  expect not first_hill.any(rail => rail.is_chained)
+  expect first_hill.all(rail => rail.point.height < 26_000) and rails.any(rail => rail.is_chained)
 }

@@ -1,4 +1,5 @@
 // The claims measure the track against an outline's `drawn`. These tests tie that to the pen.
+import ./coaster { coaster_of }
 import ./drawings { sketch_of }
 import ./meters { place_of, ring_of }
 import ./samples { Sample }
@@ -66,4 +67,18 @@ test "tails of more than 20 m are kept" {
   drawing = sketch_of([(10, 35), (115, 35), (115, 62), (35, 62), (35, 10)])
   lap = Outline(drawing).drawn.map(place_of)
   for dot in drawing.dots { expect distance_from(lap, dot.in_meters()) < 0.6 }
+}
+
+test "the station is at the lowest point, and the car sets off the way that the pen went" {
+  corners: List<(F64, F64)> = [(60, 50), (90, 30), (70, 11), (60, 10), (50, 11), (30, 30), (60, 50)]
+  clockwise = coaster_of(sketch_of(corners), 0).track.rails
+  backward = coaster_of(sketch_of(corners.reversed()), 0).track.rails
+  expect place_of(clockwise[0].point).distance(Vector { x: 60.0, y: 10.0 }) < 1.0
+  expect clockwise[1].point.x < clockwise[0].point.x and backward[1].point.x > backward[0].point.x
+}
+
+test "of several points that are as low, the station takes the middle one" {
+  box = sketch_of([(20, 36), (10, 36), (10, 10), (110, 10), (110, 36), (20, 36)])
+  station = coaster_of(box, each(0, 20)).track.rails[0].point
+  expect station == Point { x: 60_000, height: 10_000 }
 }
