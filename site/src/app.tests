@@ -1,6 +1,7 @@
-import test_tabs { BrowserTab, becomes_true, css, open_blank_tab, open_tab }
+import test_tabs { BrowserTab, becomes_true, css, open_tab }
+import ./controls { open_touch_screen, switch }
 import ./drawings { falling_hills, hills_and_bump, low_box }
-import ./reading { speed_shown, spots_of, switch, top_of }
+import ./reading { speed_shown, spots_of, top_of }
 
 with test_tabs
 
@@ -85,10 +86,7 @@ test "the slider speaks of raising and brakes only while the switch is on" {
 
 test "on a phone the switch fits, and a lit marker can be read" {
   set_time_limit(120s)
-  tab = open_blank_tab()
-  tab.add_touch_screen()
-  tab.resize(390, 800)
-  tab.visit("/")
+  tab = open_touch_screen(390, 800)
   tab.set_frame_rate(10)
   tab.tap("Dinosaur")
   expect not tab.overflows_horizontally(css("html"))

@@ -1,6 +1,7 @@
 import test_tabs { BrowserTab, css, open_tab, wait }
+import ./controls { draw, open_with_close_calls }
 import ./drawings { falling_hills, twin_peaks }
-import ./reading { car_spot, draw, open_with_close_calls, speed_shown, spots_of }
+import ./reading { car_spot, speed_shown, spots_of }
 
 with test_tabs
 

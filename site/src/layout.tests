@@ -1,17 +1,8 @@
-import test_tabs { BoundingBox, BrowserTab, css, open_blank_tab }
-import ./reading { park, spots_of }
+import test_tabs { BoundingBox, BrowserTab, css }
+import ./controls { open_touch_screen, park }
+import ./reading { spots_of }
 
 with test_tabs
-
-// The car waits, so that the page is quick to test, and the button reads "Ride" and not "Pause".
-fn touch_screen(width: Int, height: Int) -> BrowserTab {
-  tab = open_blank_tab()
-  tab.add_touch_screen()
-  tab.set_reduced_motion(true)
-  tab.resize(width, height)
-  tab.visit("/")
-  tab
-}
 
 // Swipes up or down, 43 px in from the screen's left edge, until a part is wholly in view.
 fn swipe_to(tab: BrowserTab, part: Str, height: Int) {
@@ -35,7 +26,7 @@ fn swipe_to(tab: BrowserTab, part: Str, height: Int) {
 test "on a sideways phone, swipes beside the park reach everything, and a finger can still draw" {
   set_time_limit(120s)
   (width, height) = each((844, 390), (844, 340), (800, 360), (667, 375))
-  tab = touch_screen(width, height)
+  tab = open_touch_screen(width, height, has_less_motion: true)
   loops = spots_of(tab, ".original")
   expect not tab.overflows_horizontally(css("html"))
   expect tab.bounding_box(park()).height <= F64(height)
@@ -59,7 +50,7 @@ test "on a sideways phone, swipes beside the park reach everything, and a finger
 test "an upright phone has the panel under the park, and a laptop has it beside" {
   (width, height, park_span, panel_span) =
     each((1280, 800, (21.0, 902.0), (940.0, 320.0)), (390, 844, (9.0, 372.0), (8.0, 374.0)))
-  tab = touch_screen(width, height)
+  tab = open_touch_screen(width, height, has_less_motion: true)
   (picture, panel) = (tab.bounding_box(park()), tab.bounding_box(css("aside")))
   expect (picture.x, picture.width) == park_span and (panel.x, panel.width) == panel_span
 }
@@ -79,7 +70,7 @@ fn has_clear_square(shown: BoundingBox, taken: [BoundingBox]) -> Bool {
 // The sizes include both sides of each place where the styles change.
 test "on any screen from 667 by 340 px, the park fits, and there's always a place to swipe" {
   set_time_limit(120s)
-  tab = touch_screen(667, 340)
+  tab = open_touch_screen(667, 340, has_less_motion: true)
   tab.tap("Dinosaur")
   for width in [667, 800, 896, 897, 1024, 1366] {
     for height in [340, 412, 520, 641, 704, 705, 768, 1024] {

@@ -1,9 +1,7 @@
 import test_tabs { BrowserTab, css, open_tab }
+import ./controls { draw, open_with_close_calls, switch }
 import ./drawings { falling_hills, gentle_hill, hills_and_bump, low_box, twin_peaks }
-import ./reading {
-  all_entries, car_spot, draw, open_with_close_calls, speed_shown, spot_in, spots_of, switch, tally,
-  top_of,
-}
+import ./reading { all_entries, car_spot, speed_shown, spot_in, spots_of, tally, top_of }
 import ./vector { Vector }
 
 with test_tabs

@@ -1,5 +1,6 @@
 import test_tabs { css, open_tab, wait }
-import ./reading { draw, park, spots_of, start_drawing, top_of }
+import ./controls { draw, park, start_drawing }
+import ./reading { spots_of, top_of }
 
 with test_tabs
 

@@ -1,5 +1,5 @@
-// Helpers with which the page tests draw, and read the picture back.
-import test_tabs { BrowserTab, css, open_tab, role, wait }
+// Helpers with which the page tests read back what the page shows.
+import test_tabs { BrowserTab, css }
 import ./vector { Vector }
 
 // Reads "x,y" in the picture's units.
@@ -22,24 +22,6 @@ pub fn top_of(tab: BrowserTab, selector: Str) -> F64 {
   68.0 - (spots_of(tab, selector).map(spot => spot.y).min() else panic("the path is empty")) / 10.0
 }
 
-// Puts the pen down, and takes it through these places, which are in meters.
-pub fn start_drawing(tab: BrowserTab, places: [(Int, Int)]) {
-  for i, (x, height) in places {
-    tab.point_at(park(), F64(x) * 10.0, 680.0 - F64(height) * 10.0)
-    if i == 0 { tab.pointer_down() }
-  }
-}
-
-// Draws a line, and waits while it's corrected.
-pub fn draw(tab: BrowserTab, places: [(Int, Int)]) {
-  start_drawing(tab, places)
-  tab.pointer_up()
-  tab.set_frame_rate(10)
-  wait(2600ms)
-}
-
-pub fn park() -> Text { role(:img, "The park") }
-
 // The middle of the car, which is between its two middle seats.
 pub fn car_spot(tab: BrowserTab) -> Vector {
   (seat_spot(tab, ".seat.second") + seat_spot(tab, ".seat.third")) / 2.0
@@ -52,15 +34,6 @@ fn seat_spot(tab: BrowserTab, selector: Str) -> Vector {
 
 pub fn speed_shown(tab: BrowserTab) -> Int {
   tab.texts(css(".speed strong"))[0].to_int() else panic("the speed isn't a number")
-}
-
-pub const switch = "Make every hill a close call"
-
-// Opens a link from before there was a switch, and turns it on.
-pub fn open_with_close_calls(code: Str) -> BrowserTab {
-  tab = open_tab("/#{code}")
-  tab.click(switch)
-  tab
 }
 
 // How many changes the heading counts.

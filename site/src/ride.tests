@@ -1,9 +1,8 @@
 import test_tabs { BrowserTab, becomes_true, css, open_blank_tab, open_tab, wait }
+import ./controls { draw, open_with_close_calls, start_drawing }
 import ./drawings { falling_hills, gentle_hill, low_shed, rough_shed, shed, twin_peaks }
 import ./link { Design }
-import ./reading {
-  car_spot, change_count, draw, open_with_close_calls, speed_shown, spots_of, start_drawing,
-}
+import ./reading { car_spot, change_count, speed_shown, spots_of }
 import ./samples { Sample }
 
 with test_tabs

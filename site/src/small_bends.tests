@@ -1,7 +1,8 @@
 // The lines of small bends, as the page shows them.
-import test_tabs { BrowserTab, becomes_true, css, open_blank_tab, open_tab, wait }
+import test_tabs { BrowserTab, becomes_true, css, open_tab, wait }
+import ./controls { draw, open_touch_screen, switch }
 import ./drawings { gentle_hill, low_shed }
-import ./reading { all_entries, car_spot, change_count, draw, spots_of, switch }
+import ./reading { all_entries, car_spot, change_count, spots_of }
 
 with test_tabs
 
@@ -255,10 +256,7 @@ test "Enter opens a line, and Tab goes through its bends only while it's open" {
 
 test "on a phone the open lines fit, and a tap on one leaves the car where it is" {
   set_time_limit(120s)
-  tab = open_blank_tab()
-  tab.add_touch_screen()
-  tab.resize(390, 800)
-  tab.visit("/")
+  tab = open_touch_screen(390, 800)
   tab.set_frame_rate(10)
   tab.tap("Dinosaur")
   tab.type("Meters along the track", "100")

@@ -1,6 +1,7 @@
 import test_tabs { BrowserTab, css, open_tab, wait }
+import ./controls { open_with_close_calls }
 import ./drawings { falling_hills }
-import ./reading { open_with_close_calls, speed_shown, spots_of }
+import ./reading { speed_shown, spots_of }
 
 with test_tabs
 

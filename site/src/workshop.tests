@@ -1,6 +1,7 @@
 import test_tabs { css, open_tab, role, wait }
+import ./controls { switch }
 import ./drawings { falling_hills }
-import ./reading { all_entries, spot_in, spots_of, switch, tally }
+import ./reading { all_entries, spot_in, spots_of, tally }
 
 with test_tabs
 
