@@ -130,6 +130,31 @@ test "two bends that become one are listed where the first began, and light up t
   }
 }
 
+test "a strip of shading always gives the same short lap" {
+  set_time_limit(120s)
+  tab = open_tab(
+    "/#igJYAFAClABVAlgAWgKUAF8CWABkApQAaQJYAG4ClABzAlgAeAKUAH0CWACCApQAhwJYAIwClACRAlgAlgKUAJsCWACgApQApQJYAKoClACvAlgAtAKUALkCWAC-ApQAwwJYAMgClADNAlgA0gKUANcCWADcApQA4Q"
+  )
+  expect all_entries(tab) == [
+    "1 Hill lowered by 4.6 m at 12 m Its top is now 17.9 m up.",
+    "2 Ends joined at 16 m The line stopped 15.7 m from its start.",
+    "3 Harsh bend rounded at 22 m The track moved by up to 5.7 m.",
+  ]
+  expect tab.texts(css(".traveled")) == ["0 of 27 m"]
+}
+
+test "a small knot is rounded, joined and lowered, and its one hill is a close call" {
+  set_time_limit(120s)
+  tab = open_tab("/#DgSIAeUEiAJgBIQCdg")
+  expect all_entries(tab) == [
+    "1 Harsh bend rounded at 0 m The track moved by up to 3.2 m.",
+    "2 Ends joined at 13 m The line stopped 14.5 m from its start.",
+    "3 Hill lowered by 7.2 m at 13 m Its top is now 57.3 m up.",
+  ]
+  expect tab.texts(css(".traveled")) == ["0 of 26 m"]
+  expect tally(tab) == (3, "Close calls: 1 of 1 hill")
+}
+
 test "two unmoved points still part the Dinosaur's closest bends" {
   tab = open_tab("/")
   tab.click("Dinosaur")

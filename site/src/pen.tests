@@ -1,6 +1,6 @@
 import test_tabs { css, open_tab, wait }
 import ./controls { draw, park, start_drawing }
-import ./reading { spots_of, top_of }
+import ./reading { spot_in, spots_of, top_of }
 
 with test_tabs
 
@@ -45,6 +45,19 @@ test "Escape abandons a line" {
   tab.point_at(park(), 900.0, 100.0)
   tab.pointer_up()
   expect tab.count(css(".ink")) == 0 and spots_of(tab, ".original") == before
+}
+
+test "while the pen is down, a ring marks where the line began, and the hint speaks of it" {
+  set_time_limit(120s)
+  tab = open_tab("/")
+  (hint, ring) = (css(".hint"), css(".park circle.start"))
+  expect tab.texts(hint) == ["Draw anywhere to make your own"] and tab.count(ring) == 0
+  start_drawing(tab, triangle[..3])
+  expect tab.texts(hint) == ["Come back to the ring, or just let go"]
+  center = spot_in("{tab.attribute(ring, "cx") else ""},{tab.attribute(ring, "cy") else ""}")
+  expect center == spots_of(tab, ".ink")[0]
+  tab.press("escape")
+  expect tab.texts(hint) == ["Draw anywhere to make your own"] and tab.count(ring) == 0
 }
 
 test "a second finger neither draws nor ends the line" {

@@ -2,7 +2,7 @@ import test_tabs { BrowserTab, becomes_true, css, open_blank_tab, open_tab, wait
 import ./controls { draw, open_with_close_calls, start_drawing }
 import ./drawings { falling_hills, gentle_hill, low_shed, rough_shed, shed, twin_peaks }
 import ./link { Design }
-import ./reading { car_spot, change_count, speed_shown, spots_of }
+import ./reading { car_spot, change_count, speed_shown, spot_in, spots_of }
 import ./samples { Sample }
 
 with test_tabs
@@ -81,6 +81,20 @@ test "the car points along the track, with its passengers on top" {
   // Here it goes left and climbs 4 m in 36, which is 6.3 degrees.
   seat = tab.attribute(css(".seat.front"), "transform") else ""
   expect seat.ends_with("rotate(-173.7) scale(1 -1.00)")
+}
+
+test "the passengers' arms are up at speed, and down on the chain" {
+  tab = open_tab("/")
+  (meters, speed, are_arms_up) = each((20, 77, true), (70, 29, false))
+  tab.type("Meters along the track", "{meters}")
+  expect speed_shown(tab) == speed
+
+  // The picture's y points down, and a hand is at the end of the arm's last step.
+  for seat in ["back", "third", "second", "front"] {
+    arms = tab.attribute(css(".seat.{seat} .arms"), "d") else panic("there are no arms")
+    last_step = arms.cut_last('l').1 else panic("the arm has no step")
+    expect (spot_in(last_step).y < 0.0) == are_arms_up
+  }
 }
 
 test "for someone who wants less motion, a new coaster is whole at once and waits to be ridden" {

@@ -131,6 +131,17 @@ test "a line closes when the drawing or the limit changes, and going back doesn'
   expect lines(tab).size == 4 and open_count(tab) == 0
 }
 
+test "picking the same drawing again closes its lines, and unveils it again" {
+  set_time_limit(120s)
+  tab = open_sample("Dinosaur")
+  tab.type("Meters along the track", "100")
+  tab.click(line_under(12))
+  expect open_count(tab) == 1 and tab.count(css(".spark")) == 0
+  tab.click("Dinosaur")
+  expect open_count(tab) == 0 and tab.count(css(".spark")) == 1
+  expect tab.texts(css(".traveled")) == ["0 of 338 m"]
+}
+
 test "a bend's stretch doesn't stay lit once its line has closed" {
   set_time_limit(120s)
   tab = open_sample("Dinosaur")

@@ -1,9 +1,11 @@
 import test_tabs { css, open_tab, role, wait }
 import ./controls { switch }
-import ./drawings { falling_hills }
-import ./reading { all_entries, spot_in, spots_of, tally }
+import ./drawings { falling_hills, plain_l }
+import ./reading { all_entries, change_count, spot_in, spots_of, tally }
 
 with test_tabs
+
+const warning = "That link has no coaster in it. Part of it may be missing."
 
 test "a coaster and its limit outlast a reload" {
   tab = open_tab("/")
@@ -29,7 +31,7 @@ test "a drawing outlasts a reload after a damaged link" {
   cat = spots_of(tab, ".original")
   wait(400ms)
   tab.visit("/#CgHMAD")
-  expect tab.is_visible("That link has no coaster in it. Part of it may be missing.")
+  expect tab.is_visible(warning)
   expect spots_of(tab, ".original") == cat
   tab.reload()
   expect spots_of(tab, ".original") == cat
@@ -89,8 +91,24 @@ test "a friend who opens the link sees the same coaster" {
 
 test "a damaged link says so, and shows a sample" {
   tab = open_tab("/#CgHMAD")
-  expect tab.is_visible("That link has no coaster in it. Part of it may be missing.")
+  expect tab.is_visible(warning)
   expect tab.count(css("ol li")) == 4
+}
+
+test "a link that's cut off just after a dot opens as part of its drawing, with no warning" {
+  set_time_limit(120s)
+  four_dots = "lAJYAGQBwgBkAcIBkAQaAZA"
+  tab = open_tab("/#{four_dots}")
+  tab.click("Pause")
+  expect not tab.is_visible(warning) and tab.texts(css(".traveled")) == ["0 of 142 m"]
+  rows = tab.texts(css("ol > li > .entry"))
+  expect change_count(tab) == 5
+  expect rows[2] == "3 Ends joined at 78 m The line stopped 54.1 m from its start."
+  expect rows[3].starts_with("4 Hill lowered by 17.4 m ")
+
+  mid_dot = open_tab("/#{four_dots}E")
+  expect mid_dot.is_visible(warning)
+  expect spots_of(mid_dot, ".original") == spots_of(open_tab("/"), ".original")
 }
 
 test "Undo brings back a drawing that was replaced, and Redo takes it away again" {
@@ -108,6 +126,33 @@ test "Undo brings back a drawing that was replaced, and Redo takes it away again
   expect spots_of(tab, ".original") == loops and tab.is_disabled("Undo")
   tab.click("Redo")
   expect spots_of(tab, ".original") == cat and tab.is_disabled("Redo")
+}
+
+test "Undo on a freshly opened link goes to Loops, and keeps the link's settings" {
+  set_time_limit(120s)
+  loops = spots_of(open_tab("/"), ".original")
+  tab = open_tab("/#{plain_l}")
+  expect spots_of(tab, ".original") != loops
+  tab.click("Undo")
+  expect spots_of(tab, ".original") == loops
+  expect tab.value(css("#limit")) == "20" and tab.is_checked(switch)
+  expect tab.is_disabled("Undo") and tab.is_enabled("Redo")
+}
+
+test "a new drawing clears Redo, and Undo then goes to the one that it replaced" {
+  set_time_limit(120s)
+  tab = open_tab("/")
+  tab.click("Cat")
+  cat = spots_of(tab, ".original")
+  tab.click("Heart")
+  tab.click("Undo")
+  expect tab.is_enabled("Redo")
+  tab.click("Dinosaur")
+  expect tab.is_disabled("Redo")
+  tab.click("Undo")
+  tab.click("Pause")
+  expect spots_of(tab, ".original") == cat
+  expect tab.texts(css(".chained .detail")) == ["The hill was 31.1 m too high."]
 }
 
 test "Undo still reaches a drawing after a long run of surprises" {
