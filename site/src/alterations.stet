@@ -55,14 +55,14 @@ fn begins(built: Coaster, at: Size, kind: Kind) -> Bool {
   match kind {
     :joined => built.joint?.at == at
     :rounded => begins_bend(built, at)
-    :chained => begins_chain(built.track, at)
-    :lowered => is_lowered_crest(built.track, at)
+    :chained => begins_chain(built.laid, at)
+    :lowered => is_lowered_crest(built.laid, at)
     :raised => is_raised_crest(built, at)
     :braked => begins_brake(built, at)
   }
 }
 
-pub fn is_rounded(built: Coaster, at: Int) -> Bool { built.track.line[at] != built.drawn[at] }
+pub fn is_rounded(built: Coaster, at: Int) -> Bool { built.laid.line[at] != built.drawn[at] }
 
 // It takes a gap, which is two unmoved points in a row, to part two bends. A bend that the station
 // stands on counts once, where the car enters it near the end of the lap.
@@ -144,7 +144,7 @@ spec fn comes_before(a: Alteration, b: Alteration) -> Bool {
 pub spec fn is_unmoved(built: Coaster, at: Int) -> Bool {
   lap = built.drawn.size - 1
   i = if at < 0 { at + lap } else if at >= lap { at - lap } else { at }
-  0 <= i < lap and built.track.line[i] == built.drawn[i]
+  0 <= i < lap and built.laid.line[i] == built.drawn[i]
 }
 
 pub spec fn is_gap(built: Coaster, at: Int) -> Bool {
@@ -166,7 +166,7 @@ spec fn is_first_start(built: Coaster, at: Int) -> Bool {
 
 // What someone would find by comparing the finished rails with the drawing.
 pub spec fn shows(built: Coaster, entry: Alteration) -> Bool {
-  (at, laid, lap) = (entry.at, built.track, built.drawn.size - 1)
+  (at, laid, lap) = (entry.at, built.laid, built.drawn.size - 1)
   match entry.kind {
     :joined => built.joint?.at == at
     :rounded => at < lap

@@ -4,7 +4,7 @@
 // stump, so whatever is still tight is then sprung open, like a wire that was bent too hard.
 import math { pi }
 import ./budget
-import ./circuit { inside_park, spacing }
+import ./circuit { inside_park }
 import ./leeway { leeway }
 import ./meters { meters }
 import ./reach { near_harsh_bends }

@@ -55,7 +55,8 @@ fn circle(radius: F64) -> List<Vector> {
   })
 }
 
-// The other tests judge a bend by the code's own measure.
+// The other tests here judge a bend by `radius_at`. The code goes by `felt_radius`, which is the
+// same unless the bend's arms are long.
 test "a circle's radius is measured truly, whichever way it goes" {
   radius = each(1.0, 2.5, 20.0)
   expect tightest(each(circle(radius), circle(radius).reversed())).is_near(radius, radius / 100.0)

@@ -24,9 +24,9 @@ pub view Chart() {
 }
 
 view Profiles() {
-  laid = workshop.built.tuned
-  rails = profile(laid.rails.map(rail => rail.point.height))
-  reach = profile(laid.rails.map(rail => rail.point.height + rail.spare))
+  tuned = workshop.built.tuned
+  rails = profile(tuned.rails.map(rail => rail.point.height))
+  reach = profile(tuned.rails.map(rail => rail.point.height + rail.spare))
   drawn = profile(workshop.built.drawn.map(point => point.height))
 
   // A very long track gets a push that would take the car above the park.

@@ -14,5 +14,5 @@ pub fn moved_by(moves: [Int]) -> Coaster {
   line = List.filled_by(moves.size, i => Point { x: i * 1000, height: 0 })
   drawn = List.filled_by(moves.size, i => Point { x: i * 1000, height: moves[i] })
   laid = Track(lap_of(line), 0)
-  Coaster { drawn: lap_of(drawn), track: laid, tuned: Tuned(laid), joint: none }
+  Coaster { drawn: lap_of(drawn), laid, tuned: Tuned(laid), joint: none }
 }

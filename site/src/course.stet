@@ -20,9 +20,13 @@ pub data Course {
 
 pub data Pose { place: Vector, heading: F64, side: F64 }
 
-pub fn Course.new(laid: Tuned) -> Course {
-  places = laid.points().map(place_of)
-  Course { places, distances: distances_along(laid.points()), sides: rolled(upright_sides(places)) }
+pub fn Course.new(tuned: Tuned) -> Course {
+  places = tuned.points().map(place_of)
+  Course {
+    places,
+    distances: distances_along(tuned.points()),
+    sides: rolled(upright_sides(places)),
+  }
 }
 
 pub fn Course.length(self) -> F64 { @distances[@distances.size - 1] }

@@ -82,7 +82,7 @@ test "a long, gentle dip parts a hill that can be lowered from one that needs a 
     (50, 5), (10, 7), (6, 20), (12, 30), (20, 31), (85, each(26, 28)), (100, 55), (108, 55),
     (114, 10), (50, 5),
   ])
-  rails = coaster_of(drawing, 10).track.rails
+  rails = coaster_of(drawing, 10).laid.rails
   first_hill = rails.filter(rail => rail.point.x < 80_000)
   expect not first_hill.any(rail => rail.is_chained)
   expect first_hill.all(rail => rail.point.height < 26_000) and rails.any(rail => rail.is_chained)

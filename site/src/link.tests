@@ -1,7 +1,11 @@
 import ./drawings { low_box }
 
-test "a link gives back its drawing and settings" (dots: [Dot], limit: Limit, is_on: Bool) {
-  design = Design { drawing: Sketch(dots), limit, has_close_calls: is_on }
+test "a link gives back its drawing and settings" (
+  dots: [Dot],
+  limit: Limit,
+  has_close_calls: Bool,
+) {
+  design = Design { drawing: Sketch(dots), limit, has_close_calls }
   if design.drawing.is_big_enough() {
     expect decode(encode(design)) == design
   } else {

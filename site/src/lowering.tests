@@ -7,7 +7,7 @@ import ./track { Track }
 
 test "the car doesn't crawl all the way down a gentle slope that was lowered" {
   drawing = sketch_of([(4.0, 48.4), (88.8, 30.5), (116.0, 55.9)])
-  rails = coaster_of(drawing, 18).track.rails
+  rails = coaster_of(drawing, 18).laid.rails
 
   // A rail is about a meter, and 100 mm to spare is 5 km/h.
   expect 0 < rails.count(rail => rail.spare < 100) < 25

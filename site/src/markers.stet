@@ -3,7 +3,7 @@ import math { tau }
 import ./coaster { Coaster }
 import ./meters { place_of }
 import ./notes { Note }
-import ./shapes { on_screen, pair, polyline }
+import ./shapes { on_screen, pair }
 import ./tuning { Tuned }
 import ./vector { Vector }
 
@@ -42,7 +42,7 @@ pub view Markers(built: Coaster, notes: List<Note>, shown: Int, lit: List<Int>) 
 
 // From where a crest was to where it is.
 fn arrow_for(built: Coaster, note: Note) -> (Vector, Vector)? {
-  from = on_screen(place_of(built.track.line[note.at]))
+  from = on_screen(place_of(built.laid.line[note.at]))
   to = on_screen(place_of(built.tuned.rails[note.at].point))
   match note.kind {
     :lowered => (from, to)
@@ -64,9 +64,9 @@ view Arrow(from: Vector, to: Vector) {
 }
 
 // A glow behind the stretch of track that a note is about.
-pub view Glow(laid: Tuned, note: Note) {
-  lap = laid.rails.size - 1
-  stretch = List.filled_by(note.to - note.from + 1, i => laid.rails[(note.from + i) % lap].point)
+pub view Glow(tuned: Tuned, note: Note) {
+  lap = tuned.rails.size - 1
+  stretch = List.filled_by(note.to - note.from + 1, i => tuned.rails[(note.from + i) % lap].point)
 
   <path class="glow {note.kind.name}" d={shapes.path(stretch.map(place_of))}/>
 }

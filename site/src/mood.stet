@@ -15,9 +15,9 @@ const suspense = 1_200_000
 
 const thrilling_speed = 11.0
 
-pub fn mood_at(laid: Tuned, schedule: Timetable, time: Size) -> Mood {
+pub fn mood_at(tuned: Tuned, schedule: Timetable, time: Size) -> Mood {
   if time >= schedule.duration() { return :home }
-  for crest in laid.crests {
+  for crest in tuned.crests {
     since = time - schedule.times[crest.at]
     if crest.is_corrected() and since.abs() < suspense {
       return if since <= 0 { :worried } else { :relieved }

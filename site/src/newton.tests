@@ -9,15 +9,15 @@ import ./tuning { Tuned }
 
 // Rolls a car along the track by Newton's laws, in floats, without any of the rules' own code.
 // Returns its speed at each rail in meters a second, or none if it stalls.
-fn rolled_speeds(laid: Tuned) -> List<F64>? {
-  var squared = 2.0 * 9.81 * F64(laid.rails[0].spare) / 1000.0
+fn rolled_speeds(tuned: Tuned) -> List<F64>? {
+  var squared = 2.0 * 9.81 * F64(tuned.rails[0].spare) / 1000.0
   var speeds: List<F64> = [squared.sqrt()]
-  for i in 1..laid.rails.size {
-    step = place_of(laid.rails[i].point) - place_of(laid.rails[i - 1].point)
+  for i in 1..tuned.rails.size {
+    step = place_of(tuned.rails[i].point) - place_of(tuned.rails[i - 1].point)
     acceleration = -9.81 * (step.angle().sin() + step.angle().cos().abs() / 16.0)
     squared += 2.0 * acceleration * step.length()
-    if laid.rails[i].is_chained { squared = 2.0 * 9.81 * F64(laid.rails[i].spare) / 1000.0 }
-    for crest in laid.crests {
+    if tuned.rails[i].is_chained { squared = 2.0 * 9.81 * F64(tuned.rails[i].spare) / 1000.0 }
+    for crest in tuned.crests {
       if crest.verdict is :braked(brake) and brake.to == i {
         squared -= 2.0 * 9.81 * F64(brake.excess) / 1000.0
       }
@@ -30,14 +30,14 @@ fn rolled_speeds(laid: Tuned) -> List<F64>? {
   speeds
 }
 
-fn expect_newton_to_finish(laid: Tuned) {
-  speeds = rolled_speeds(laid) else panic("the car stalled")
+fn expect_newton_to_finish(tuned: Tuned) {
+  speeds = rolled_speeds(tuned) else panic("the car stalled")
 
   // The rules round friction to whole millimeters, and so can be out by one at each turn back.
-  xs = laid.rails.map(rail => rail.point.x)
+  xs = tuned.rails.map(rail => rail.point.x)
   turns = List.filled_by(xs.size - 2, i => (xs[i] < xs[i + 1]) != (xs[i + 1] < xs[i + 2]))
   rounding = F64(2 + turns.count(is_turn => is_turn)) / 1000.0
-  for crest in laid.crests {
+  for crest in tuned.crests {
     spare = speeds[crest.at].powi(2) / (2.0 * 9.81)
     if crest.is_corrected() { expect spare.is_near(0.06, rounding) }
   }
@@ -46,7 +46,7 @@ fn expect_newton_to_finish(laid: Tuned) {
 test "a car that obeys Newton finishes any scribble" (dots: [Dot], limit: Limit) {
   if not Sketch(dots).is_big_enough() { return }
   built = coaster_of(Sketch(dots), limit, has_close_calls: true)
-  expect_newton_to_finish(Tuned(built.track))
+  expect_newton_to_finish(Tuned(built.laid))
   expect_newton_to_finish(built.tuned)
 }
 

@@ -62,8 +62,8 @@ fn note_for(built: Coaster, entry: Alteration) -> Note {
   match entry.kind {
     :joined => joint_note(built, entry.at)
     :rounded => bend_note(built, entry.at)
-    :chained => chain_note(built.track, entry.at)
-    :lowered => lowering_note(built.track, entry.at)
+    :chained => chain_note(built.laid, entry.at)
+    :lowered => lowering_note(built.laid, entry.at)
     :raised => raising_note(built, entry.at)
     :braked => brake_note(built, entry.at)
   }
@@ -94,7 +94,7 @@ fn bend_note(built: Coaster, at: Size) -> Note {
 
     rail = step % lap
     if is_rounded(built, rail) {
-      moved = max(moved, place_of(built.drawn[rail]).distance(place_of(built.track.line[rail])))
+      moved = max(moved, place_of(built.drawn[rail]).distance(place_of(built.laid.line[rail])))
       to = step + 1
     } else if step > to {
       // This is the second unmoved point in a row.
@@ -149,12 +149,12 @@ fn lowering_note(laid: Track, at: Size) -> Note {
 
 fn raising_note(built: Coaster, at: Size) -> Note {
   claim every rail in 0..built.drawn.size {
-    if built.lift_at(rail) > 0 and is_on_hill(built.track, rail, at) {
+    if built.lift_at(rail) > 0 and is_on_hill(built.laid, rail, at) {
       result.from <= rail <= result.to
     }
   }
 
-  hill = built.track.hills[hill_at(built.track, at)]
+  hill = built.laid.hills[hill_at(built.laid, at)]
   var from: Int = hill.from, to: Int = hill.to
   while from + 1 < at and built.lift_at(from + 1) == 0 { from += 1 }
   while to - 1 > at and built.lift_at(to) == 0 and built.lift_at(to - 1) == 0 { to -= 1 }
@@ -168,7 +168,7 @@ fn brake_note(built: Coaster, at: Size) -> Note {
     if is_in_brake(built.tuned, rail, at) { result.from <= rail <= result.to }
   }
 
-  :braked(brake) = built.tuned.crests[hill_at(built.track, at)].verdict
+  :braked(brake) = built.tuned.crests[hill_at(built.laid, at)].verdict
     else panic("a brake is listed, but its hill has none")
   detail = "The hill was {rounded_up(brake.excess)} m too low."
   Note { kind: :braked, at, title: "Brake added", detail, from: brake.from, to: brake.to }

@@ -38,11 +38,11 @@ fn expect_all_covered(drawing: Sketch, limit: Limit) {
     kinds = notes
       .filter(note => note.from <= rail <= note.to or rail + lap <= note.to)
       .map(note => note.kind)
-    if built.track.drop_at(rail) > 0 { expect kinds.has(:lowered) }
-    if built.track.rails[rail].is_chained { expect kinds.has(:chained) }
+    if built.laid.drop_at(rail) > 0 { expect kinds.has(:lowered) }
+    if built.laid.rails[rail].is_chained { expect kinds.has(:chained) }
     if built.lift_at(rail) > 0 { expect kinds.has(:raised) }
     if loss_after(built, rail) > 0 { expect kinds.has(:braked) }
-    if built.track.line[rail] != built.drawn[rail] { expect kinds.has(:rounded) }
+    if built.laid.line[rail] != built.drawn[rail] { expect kinds.has(:rounded) }
   }
 }
 
@@ -50,7 +50,7 @@ test "each hill that's too high has exactly one note" (dots: [Dot], limit: Limit
   if not Sketch(dots).is_big_enough() { return }
   built = coaster_of(Sketch(dots), limit)
   listed = notes_for(built).map(note => note.kind).filter(kind => kind is :chained | :lowered)
-  too_high = built.track.hills.filter(hill => hill.needed > 0)
+  too_high = built.laid.hills.filter(hill => hill.needed > 0)
   expect listed
     == too_high.map(hill => if hill.needed > limit * 1000 { Kind.chained } else { :lowered })
 }
@@ -64,13 +64,13 @@ test "a sloping hill's top is its high end, although the car is slowest at the o
   roof = sketch_of([(60, 5), (10, 5), (10, 32), (110, 27), (110, 5), (60, 5)])
   built = coaster_of(roof, 20)
   [note] = notes_for(built).filter(note => note.kind == :lowered) else panic("not one lowered hill")
-  top = built.track.rails.map(rail => rail.point.height).max() else panic("there are no rails")
+  top = built.laid.rails.map(rail => rail.point.height).max() else panic("there are no rails")
   expect figure_in(note.detail).is_near(meters(top), 0.051)
 }
 
 // The claims would let a stretch be too long, and say nothing of the figures.
 fn expect_exact_notes(built: Coaster) {
-  (laid, lap) = (built.track, built.drawn.size - 1)
+  (laid, lap) = (built.laid, built.drawn.size - 1)
   for note in notes_for(built) {
     expect note.is_small == (note.kind == :rounded and figure_in(note.detail) < 1.0)
     match note.kind {

@@ -71,14 +71,14 @@ test "tails of more than 20 m are kept" {
 
 test "the station is at the lowest point, and the car sets off the way that the pen went" {
   corners: List<(F64, F64)> = [(60, 50), (90, 30), (70, 11), (60, 10), (50, 11), (30, 30), (60, 50)]
-  clockwise = coaster_of(sketch_of(corners), 0).track.rails
-  backward = coaster_of(sketch_of(corners.reversed()), 0).track.rails
+  clockwise = coaster_of(sketch_of(corners), 0).laid.rails
+  backward = coaster_of(sketch_of(corners.reversed()), 0).laid.rails
   expect place_of(clockwise[0].point).distance(Vector { x: 60.0, y: 10.0 }) < 1.0
   expect clockwise[1].point.x < clockwise[0].point.x and backward[1].point.x > backward[0].point.x
 }
 
 test "of several points that are as low, the station takes the middle one" {
   box = sketch_of([(20, 36), (10, 36), (10, 10), (110, 10), (110, 36), (20, 36)])
-  station = coaster_of(box, each(0, 20)).track.rails[0].point
+  station = coaster_of(box, each(0, 20)).laid.rails[0].point
   expect station == Point { x: 60_000, height: 10_000 }
 }

@@ -43,9 +43,9 @@ spec fn is_sorted(times: [Int]) -> Bool {
   }
 }
 
-pub fn Pace.new(laid: Tuned, schedule: Timetable) -> Pace {
-  require schedule.times.size == laid.rails.size
-  claim every crest in laid.crests {
+pub fn Pace.new(tuned: Tuned, schedule: Timetable) -> Pace {
+  require schedule.times.size == tuned.rails.size
+  claim every crest in tuned.crests {
     crossed = schedule.times[crest.at]
     if crest.is_corrected() {
       result.is_true_between(crossed - 1_500_000, crossed + 1_500_000)
@@ -59,7 +59,7 @@ pub fn Pace.new(laid: Tuned, schedule: Timetable) -> Pace {
     }
   }
 
-  crests = laid.crests.filter(crest => crest.is_corrected()).map(crest => schedule.times[crest.at])
+  crests = tuned.crests.filter(crest => crest.is_corrected()).map(crest => schedule.times[crest.at])
   var hurries = List<Hurry>()
   stretches = slow_stretches(schedule)
   for k, stretch in stretches {

@@ -20,9 +20,9 @@ fn seconds_until(pace: Pace, end: Int) -> F64 {
 }
 
 test "a slow stretch is hurried on both sides of its crest, and takes 8 s" {
-  laid = coaster_of(drawing_in(gentle_hill), 18).tuned
-  schedule = Timetable(laid)
-  pace = Pace(laid, schedule)
+  tuned = coaster_of(drawing_in(gentle_hill), 18).tuned
+  schedule = Timetable(tuned)
+  pace = Pace(tuned, schedule)
   [before, after] = pace.hurries else panic("there aren't two hurried parts")
   ends = [before.from, before.to, after.from, after.to].map(time => seconds(time).to_fixed(1))
   expect ends == ["7.3", "20.8", "23.8", "42.2"]
@@ -32,9 +32,9 @@ test "a slow stretch is hurried on both sides of its crest, and takes 8 s" {
 
 test "no sample is hurried at a limit of 10 m, and Loops takes 38 s" {
   sample = each(Sample.all)
-  laid = coaster_of(sample.drawing(), 10).tuned
-  schedule = Timetable(laid)
-  pace = Pace(laid, schedule)
+  tuned = coaster_of(sample.drawing(), 10).tuned
+  schedule = Timetable(tuned)
+  pace = Pace(tuned, schedule)
   expect pace.hurries.is_empty()
   if sample == :loops {
     expect seconds_until(pace, schedule.duration()).is_near(38.0, 0.5)
@@ -68,7 +68,7 @@ test "crests keep their pace even past 8 s, and the car doesn't jump between the
 
 // A plain model of the rules, which reads the speedometer at least every 5 ms. It gives each of
 // those moments, and how many seconds it should take to watch the ride until then.
-fn model(laid: Tuned, schedule: Timetable) -> List<(Int, F64)> {
+fn model(tuned: Tuned, schedule: Timetable) -> List<(Int, F64)> {
   var moments = List<Int>()
   for i in 1..schedule.times.size {
     for time in schedule.times[i - 1]..schedule.times[i] by 5000 { moments.push(time) }
@@ -76,7 +76,7 @@ fn model(laid: Tuned, schedule: Timetable) -> List<(Int, F64)> {
 
   moments.push(schedule.duration())
   is_slow = moments.map(time => schedule.motion_at(time).meters_a_second * 3.6 < 10.0)
-  crests = laid.crests
+  crests = tuned.crests
     .filter(crest => crest.verdict is not (:skipped | :left))
     .map(crest => schedule.times[crest.at])
 
@@ -111,9 +111,9 @@ fn model(laid: Tuned, schedule: Timetable) -> List<(Int, F64)> {
 }
 
 // Plays the ride in frames of this many microseconds, and times each one against the model.
-fn expect_to_match_model(laid: Tuned, frame: Size) {
-  schedule = Timetable(laid)
-  (pace, clock) = (Pace(laid, schedule), model(laid, schedule))
+fn expect_to_match_model(tuned: Tuned, frame: Size) {
+  schedule = Timetable(tuned)
+  (pace, clock) = (Pace(tuned, schedule), model(tuned, schedule))
 
   // The model can be out by one of its steps at each change of pace.
   tolerance = 0.01 + 0.02 * F64(pace.hurries.size)
@@ -130,8 +130,8 @@ fn expect_to_match_model(laid: Tuned, frame: Size) {
 
 test "a roof is shown as the model says, at any frame rate" (seed: u32, limit: Limit) {
   set_time_limit(120s)
-  laid = coaster_of(rough_shed(seed), limit).tuned
-  for frame in [16_667, 250_000, 5 * second] { expect_to_match_model(laid, frame) }
+  tuned = coaster_of(rough_shed(seed), limit).tuned
+  for frame in [16_667, 250_000, 5 * second] { expect_to_match_model(tuned, frame) }
 }
 
 test "a scribble is shown as the model says" (dots: [Dot], limit: Limit) {

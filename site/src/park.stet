@@ -48,11 +48,11 @@ view Attraction() {
 
   <g class="attraction">
     <g class="supports" class.unbuilt={not unveiling.is_done}>
-      <Trestle laid={workshop.built.tuned}/>
+      <Trestle tuned={workshop.built.tuned}/>
     </g>
-    <Station laid={workshop.built.tuned}/>
+    <Station tuned={workshop.built.tuned}/>
     <path class="original" d={shapes.sketch_path(workshop.drawing)}/>
-    if workshop.pointed_note is some(note) { <Glow laid={workshop.built.tuned} note={note}/> }
+    if workshop.pointed_note is some(note) { <Glow tuned={workshop.built.tuned} note={note}/> }
     <GrowingTrack/>
     <Markers
       built={workshop.built}
@@ -65,7 +65,7 @@ view Attraction() {
 }
 
 view GrowingTrack() {
-  <Rails laid={workshop.built.tuned} places={unveiling.places}/>
+  <Rails tuned={workshop.built.tuned} places={unveiling.places}/>
   if not unveiling.is_done and unveiling.places.last() is some(tip) {
     <circle class="spark" cx={on_screen(tip).x} cy={on_screen(tip).y} r="10"/>
   }

@@ -5,7 +5,7 @@ import ./sketch { Dot, Sketch }
 import ./tuning { Verdict }
 
 fn expect_gentle_raising(built: Coaster) {
-  (before, after) = (ring_of(built.track.points()), ring_of(built.tuned.points()))
+  (before, after) = (ring_of(built.laid.points()), ring_of(built.tuned.points()))
   for i in 0..before.size {
     expect radius_at(after, i) >= min(2.5, radius_at(before, i) - 0.0001)
 
@@ -13,7 +13,7 @@ fn expect_gentle_raising(built: Coaster) {
     // the next one's first step has to start from higher up.
     next = (i + 1) % before.size
     (was, now) = (before[next].y - before[i].y, after[next].y - after[i].y)
-    ends_at_crest = built.track.hills.any(hill => hill.crest == i and hill.to == i)
+    ends_at_crest = built.laid.hills.any(hill => hill.crest == i and hill.to == i)
     if not ends_at_crest {
       expect now.abs() >= was.abs() - 0.0001 and now.sign() == was.sign()
     }
@@ -38,7 +38,7 @@ test "a spike is raised with its tip in one piece" {
   crest = built.tuned.crests[1]
   lifts = List.filled_by(5, i => {
     built.tuned.rails[crest.at - 2 + i].point.height
-      - built.track.rails[crest.at - 2 + i].point.height
+      - built.laid.rails[crest.at - 2 + i].point.height
   })
 
   expect crest.verdict == :raised and lifts[2] > 5000

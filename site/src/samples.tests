@@ -2,12 +2,12 @@ import ./coaster { coaster_of }
 import ./notes { notes_for }
 
 test "each sample shows both a chain and a lowered hill, with a limit of 10 m" {
-  fixes = coaster_of(each(Sample.all).drawing(), 10).track.hills.map(hill => hill.fix(10_000))
+  fixes = coaster_of(each(Sample.all).drawing(), 10).laid.hills.map(hill => hill.fix(10_000))
   expect fixes.has(:chain) and fixes.has(:lower)
 }
 
 test "a doodle has several hills, and some need correcting" (seed: u32) {
-  hills = coaster_of(doodle(seed), 10).track.hills
+  hills = coaster_of(doodle(seed), 10).laid.hills
   expect hills.size >= 3 and hills.any(hill => hill.needed > 0)
 }
 

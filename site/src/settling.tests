@@ -10,7 +10,7 @@ import ./samples { Sample }
 import ./sketch { Dot, Sketch }
 
 fn has_harsh_bend(drawing: Sketch, limit: Limit) -> Bool {
-  ring = ring_of(coaster_of(drawing, limit).track.points())
+  ring = ring_of(coaster_of(drawing, limit).laid.points())
 
   // Rounding to whole millimeters can take a few centimeters off a radius.
   List.filled_by(ring.size, i => radius_at(ring, i)).any(radius => radius < 2.4)
@@ -78,31 +78,31 @@ test "lowering a hill doesn't push the track below the station" {
   // With a limit of 20 m, this once dipped by 4.7 m.
   drawing = sketch_of([(14.0, 17.0), (5.0, 44.0)])
   limit = each(10, 15, 20)
-  heights = coaster_of(drawing, limit).track.points().map(point => point.height)
+  heights = coaster_of(drawing, limit).laid.points().map(point => point.height)
   expect heights.min() == heights[0] and heights[0] == Outline(drawing).line[0].height
   expect not has_harsh_bend(drawing, limit)
 }
 
 test "a hill that's just within the limit is lowered, even if that pinches its bends" {
   drawing = sketch_of([(114.2, 42.2), (98.9, 36.2), (93.4, 12.3)])
-  [hill] = coaster_of(drawing, 0).track.hills else panic("there isn't one hill")
+  [hill] = coaster_of(drawing, 0).laid.hills else panic("there isn't one hill")
   expect 18_900 < hill.needed <= 19_000
-  expect not coaster_of(drawing, 19).track.rails.any(rail => rail.is_chained)
+  expect not coaster_of(drawing, 19).laid.rails.any(rail => rail.is_chained)
   expect not has_harsh_bend(drawing, 19)
 }
 
 test "a bend is mended beside a hill that's just at the limit, and the hill's top isn't shaved" {
   roof = drawing_in("DwMkAQoC5AGYAcMBvQE1AasARgESAIwAsQGsAL8CJgDCAyQBCg")
   built = coaster_of(roof, 15, has_close_calls: true)
-  [hill] = built.track.hills else panic("there isn't one hill")
-  expect 14_900 < hill.needed <= 15_000 and built.track.line[hill.crest] == built.drawn[hill.crest]
-  expect least_radius(ring_of(built.track.points())) > 2.4
+  [hill] = built.laid.hills else panic("there isn't one hill")
+  expect 14_900 < hill.needed <= 15_000 and built.laid.line[hill.crest] == built.drawn[hill.crest]
+  expect least_radius(ring_of(built.laid.points())) > 2.4
 }
 
 test "an L that's lowered a long way curves back up to its level arm" {
   built = coaster_of(drawing_in(plain_l), each(18, 19, 20), has_close_calls: each(false, true))
   expect not built.tuned.rails.any(rail => rail.is_chained)
-  expect 17_400 <= built.track.drop_at(built.track.hills[0].crest) <= 17_800
+  expect 17_400 <= built.laid.drop_at(built.laid.hills[0].crest) <= 17_800
 
   // A corner that's rounded to 3 m turns by this much, so nothing shows as sharper than those.
   expect sharpest_degrees(built) < 20.0
@@ -154,7 +154,7 @@ fn farthest_rounding(drawing: Sketch, limit: Limit) -> F64 {
   built = coaster_of(drawing, limit)
   var farthest = 0.0
   for i, point in built.drawn {
-    farthest = max(farthest, place_of(point).distance(place_of(built.track.line[i])))
+    farthest = max(farthest, place_of(point).distance(place_of(built.laid.line[i])))
   }
 
   farthest
@@ -183,7 +183,7 @@ test "a spike on a box as wide as the park leaves the far side where it was draw
   )
   built = coaster_of(box, 10, has_close_calls: true)
   for i, point in built.drawn {
-    if point.x > 100_000 { expect built.track.line[i] == point }
+    if point.x > 100_000 { expect built.laid.line[i] == point }
   }
 
   expect built.tuned.points().any(point => point.x > 115_900)

@@ -28,11 +28,11 @@ pub fn path(places: [Vector]) -> Text { polyline(places.map(on_screen)) }
 pub fn sketch_path(drawing: Sketch) -> Text { path(drawing.dots.map(dot => dot.in_meters())) }
 
 // A path with a piece for each stretch of chain, given where each rail is in the picture.
-pub fn chain_path(laid: Tuned, spots: [Vector]) -> Text {
+pub fn chain_path(tuned: Tuned, spots: [Vector]) -> Text {
   var pieces = ""
   for i in 1..spots.size {
-    if not laid.rails[i].is_chained { continue }
-    if not laid.rails[i - 1].is_chained { pieces += "M{pair(spots[i - 1])}" }
+    if not tuned.rails[i].is_chained { continue }
+    if not tuned.rails[i - 1].is_chained { pieces += "M{pair(spots[i - 1])}" }
     pieces += " {pair(spots[i])}"
   }
 
@@ -40,9 +40,9 @@ pub fn chain_path(laid: Tuned, spots: [Vector]) -> Text {
 }
 
 // A path with a piece for each brake, as far as the spots go.
-pub fn brake_path(laid: Tuned, spots: [Vector]) -> Text {
+pub fn brake_path(tuned: Tuned, spots: [Vector]) -> Text {
   var pieces = ""
-  for brake in laid.brakes() {
+  for brake in tuned.brakes() {
     if brake.from < spots.size {
       pieces += polyline(spots[brake.from..=min(brake.to, spots.size - 1)])
     }
@@ -52,8 +52,8 @@ pub fn brake_path(laid: Tuned, spots: [Vector]) -> Text {
 }
 
 // Posts from the ground to the highest track above them, with braces between neighbors.
-pub fn trestle_path(laid: Tuned) -> Text {
-  tops = post_heights(laid.points().map(place_of))
+pub fn trestle_path(tuned: Tuned) -> Text {
+  tops = post_heights(tuned.points().map(place_of))
   var timber = ""
   for post, top in tops {
     if top == 0.0 { continue }

@@ -8,9 +8,9 @@ pub spec fn is_changed(built: Coaster, rail: Int, kind: Kind) -> Bool {
   0 <= rail < built.drawn.size and match kind {
     :joined => false
     :rounded => rail < built.drawn.size - 1 and is_moved(built, rail)
-    :chained => built.track.rails[rail].is_chained
-    :lowered => built.track.rails[rail].point.height < built.track.line[rail].height
-    :raised => built.tuned.rails[rail].point.height > built.track.rails[rail].point.height
+    :chained => built.laid.rails[rail].is_chained
+    :lowered => built.laid.rails[rail].point.height < built.laid.line[rail].height
+    :raised => built.tuned.rails[rail].point.height > built.laid.rails[rail].point.height
     :braked => rail > 0 and is_slowed(built.tuned.rails[rail - 1], built.tuned.rails[rail])
   }
 }
@@ -19,15 +19,15 @@ pub spec fn is_part_of(built: Coaster, rail: Int, entry: Alteration) -> Bool {
   is_changed(built, rail, entry.kind) and match entry.kind {
     :joined => false
     :rounded => is_in_bend(built, rail, entry.at)
-    :chained => is_on_climb(built.track, rail, entry.at)
-    :lowered => is_below_crest(built.track, rail, entry.at)
-    :raised => is_on_hill(built.track, rail, entry.at)
+    :chained => is_on_climb(built.laid, rail, entry.at)
+    :lowered => is_below_crest(built.laid, rail, entry.at)
+    :raised => is_on_hill(built.laid, rail, entry.at)
     :braked => is_in_brake(built.tuned, rail, entry.at)
   }
 }
 
 spec fn is_moved(built: Coaster, i: Int) -> Bool {
-  0 <= i < built.drawn.size and built.track.line[i] != built.drawn[i]
+  0 <= i < built.drawn.size and built.laid.line[i] != built.drawn[i]
 }
 
 // There's no gap from `at` to this rail, which may be by way of the station.
@@ -131,12 +131,12 @@ proof fn endless_bend_has_entry(built: Coaster, rail: Size, at: Size) {
 // This walks back from `at` to the hill's first chained rail.
 proof fn chain_has_entry(built: Coaster, rail: Size, at: Size) {
   require is_changed(built, rail, :chained) and is_changed(built, at, :chained)
-  require is_on_climb(built.track, rail, at)
+  require is_on_climb(built.laid, rail, at)
   claim has_entry(built, rail, :chained)
   decreases at
 
-  if built.track.rails[..at].find_last_where(other => other.is_chained) is some(before)
-      and is_on_climb(built.track, rail, before) {
+  if built.laid.rails[..at].find_last_where(other => other.is_chained) is some(before)
+      and is_on_climb(built.laid, rail, before) {
     chain_has_entry(built, rail, before)
   } else {
     prove answers_for(built, rail, Alteration { at, kind: :chained })
@@ -147,7 +147,7 @@ proof fn drop_has_entry(built: Coaster, rail: Size) {
   require is_changed(built, rail, :lowered)
   claim has_entry(built, rail, :lowered)
 
-  laid = built.track
+  laid = built.laid
   prove any k in 0..laid.hills.size { not is_kept(laid, k) and goes_with(laid, rail, k) }
   prove every k, hill in laid.hills {
     if not is_kept(laid, k) and goes_with(laid, rail, k) { has_entry(built, rail, :lowered) }
@@ -159,17 +159,17 @@ proof fn drop_has_entry(built: Coaster, rail: Size) {
 // This walks on from hill `k` to the one that the rail is on.
 proof fn low_hill_has_entry(built: Coaster, rail: Size, kind: Kind, k: Size) {
   require kind is :raised | :braked and is_changed(built, rail, kind)
-  require k < built.track.hills.size and built.track.hills[k].from < rail
+  require k < built.laid.hills.size and built.laid.hills[k].from < rail
   claim has_entry(built, rail, kind)
-  decreases built.track.hills.size - k
+  decreases built.laid.hills.size - k
 
-  hill = built.track.hills[k]
+  hill = built.laid.hills[k]
   if rail > hill.to {
     low_hill_has_entry(built, rail, kind, k + 1)
   } else if kind == :raised {
     prove answers_for(built, rail, Alteration { at: hill.crest, kind })
   } else {
-    only_brakes_slow(built.tuned, built.track, k, rail)
+    only_brakes_slow(built.tuned, built.laid, k, rail)
     if built.tuned.crests[k].verdict is :braked(brake) {
       prove answers_for(built, rail, Alteration { at: brake.from + 1, kind })
     }

@@ -4,16 +4,16 @@ import ./shapes { ground, on_screen }
 import ./tuning { Tuned }
 import ./vector { Vector }
 
-pub view Trestle(laid: Tuned) {
-  <path class="trestle" d={shapes.trestle_path(laid)}/>
+pub view Trestle(tuned: Tuned) {
+  <path class="trestle" d={shapes.trestle_path(tuned)}/>
 }
 
 // Draws the track with its rails at these places.
-pub view Rails(laid: Tuned, places: List<Vector>) {
+pub view Rails(tuned: Tuned, places: List<Vector>) {
   live spots = places.map(on_screen)
   live course = shapes.polyline(@spots)
-  live chain = shapes.chain_path(laid, @spots)
-  live brake = shapes.brake_path(laid, @spots)
+  live chain = shapes.chain_path(tuned, @spots)
+  live brake = shapes.brake_path(tuned, @spots)
 
   <path class="ties" d={@course}/>
   <path class="brake-bed" d={@brake}/>
@@ -24,8 +24,8 @@ pub view Rails(laid: Tuned, places: List<Vector>) {
   <path class="chain" d={@chain}/>
 }
 
-pub view Station(laid: Tuned) {
-  live spot = on_screen(place_of(laid.rails[0].point))
+pub view Station(tuned: Tuned) {
+  live spot = on_screen(place_of(tuned.rails[0].point))
 
   <g class="station" transform="translate({shapes.pair(@spot)})">
     <path class="posts" d="M-52,-50 V{ground - @spot.y} M52,-50 V{ground - @spot.y} M0,-70 v-20"/>

@@ -13,25 +13,25 @@ pub type Timetable { pub readonly times: List<Int>, pub readonly speeds: List<In
     every earlier in 0..later { @times[earlier] < @times[later] }
   }
 
-pub fn Timetable.new(laid: Tuned) -> Timetable {
-  claim result.times.size == laid.rails.size and result.speeds.size == laid.rails.size
+pub fn Timetable.new(tuned: Tuned) -> Timetable {
+  claim result.times.size == tuned.rails.size and result.speeds.size == tuned.rails.size
 
   // The car passes every rail at 1 m/s or more, and each corrected crest at under 4 km/h.
   claim every passing in result.speeds { passing >= 1000 }
-  claim every crest in laid.crests {
+  claim every crest in tuned.crests {
     if crest.is_corrected() { result.speeds[crest.at] <= 1111 }
   }
 
   // It goes as fast as its energy allows, except while the station is pushing or braking it.
-  claim every i, rail in laid.rails {
-    from_station = min(i, laid.rails.size - 1 - i)
+  claim every i, rail in tuned.rails {
+    from_station = min(i, tuned.rails.size - 1 - i)
     rail.spare > from_station * 2500 or result.speeds[i] == speed(rail.spare)
   }
 
-  speeds = List.filled_by(laid.rails.size, i => passing_speed(laid, i))
+  speeds = List.filled_by(tuned.rails.size, i => passing_speed(tuned, i))
   var times: List<Int> = [0]
-  for i in 1..laid.rails.size {
-    (from, to) = (laid.rails[i - 1], laid.rails[i])
+  for i in 1..tuned.rails.size {
+    (from, to) = (tuned.rails[i - 1], tuned.rails[i])
     mean_speed = (speeds[i - 1] + speeds[i]) / 2
     times.push(times[i - 1] + travel_time(from.point, to.point, mean_speed))
   }
@@ -39,9 +39,9 @@ pub fn Timetable.new(laid: Tuned) -> Timetable {
   Timetable { times, speeds }
 }
 
-fn passing_speed(laid: Tuned, i: Size) -> Int {
-  from_station = min(i, laid.rails.size - 1 - i)
-  speed(min(laid.rails[i].spare, crawl + from_station * station_grip))
+fn passing_speed(tuned: Tuned, i: Size) -> Int {
+  from_station = min(i, tuned.rails.size - 1 - i)
+  speed(min(tuned.rails[i].spare, crawl + from_station * station_grip))
 }
 
 fn travel_time(from: Point, to: Point, mean_speed: Int) -> Int {

@@ -1,5 +1,5 @@
 // Lays a track along a line, lowering its hills or chaining them so that the car gets to the end.
-import ./energy { Coordinate, Point, are_efforts, chain_pull, crawl, efforts, heights, toll }
+import ./energy { Point, are_efforts, chain_pull, crawl, efforts, heights, toll }
 import ./hills {
   Hill, are_chains_needed, has_no_dip, is_beside_lowered_crest, is_survey, needless_chain, survey,
 }

@@ -30,7 +30,7 @@ pub fn Crest.is_corrected(self) -> Bool {
 pub type Tuned {
   pub readonly rails: List<Rail>,
   pub readonly crests: List<Crest>,
-  pub readonly is_on: Bool,
+  pub readonly has_close_calls: Bool,
 }
   claim @rails.size >= 2 and @rails[@rails.size - 1].point == @rails[0].point
   claim every rail in @rails { rail.point.height >= @rails[0].point.height }
@@ -52,10 +52,10 @@ pub type Tuned {
 
 // Whether this is that track, with nothing done to it but what the rules for low hills call for.
 pub spec fn Tuned.is_made_from(self, laid: Track) -> Bool {
-  keeps_to(@rails, laid)
-    and (@is_on or @rails == laid.rails)
+  is_only_raised_or_braked(@rails, laid)
+    and (@has_close_calls or @rails == laid.rails)
     and @crests.size == laid.hills.size
-    and every k, hill in laid.hills { is_tuned(hill, @crests[k], @rails, laid, @is_on) }
+    and every k, hill in laid.hills { is_tuned(hill, @crests[k], @rails, laid, @has_close_calls) }
 }
 
 spec fn lift_at(rails: [Rail], laid: Track, i: Int) -> Int {
@@ -69,7 +69,7 @@ spec fn taken_by(rails: [Rail], laid: Track, i: Int) -> Int {
 
 // Rails only go straight up, energy is only taken away, and the station and chains are as they
 // were.
-spec fn keeps_to(rails: [Rail], laid: Track) -> Bool {
+spec fn is_only_raised_or_braked(rails: [Rail], laid: Track) -> Bool {
   rails.size == laid.rails.size
     and rails[0] == laid.rails[0]
     and lift_at(rails, laid, rails.size - 1) == 0
@@ -97,12 +97,18 @@ spec fn is_left_alone(rails: [Rail], laid: Track, from: Int, to: Int) -> Bool {
 
 // The rules for one hill. Whether a raise would pinch a bend is judged in floats, so they let any
 // hill go unraised.
-spec fn is_tuned(hill: Hill, crest: Crest, rails: [Rail], laid: Track, is_on: Bool) -> Bool {
+spec fn is_tuned(
+  hill: Hill,
+  crest: Crest,
+  rails: [Rail],
+  laid: Track,
+  has_close_calls: Bool,
+) -> Bool {
   way_up = Climb(laid.rails, hill)
   taken = taken_by(rails, laid, hill.from)
   excess = laid.rails[hill.crest].spare - taken - crawl
   counts = hill.needed <= 0 and way_up.rise >= 1500 and hill.crest != rails.size - 1
-  is_low = is_on and counts and excess > 0
+  is_low = has_close_calls and counts and excess > 0
   is_same = is_left_alone(rails, laid, hill.from, hill.to)
   can_brake = every i in hill.crest..rails.size {
     not laid.rails[i].is_chained and laid.rails[i].spare >= laid.rails[hill.crest].spare
@@ -146,26 +152,30 @@ pub proof fn only_brakes_slow(tuned: Tuned, laid: Track, k: Size, rail: Size) {
   prove taken_by(tuned.rails, laid, rail) > taken_by(tuned.rails, laid, rail - 1)
 }
 
-// Unless it's on, this leaves the rails as they are.
-pub fn Tuned.new(laid: Track, is_on: Bool = false) -> Tuned {
-  claim result.is_on == is_on and result.is_made_from(laid)
+// Without close calls, this leaves the rails as they are.
+pub fn Tuned.new(laid: Track, has_close_calls: Bool = false) -> Tuned {
+  claim result.has_close_calls == has_close_calls and result.is_made_from(laid)
 
   var rails = laid.rails, crests = List<Crest>()
   for k, hill in laid.hills {
-    invariant crests.size == k and keeps_to(rails, laid) and (is_on or rails == laid.rails)
+    invariant crests.size == k
+      and is_only_raised_or_braked(rails, laid)
+      and (has_close_calls or rails == laid.rails)
     invariant is_left_alone(
       rails,
       laid,
       if k == 0 { 0 } else { laid.hills[k - 1].to },
       rails.size - 1,
     )
-    invariant every j in 0..k { is_tuned(laid.hills[j], crests[j], rails, laid, is_on) }
+    invariant every j in 0..k {
+      is_tuned(laid.hills[j], crests[j], rails, laid, has_close_calls)
+    }
 
     verdict = if hill.needed > 0 {
       Verdict.too_high
     } else if is_skipped(laid, hill) {
       :skipped
-    } else if is_on {
+    } else if has_close_calls {
       tune_hill(edit rails, laid, hill)
     } else {
       :left
@@ -174,7 +184,7 @@ pub fn Tuned.new(laid: Track, is_on: Bool = false) -> Tuned {
     crests.push(Crest { at: hill.crest, verdict })
   }
 
-  Tuned { rails, crests, is_on }
+  Tuned { rails, crests, has_close_calls }
 }
 
 fn is_skipped(laid: Track, hill: Hill) -> Bool {
@@ -183,8 +193,10 @@ fn is_skipped(laid: Track, hill: Hill) -> Bool {
 
 fn tune_hill(edit rails: List<Rail>, laid: Track, hill: Hill) -> Verdict {
   proved require laid.hills.has(hill) and hill.needed <= 0 and not is_skipped(laid, hill)
-  proved require keeps_to(rails, laid) and is_left_alone(rails, laid, hill.from, rails.size - 1)
-  claim keeps_to(rails, laid) and is_left_alone(rails, laid, hill.to, rails.size - 1)
+  proved require is_only_raised_or_braked(rails, laid)
+    and is_left_alone(rails, laid, hill.from, rails.size - 1)
+  claim is_only_raised_or_braked(rails, laid)
+    and is_left_alone(rails, laid, hill.to, rails.size - 1)
   claim every i in 0..=hill.from { rails[i] == old rails[i] }
   claim is_tuned(hill, Crest { at: hill.crest, verdict: result }, rails, laid, true)
 

@@ -32,7 +32,7 @@ test "a hill that was drawn just right is a close call" {
 fn spares(tuned: Tuned) -> List<Int> { tuned.rails.map(rail => rail.spare) }
 
 test "a brake takes off exactly the excess, and counts toward the hills after it" {
-  tuned = Tuned(shaft([6940, 0, 3940, 0, 3940]), is_on: true)
+  tuned = Tuned(shaft([6940, 0, 3940, 0, 3940]), has_close_calls: true)
   expect verdicts(tuned) == [
     :braked(Brake { from: 0, to: 1, excess: 2000 }),
     :braked(Brake { from: 2, to: 3, excess: 3000 }),
@@ -45,24 +45,26 @@ test "a brake takes off exactly the excess, and counts toward the hills after it
 test "a hill gets no brake if anything after it needs the speed" {
   // These are a millimeter higher, lowered, and chained.
   laid = shaft([5000, 0, each(5001, 9000, 20_000)], limit: each(0, 100))
-  expect verdicts(Tuned(laid, is_on: true))[0] == :left
+  expect verdicts(Tuned(laid, has_close_calls: true))[0] == :left
 
   // A bump that's too slight to count still has to be crossed.
-  bump = Tuned(shaft([5000, 3500, 5000, 3600, 5001]), is_on: true)
+  bump = Tuned(shaft([5000, 3500, 5000, 3600, 5001]), has_close_calls: true)
   expect verdicts(bump)[0] == :left
 }
 
 test "a brake is several meters long, and the car coasts the last of the climb" {
   ramp = List.filled_by(30, i => (i + 1) * 1000)
-  tuned = Tuned(shaft([40_000, 0] + ramp), is_on: true)
+  tuned = Tuned(shaft([40_000, 0] + ramp), has_close_calls: true)
   expect verdicts(tuned)[1] == :braked(Brake { from: 22, to: 29, excess: 10_000 })
   expect spares(tuned)[22] == 20_060 and spares(tuned)[29..=32] == [3060, 2060, 1060, 60]
 
-  short = Tuned(shaft(ramp[..4]), is_on: true)
+  short = Tuned(shaft(ramp[..4]), has_close_calls: true)
   expect verdicts(short) == [:braked(Brake { from: 0, to: 2, excess: 4940 })]
 }
 
-fn is_raised(laid: Track, k: Int) -> Bool { verdicts(Tuned(laid, is_on: true))[k] == :raised }
+fn is_raised(laid: Track, k: Int) -> Bool {
+  verdicts(Tuned(laid, has_close_calls: true))[k] == :raised
+}
 
 test "a hill is raised by no more than the limit or its own climb, and to no more than 63 m" {
   expect is_raised(shaft([6940], limit: 2000), 0) and not is_raised(shaft([6940], limit: 1999), 0)
@@ -73,16 +75,16 @@ test "a hill is raised by no more than the limit or its own climb, and to no mor
 
 test "a raised hill costs the next one nothing, and a brake leaves less to raise" {
   laid = shaft([6940, 0, 2940, 0, 1940], limit: 3000)
-  tuned = Tuned(laid, is_on: true)
+  tuned = Tuned(laid, has_close_calls: true)
   expect tuned.points().map(point => point.height) == [0, 8940, 0, 2940, 0, 2940, 0]
   expect spares(tuned) == [9000, 60, 9000, 60, 3000, 60, 3000]
   expect Tuned(laid).rails == laid.rails
 }
 
-// A plain model of the ticket's rules, which follows the car from rail to rail. It leaves it to the
-// code whether a hill has a shape with no harsh bend. It returns how many had none.
+// A plain model of the rules for low hills, which follows the car from rail to rail. It leaves it
+// to the code whether a hill has a shape with no harsh bend. It returns how many had none.
 fn expect_to_match_model(laid: Track) -> Int {
-  tuned = Tuned(laid, is_on: true)
+  tuned = Tuned(laid, has_close_calls: true)
   (line, last) = (laid.points(), laid.rails.size - 1)
   var braked = 0, refused = 0, counted = 0, crawled = 0
   for k, hill in laid.hills {
@@ -123,14 +125,14 @@ fn expect_to_match_model(laid: Track) -> Int {
 
 test "a scribble's low hills are treated as the model says" (dots: [Dot], limit: Limit) {
   if Sketch(dots).is_big_enough() {
-    _ = expect_to_match_model(coaster_of(Sketch(dots), limit).track)
+    _ = expect_to_match_model(coaster_of(Sketch(dots), limit).laid)
   }
 }
 
 test "hills, loops and roofs are treated as the model says" (seed: u32, limit: Limit) {
   set_time_limit(120s)
   for drawing in [mountain_range(seed), doodle(seed), rough_shed(seed)] {
-    _ = expect_to_match_model(coaster_of(drawing, limit).track)
+    _ = expect_to_match_model(coaster_of(drawing, limit).laid)
   }
 }
 
@@ -139,9 +141,9 @@ test "nearly every hill that has room is raised" {
   set_time_limit(120s)
   var raised = 0, refused = 0
   for seed in 0..100 {
-    laid = coaster_of(mountain_range(u32(seed)), 20).track
+    laid = coaster_of(mountain_range(u32(seed)), 20).laid
     refused += expect_to_match_model(laid)
-    raised += verdicts(Tuned(laid, is_on: true)).count(verdict => verdict == :raised)
+    raised += verdicts(Tuned(laid, has_close_calls: true)).count(verdict => verdict == :raised)
   }
 
   expect raised > 50 and refused * 20 < raised
@@ -149,6 +151,7 @@ test "nearly every hill that has room is raised" {
 
 test "a brake keeps clear of a wobble on the way up" {
   drawing = sketch_of([(8.0, 6.6), (4.0, 5.3), (27.2, 4.0)])
-  laid = coaster_of(drawing, 0).track
-  expect verdicts(Tuned(laid, is_on: true))[0] == :braked(Brake { from: 0, to: 7, excess: 2817 })
+  laid = coaster_of(drawing, 0).laid
+  expect verdicts(Tuned(laid, has_close_calls: true))[0]
+    == :braked(Brake { from: 0, to: 7, excess: 2817 })
 }

@@ -88,8 +88,8 @@ pub fn set_limit(meters: Limit) {
   ride.restart()
 }
 
-pub fn set_close_calls(is_on: Bool) {
-  @has_close_calls = is_on
+pub fn set_close_calls(has_close_calls: Bool) {
+  @has_close_calls = has_close_calls
   close_lines()
   keep_in_address()
   ride.restart()
