@@ -1,174 +1,53 @@
-// Rounds the harsh bends of a ring, and leaves the rest of it exactly where it was.
-//
-// Corners are cut first, which looks best. But more of that would melt a narrow spike down to a
-// stump, so whatever is still tight is then sprung open, like a wire that was bent too hard.
+// Measures the bends of a ring, and says which are harsh. A *turn* is the angle at one point, and a
+// bend's *arms* are the steps to and from that point.
 import math { pi }
-import ./budget
-import ./circuit { inside_park }
-import ./leeway { leeway }
-import ./meters { meters }
-import ./reach { near_harsh_bends }
 import ./vector { Vector }
 
 // A bend whose radius is less than this many meters is harsh.
-pub const harsh_radius = 2.5
+const harsh_radius = 2.5
 
 // A harsh bend is opened this far, which leaves it room to be squashed a little afterward.
-const rounded_radius = 3.0
+pub const rounded_radius = 3.0
 
-// Each nudge aims wider than it needs to, which lets the wire settle sooner.
-const aimed_radius = 3.7
+// A turn of more than this many radians, or 54°, is a corner, which is worse than any harsh bend.
+const sharp_turn = 0.95
 
 // Points that are closer than this many meters are bunched.
 const least_arm = 0.15
 
 // Long arms would make a sharp corner measure as a wide bend, so none counts for more than this
 // many meters. A turn of 53° at one point is then harsh, however long they are.
-const longest_arm = 2.3
+pub const longest_arm = 2.3
 
-// A turn of more than this many radians, or 54°, is a corner, which is worse than any harsh bend.
-pub const sharp_turn = 0.95
+// Raising gets a stricter limit on the same trick: it may stretch a bend's two arms to this many
+// meters in all, and beyond that gets no credit for their length. `longest_arm` has to pass any
+// track that's good enough, however it came to be. By that alone, raising could stretch a gentle
+// bend into a turn of 52°, and no rounding comes after it.
+const widest_span = 2.4
 
-// A corner is blunted this far, and each nudge aims further.
-const blunt_turn = 0.85
-const aimed_turn = 0.65
+// A bend that only moves may still measure this much tighter, since floats aren't exact.
+const noise = 0.000_001
 
-// A bend at the park's edge may swell this far past it.
-const edge_room = 3.5
-
-// This is enough to round off a right angle.
-const cutting_sweeps = 50
-
-// What's still tight after this is a tiny loop, which needs more track in it to be round.
-const patient_sweeps = 300
-
-// A knot that's still tight after this is short of room. Opening it in full would only roll it
-// about, so it just has to stop being harsh.
-const exacting_sweeps = 1000
-const cramped_radius = 2.6
-
-// By now a loop has filled its room, and more swelling would only press it into a corner.
-const swelling_sweeps = 5000
-
-// A tangle that hasn't settled by now never will.
-pub const most_sweeps = 10_000
-
-// The box that a point has to stay in, in meters.
-pub data Room { left: F64, right: F64, floor: F64, roof: F64 }
-
-pub fn room_around(drawn: Vector) -> Room {
-  reach = meters(leeway)
-  Room {
-    left: drawn.x - reach,
-    right: drawn.x + reach,
-    floor: drawn.y - reach,
-    roof: drawn.y + reach,
-  }
+// These two have a mark for each point of the ring.
+pub fn harsh_bends(ring: [Vector]) -> List<Bool> {
+  List.filled_by(ring.size, i => felt_radius(ring, i) < harsh_radius)
 }
 
-pub fn no_room(place: Vector) -> Room {
-  Room { left: place.x, right: place.x, floor: place.y, roof: place.y }
+pub fn corners(ring: [Vector]) -> List<Bool> {
+  List.filled_by(ring.size, i => turn_at(ring, i).abs() > sharp_turn)
 }
 
-pub fn rounded(ring: [Vector]) -> List<Vector> {
-  is_loose = near_harsh_bends(ring)
-  rooms = List.filled_by(ring.size, i => if is_loose[i] {
-    room_around(ring[i])
-  } else {
-    no_room(ring[i])
-  })
+// How many meters the tightest bend's radius is short by, which is 0 if no bend is harsh.
+pub fn harshness(ring: [Vector]) -> F64 { max(0.0, harsh_radius - least_radius(ring)) }
 
-  var work = budget.rounding
-  rounded_within(ring, rooms, edit work)
+// Whether raising has made a bend harsh or a corner, or made one worse. Each is three points.
+pub fn is_pinched(was: [Vector], raised: [Vector]) -> Bool {
+  stretch = max(1.0, span(raised) / max(widest_span, span(was)))
+  radius_at(raised, 1) / stretch < min(harsh_radius, radius_at(was, 1) - noise)
+    or turn_at(raised, 1).abs() > max(sharp_turn, turn_at(was, 1).abs() + noise)
 }
 
-// It stops where it is once `work` runs out. A bolder nudge settles sooner, but sprawls more.
-pub fn rounded_within(
-  take ring: List<Vector>,
-  rooms: [Room],
-  edit work: Int,
-  sweeps: Int = most_sweeps,
-  boldness: F64 = 1.0,
-) -> List<Vector> {
-  claim result.size == old ring.size
-
-  can_move = movable_bends(rooms)
-  var is_due = List.filled_by(ring.size, i => felt_radius(ring, i) < harsh_radius)
-  for sweep in 0..sweeps {
-    if work <= 0 or not is_due.has(true) { break }
-    work -= budget.per_sweep(ring.size)
-    wanted = if sweep > exacting_sweeps { cramped_radius } else { rounded_radius }
-    for i in 0..ring.size {
-      if not is_due[i] { continue }
-      work -= budget.per_look
-      is_due[i] = can_move[i] and felt_radius(ring, i) < wanted
-      if not is_due[i] { continue }
-      work -= if sweep < cutting_sweeps { budget.per_cut } else { budget.per_nudge }
-
-      // A corner between long arms only needs them swung. Sliding or cutting would move it meters.
-      is_tight = arm_at(ring, i) <= longest_arm or radius_at(ring, i) < wanted
-      if is_tight { even_out(edit ring, i) }
-      is_cut = is_tight and sweep < cutting_sweeps and not is_loop(ring, i)
-      if is_cut { cut_corner(edit ring, i) } else { open_bend(edit ring, i, boldness) }
-      if patient_sweeps < sweep < swelling_sweeps { swell(edit ring, i) }
-
-      keep_in_bounds(edit ring, i, rooms)
-
-      // Only the neighbors of a point that moved may follow it, so that a bend stays one stretch.
-      reach = if is_cut { 1 } else { 2 }
-      for near in i - reach..=i + reach { is_due[near.floor_mod(ring.size)] = true }
-    }
-  }
-
-  ring
-}
-
-// Spreads each corner over the points around it, however tight that leaves the bend. That takes
-// far less work and room than rounding does.
-pub fn blunted(take ring: List<Vector>, rooms: [Room], edit work: Int) -> List<Vector> {
-  claim result.size == old ring.size
-
-  var is_due = List.filled_by(ring.size, i => turn_at(ring, i).abs() > sharp_turn)
-  for _ in 0..most_sweeps {
-    if work <= 0 or not is_due.has(true) { break }
-    work -= budget.per_sweep(ring.size)
-    for i in 0..ring.size {
-      if not is_due[i] { continue }
-      work -= budget.per_look
-      is_due[i] = turn_at(ring, i).abs() > blunt_turn
-      if not is_due[i] { continue }
-      work -= budget.per_nudge
-
-      // A slide that its room forbids would only seem to ease the turn, so it's undone first.
-      even_out(edit ring, i)
-      keep_in_bounds(edit ring, i, rooms)
-      swing_arms(edit ring, i, aimed_turn)
-      keep_in_bounds(edit ring, i, rooms)
-      for near in i - 2..=i + 2 { is_due[near.floor_mod(ring.size)] = true }
-    }
-  }
-
-  ring
-}
-
-// A bend can be worked on if any of its three points has room to move.
-fn movable_bends(rooms: [Room]) -> List<Bool> {
-  has_room = rooms.map(room => room.left < room.right or room.floor < room.roof)
-  List.filled_by(
-    rooms.size,
-    i => [i - 1, i, i + 1].any(near => has_room[near.floor_mod(rooms.size)]),
-  )
-}
-
-pub fn sharpest_turn(ring: [Vector]) -> F64 {
-  List.filled_by(ring.size, i => turn_at(ring, i).abs()).max() else 0.0
-}
-
-// It's positive for a turn to the left.
-pub fn turn_at(ring: [Vector], i: Int) -> F64 {
-  (arriving, leaving) = arms(ring, i)
-  arriving.turn_to(leaving)
-}
+fn span(bend: [Vector]) -> F64 { bend[0].distance(bend[1]) + bend[1].distance(bend[2]) }
 
 pub fn least_radius(ring: [Vector]) -> F64 {
   List.filled_by(ring.size, i => felt_radius(ring, i)).min() else F64.infinity()
@@ -190,87 +69,33 @@ pub fn radius_at(ring: [Vector], i: Int, longest: F64 = F64.infinity()) -> F64 {
   if shortest < least_arm { min(radius, rounded_radius * shortest / least_arm) } else { radius }
 }
 
-inline fn arms(ring: [Vector], i: Int) -> (Vector, Vector) {
-  (ring[i] - ring[before(ring, i)], ring[after(ring, i)] - ring[i])
-}
-
-fn arm_at(ring: [Vector], i: Int) -> F64 {
+// It's positive for a turn to the left.
+pub fn turn_at(ring: [Vector], i: Int) -> F64 {
   (arriving, leaving) = arms(ring, i)
-  (arriving.length() + leaving.length()) / 2.0
-}
-
-fn before(ring: [Vector], i: Int) -> Int {
-  if i == 0 { ring.size - 1 } else { i - 1 }
-}
-
-fn after(ring: [Vector], i: Int) -> Int {
-  if i == ring.size - 1 { 0 } else { i + 1 }
+  arriving.turn_to(leaving)
 }
 
 // Whether the ring turns more than halfway round near here. Cutting would only shrink such a loop.
-fn is_loop(ring: [Vector], i: Int) -> Bool {
+pub fn is_loop(ring: [Vector], i: Int) -> Bool {
   var turn = 0.0
   for near in i - 6..=i + 6 { turn += turn_at(ring, near.floor_mod(ring.size)) }
   turn.abs() > pi
 }
 
-// Moves the tip of a tight bend inward a little.
-fn cut_corner(edit ring: [Vector], i: Int) {
+pub inline fn arms(ring: [Vector], i: Int) -> (Vector, Vector) {
+  (ring[i] - ring[before(ring, i)], ring[after(ring, i)] - ring[i])
+}
+
+// The mean length of the two arms.
+pub fn arm_at(ring: [Vector], i: Int) -> F64 {
   (arriving, leaving) = arms(ring, i)
-  nudge(edit ring, i, (leaving - arriving) / 6.0)
+  (arriving.length() + leaving.length()) / 2.0
 }
 
-// Moves the tip of a tight bend outward a very little.
-fn swell(edit ring: [Vector], i: Int) {
-  (arriving, leaving) = arms(ring, i)
-  nudge(edit ring, i, (arriving.unit() - leaving.unit()) / 200.0)
+pub fn before(ring: [Vector], i: Int) -> Int {
+  if i == 0 { ring.size - 1 } else { i - 1 }
 }
 
-// Swings both arms of a tight bend outward a little.
-fn open_bend(edit ring: [Vector], i: Int, boldness: F64) {
-  arm = arm_at(ring, i)
-  growth = if arm < longest_arm { 0.5 / aimed_radius } else { 0.0 }
-  swing_arms(edit ring, i, min(arm, longest_arm) / aimed_radius, growth: growth, boldness: boldness)
-}
-
-// Eases a turn toward `aim`. `growth` is how much more it may turn for each meter that an arm
-// grows.
-fn swing_arms(edit ring: [Vector], i: Int, aim: F64, growth: F64 = 0.0, boldness: F64 = 1.0) {
-  (arriving, leaving) = arms(ring, i)
-  turn = arriving.turn_to(leaving)
-  excess = ((turn.abs() - aim) * boldness).clamp(0.0, 0.5)
-
-  // These are the changes to the arms that open the bend fastest. Each swings out and grows.
-  first = swing(arriving) * turn.sign() + arriving.unit() * growth
-  second = swing(leaving) * -turn.sign() + leaving.unit() * growth
-
-  // One step of Newton's method then moves the three points as little as it can.
-  tip = first - second
-  scale = excess / max(first.squared() + tip.squared() + second.squared(), 0.1)
-  nudge(edit ring, before(ring, i), first * -scale)
-  nudge(edit ring, i, tip * scale)
-  nudge(edit ring, after(ring, i), second * scale)
-}
-
-inline fn swing(arm: Vector) -> Vector { arm.unit().turned_left() / max(arm.length(), 0.1) }
-
-// Slides a point along its longer arm, so that points don't bunch up. Pushing them apart instead
-// would add length, and the wire would buckle.
-fn even_out(edit ring: [Vector], i: Int) {
-  (arriving, leaving) = arms(ring, i)
-  longer = if leaving.length() > arriving.length() { leaving } else { arriving }
-  nudge(edit ring, i, longer.unit() * ((leaving.length() - arriving.length()) / 4.0))
-}
-
-fn keep_in_bounds(edit ring: [Vector], i: Int, rooms: [Room]) {
-  for at in [before(ring, i), i, after(ring, i)] {
-    inside = inside_park(ring[at], room: edge_room)
-    ring[at].x = inside.x.clamp(rooms[at].left, rooms[at].right)
-    ring[at].y = inside.y.clamp(rooms[at].floor, rooms[at].roof)
-  }
-}
-
-inline fn nudge(edit ring: [Vector], i: Int, shift: Vector) {
-  ring[i].x += shift.x
-  ring[i].y += shift.y
+pub fn after(ring: [Vector], i: Int) -> Int {
+  if i == ring.size - 1 { 0 } else { i + 1 }
 }

@@ -3,6 +3,7 @@ import math { pi, tau }
 import random
 import ./link
 import ./sketch { Dot, Sketch }
+import ./vector { Vector }
 
 // A drawing through these places, which are in meters.
 pub fn sketch_of(places: [(F64, F64)]) -> Sketch {
@@ -82,6 +83,14 @@ pub fn stairs(seed: u32) -> Sketch {
   }
 
   sketch_of(places + [(places[places.size - 1].0, 10), (60, 10)])
+}
+
+// A ring of 16 points, whose radius is in meters.
+pub fn circle(radius: F64) -> List<Vector> {
+  List.filled_by(16, i => {
+    angle = F64(i) * pi / 8.0
+    Vector { x: 50.0 + radius * angle.cos(), y: 30.0 + radius * angle.sin() }
+  })
 }
 
 // A drawing with no harsh bend, whose figures can be worked out by hand.

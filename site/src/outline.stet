@@ -1,11 +1,11 @@
 // A sketch that has been closed, rounded and given a station. That's the slow part of a correction,
 // and it doesn't depend on the limit, so it's kept while the limit changes.
-import ./bends { rounded }
 import ./circuit { Circuit }
 import ./energy { Point }
 import ./leeway { is_near, kept_near }
 import ./meters { lap_of, point_of }
 import ./reach { moves_only, near_harsh_bends }
+import ./rounding { rounded }
 import ./sketch { Sketch }
 import ./track { is_lap }
 
@@ -31,8 +31,8 @@ pub fn Outline.new(drawing: Sketch) -> Outline {
 
   closed = Circuit(drawing)
   drawn = closed.ring.map(point_of)
-  smooth = rounded(closed.ring)
   is_near_harsh = near_harsh_bends(closed.ring)
+  smooth = rounded(closed.ring, is_near_harsh)
   ring = List.filled_by(drawn.size, i => {
     if is_near_harsh[i] { kept_near(point_of(smooth[i]), drawn[i]) } else { drawn[i] }
   })

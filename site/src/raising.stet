@@ -1,7 +1,7 @@
 // Finds how far to lift each rail of a hill, so that it keeps its shape and no bend turns harsh.
 //
 // The hill goes up in one piece from its top to its crest, and its two slopes stretch to follow.
-import ./bends { harsh_radius, radius_at, sharp_turn, turn_at }
+import ./bends { is_pinched }
 import ./budget
 import ./climb { Climb }
 import ./energy { Point }
@@ -13,12 +13,6 @@ import ./vector { Vector }
 // After each try, the steps beside a pinched bend keep this share of their give.
 const stiffening = 0.7
 const most_tries = 200
-
-// Two rails in a row may be stretched to this many meters and still show how tight their bend is.
-const widest_span = 2.4
-
-// A bend that only moves may still measure this many meters tighter, since floats aren't exact.
-const noise = 0.000_001
 
 // Gives a lift for each rail from `hill.from` to `hill.to`, or none if every try pinches a bend.
 pub fn lifts_for(lap: [Point], hill: Hill, way_up: Climb, amount: Size) -> List<Int>? {
@@ -85,14 +79,8 @@ fn pinched_bends(ring: [Vector], first: Int, lifts: [Int]) -> Set<Int> {
       before[i] + Vector { y: meters(lift) }
     })
 
-    // Long rails would make a sharp corner measure as a wide bend.
-    stretch = max(1.0, span(after) / max(widest_span, span(before)))
-    is_harsher = radius_at(after, 1) / stretch < min(harsh_radius, radius_at(before, 1) - noise)
-    is_sharper = turn_at(after, 1).abs() > max(sharp_turn, turn_at(before, 1).abs() + noise)
-    if is_harsher or is_sharper { pinched.add(rail) }
+    if is_pinched(before, after) { pinched.add(rail) }
   }
 
   pinched
 }
-
-fn span(bend: [Vector]) -> F64 { bend[0].distance(bend[1]) + bend[1].distance(bend[2]) }

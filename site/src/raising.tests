@@ -1,3 +1,4 @@
+import ./bends { radius_at }
 import ./coaster { Coaster, coaster_of }
 import ./drawings { mountain_range, sketch_of }
 import ./link { Limit }

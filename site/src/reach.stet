@@ -1,5 +1,5 @@
 // How far along the track from a harsh bend rounding may move anything.
-import ./bends { felt_radius, harsh_radius }
+import ./bends { harsh_bends }
 import ./energy { Point }
 import ./vector { Vector }
 
@@ -8,7 +8,7 @@ const reach = 15
 
 // Marks the points of a ring that are at a harsh bend, or near one.
 pub fn near_harsh_bends(ring: [Vector]) -> List<Bool> {
-  is_harsh = List.filled_by(ring.size, i => felt_radius(ring, i) < harsh_radius)
+  is_harsh = harsh_bends(ring)
   List.filled_by(ring.size, i => is_in_reach(is_harsh, i))
 }
 

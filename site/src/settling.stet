@@ -1,10 +1,7 @@
 // Lowering a hill can pinch a bend, and rounding that bend changes the energy a little, so the two
 // take turns. Laying the track always comes last, since that's what keeps the rules.
 import math { tau }
-import ./bends {
-  Room, blunted, felt_radius, harsh_radius, least_radius, most_sweeps, no_room, room_around,
-  rounded_within, sharp_turn, sharpest_turn, turn_at,
-}
+import ./bends { corners, harsh_bends, harshness, turn_at }
 import ./budget
 import ./circuit { inside_park }
 import ./energy { Point, crawl, efforts }
@@ -13,6 +10,8 @@ import ./leeway { is_near, kept_near, leeway }
 import ./meters { lap_of, meters, place_of, point_of, ring_of }
 import ./outline { Outline }
 import ./reach { moves_only, near_harsh_bends }
+import ./rooms { Room, no_room, room_around }
+import ./rounding { blunted, most_sweeps, rounded_within }
 import ./track { Track, is_lap }
 import ./vector { Vector }
 
@@ -96,7 +95,7 @@ fn faults(laid: Track, shape: Outline) -> (Bool, F64, F64) {
   }
 
   ring = ring_of(laid.points())
-  kink = max(0.0, harsh_radius - least_radius(ring))
+  kink = harshness(ring)
   (
     not is_all_knot(shape) and has_new_loop(ring, ring_of(shape.drawn)),
     kink,
@@ -106,12 +105,13 @@ fn faults(laid: Track, shape: Outline) -> (Bool, F64, F64) {
 
 // Whether a stretch that was drawn with no harsh bend has gained or lost most of a full turn.
 fn has_new_loop(ring: [Vector], drawn: [Vector]) -> Bool {
-  first = List.filled_by(drawn.size, i => felt_radius(drawn, i) < harsh_radius).find(true) else 0
+  was_harsh = harsh_bends(drawn)
+  first = was_harsh.find(true) else 0
   var gained = 0.0, least = 0.0, most = 0.0
   for step in first..first + ring.size {
     i = step % ring.size
     gained += turn_at(ring, i) - turn_at(drawn, i)
-    if felt_radius(drawn, i) < harsh_radius { (least, most) = (gained, gained) }
+    if was_harsh[i] { (least, most) = (gained, gained) }
     (least, most) = (min(least, gained), max(most, gained))
     if most - least > 0.75 * tau { return true }
   }
@@ -168,7 +168,7 @@ fn after_turns(
     if eased == ring { break }
     laid = relaid(laid, shape, is_loose, lap_of(eased.map(point_of)), edit work)
 
-    is_jammed = least_radius(eased) < harsh_radius or ring_of(laid.points()) == ring
+    is_jammed = harsh_bends(eased).has(true) or ring_of(laid.points()) == ring
     if is_jammed and not is_strict { break }
     if is_jammed or turn + 1 == strict_turns { is_strict = false }
   }
@@ -186,7 +186,7 @@ fn without_corners(take laid: Track, shape: Outline, is_loose: [Bool]) -> Track 
   for held in Held.all {
     for _ in 0..most_turns {
       ring = ring_of(laid.points())
-      if work <= 0 or sharpest_turn(ring) <= sharp_turn { return laid }
+      if work <= 0 or not corners(ring).has(true) { return laid }
       rooms = rooms_for(laid, shape.drawn, is_loose, is_strict: held != :no_points, held: held)
       eased = blunted(ring, rooms, edit work)
       laid = relaid(laid, shape, is_loose, lap_of(eased.map(point_of)), edit work)
