@@ -19,7 +19,7 @@ pub const per_look = 1
 pub const per_nudge = 2
 pub const per_cut = 12
 
-// A sweep passes over every point, though few may be due a look.
+// A sweep goes over every point, though few may be due a look.
 pub fn per_sweep(points: Size) -> Int { points / 50 }
 
 pub fn per_laying(points: Size) -> Int { points * 30 }

@@ -18,25 +18,32 @@ const aimed_radius = 3.7
 const blunt_turn = 0.85
 const aimed_turn = 0.65
 
+// How many bends a move changes on each side of its own. A cut moves one point, and a swing three.
+type Disturbed = Int where 1 <= it <= 2
+const disturbed_by_cut = 1
+const disturbed_by_swing = 2
+
 // A bend at the park's edge may swell this far past it.
 const edge_room = 3.5
 
-// This is enough to round off a right angle.
-const cutting_sweeps = 50
-
-// What's still tight after this is a tiny loop, which needs more track in it to be round.
-const patient_sweeps = 300
-
-// A knot that's still tight after this is short of room. Opening it in full would only roll it
-// about, so it just has to stop being harsh.
-const exacting_sweeps = 1000
-const cramped_radius = 2.6
-
-// By now a loop has filled its room, and more swelling would only press it into a corner.
-const swelling_sweeps = 5000
-
 // A tangle that hasn't settled by now never will.
 pub const most_sweeps = 10_000
+
+// This is only just wide enough not to be harsh.
+const cramped_radius = 2.6
+
+// Each stage lasts until that many sweeps have been made in all, and opens bends to its radius.
+table Stage | until: Int  | radius: F64    | cuts: Bool | swells: Bool {
+  // This is enough to round off a right angle.
+  cutting   | 50          | rounded_radius | true       | false
+  springing | 301         | rounded_radius | false      | false
+  // What's still tight is a tiny loop, which needs more track in it to be round.
+  swelling  | 1001        | rounded_radius | false      | true
+  // A knot that's still tight is short of room. Opening it in full would only roll it about.
+  cramped   | 5000        | cramped_radius | false      | true
+  // By now a loop has filled its room, and more swelling would only press it into a corner.
+  filled    | most_sweeps | cramped_radius | false      | false
+}
 
 // Only the points that are marked loose may move.
 pub fn rounded(ring: [Vector], is_loose: [Bool]) -> List<Vector> {
@@ -61,31 +68,15 @@ pub fn rounded_within(
   claim result.size == old ring.size
 
   can_move = movable_bends(rooms)
-  var is_due = harsh_bends(ring)
-  for sweep in 0..sweeps {
-    if work <= 0 or not is_due.has(true) { break }
-    work -= budget.per_sweep(ring.size)
-    wanted = if sweep > exacting_sweeps { cramped_radius } else { rounded_radius }
-    for i in 0..ring.size {
-      if not is_due[i] { continue }
-      work -= budget.per_look
-      is_due[i] = can_move[i] and felt_radius(ring, i) < wanted
-      if not is_due[i] { continue }
-      work -= if sweep < cutting_sweeps { budget.per_cut } else { budget.per_nudge }
+  var is_due = harsh_bends(ring), from = 0
+  for stage in Stage.all {
+    cost = if stage.cuts { budget.per_cut } else { budget.per_nudge }
+    sweep(edit is_due, edit work, min(stage.until, sweeps) - from, cost, i => {
+      if not (can_move[i] and felt_radius(ring, i) < stage.radius) { return none }
+      round_bend(edit ring, i, rooms, stage, boldness)
+    })
 
-      // A corner between long arms only needs them swung. Sliding or cutting would move it meters.
-      is_tight = arm_at(ring, i) <= longest_arm or radius_at(ring, i) < wanted
-      if is_tight { even_out(edit ring, i) }
-      is_cut = is_tight and sweep < cutting_sweeps and not is_loop(ring, i)
-      if is_cut { cut_corner(edit ring, i) } else { open_bend(edit ring, i, boldness) }
-      if patient_sweeps < sweep < swelling_sweeps { swell(edit ring, i) }
-
-      keep_in_bounds(edit ring, i, rooms)
-
-      // Only the neighbors of a point that moved may follow it, so that a bend stays one stretch.
-      reach = if is_cut { 1 } else { 2 }
-      for near in i - reach..=i + reach { is_due[near.floor_mod(ring.size)] = true }
-    }
+    from = stage.until
   }
 
   ring
@@ -97,26 +88,62 @@ pub fn blunted(take ring: List<Vector>, rooms: [Room], edit work: Int) -> List<V
   claim result.size == old ring.size
 
   var is_due = corners(ring)
-  for _ in 0..most_sweeps {
-    if work <= 0 or not is_due.has(true) { break }
-    work -= budget.per_sweep(ring.size)
-    for i in 0..ring.size {
-      if not is_due[i] { continue }
-      work -= budget.per_look
-      is_due[i] = turn_at(ring, i).abs() > blunt_turn
-      if not is_due[i] { continue }
-      work -= budget.per_nudge
-
-      // A slide that its room forbids would only seem to ease the turn, so it's undone first.
-      even_out(edit ring, i)
-      keep_in_bounds(edit ring, i, rooms)
-      swing_arms(edit ring, i, aimed_turn)
-      keep_in_bounds(edit ring, i, rooms)
-      for near in i - 2..=i + 2 { is_due[near.floor_mod(ring.size)] = true }
-    }
-  }
+  sweep(edit is_due, edit work, most_sweeps, budget.per_nudge, i => {
+    if turn_at(ring, i).abs() <= blunt_turn { return none }
+    blunt_corner(edit ring, i, rooms)
+  })
 
   ring
+}
+
+// Goes round the ring up to `times` times, and calls `ease` on each bend that's due a look. That
+// gives none if the bend needs nothing, and otherwise moves it, for `cost`. Only the bends that a
+// move disturbs become due, so that a rounded bend stays one stretch. This is inline for speed.
+inline fn sweep(
+  edit is_due: [Bool],
+  edit work: Int,
+  times: Int,
+  cost: Int,
+  ease: fn(Int) -> Disturbed?,
+) {
+  for _ in 0..times {
+    if work <= 0 or not is_due.has(true) { break }
+    work -= budget.per_sweep(is_due.size)
+    for i in 0..is_due.size {
+      if not is_due[i] { continue }
+      is_due[i] = false
+      work -= budget.per_look
+      disturbed = ease(i) else continue
+      work -= cost
+      for near in i - disturbed..=i + disturbed { is_due[near.floor_mod(is_due.size)] = true }
+    }
+  }
+}
+
+fn round_bend(
+  edit ring: [Vector],
+  i: Int,
+  rooms: [Room],
+  stage: Stage,
+  boldness: F64,
+) -> Disturbed {
+  // A corner between long arms only needs them swung. Sliding or cutting would move it meters.
+  is_tight = arm_at(ring, i) <= longest_arm or radius_at(ring, i) < stage.radius
+  if is_tight { even_out(edit ring, i) }
+  is_cut = is_tight and stage.cuts and not is_loop(ring, i)
+  if is_cut { cut_corner(edit ring, i) } else { open_bend(edit ring, i, boldness) }
+  if stage.swells { swell(edit ring, i) }
+  keep_in_bounds(edit ring, i, rooms)
+  if is_cut { disturbed_by_cut } else { disturbed_by_swing }
+}
+
+fn blunt_corner(edit ring: [Vector], i: Int, rooms: [Room]) -> Disturbed {
+  // A slide that its room forbids would only seem to ease the turn, so it's undone first.
+  even_out(edit ring, i)
+  keep_in_bounds(edit ring, i, rooms)
+  swing_arms(edit ring, i, aimed_turn)
+  keep_in_bounds(edit ring, i, rooms)
+  disturbed_by_swing
 }
 
 // A bend can be worked on if any of its three points has room to move.
