@@ -1,8 +1,9 @@
 // A finished coaster, with what's needed to compare it with its drawing.
+import ./attempt { loose_rails }
 import ./energy { Point }
 import ./leeway { is_near }
 import ./outline { Joint, Outline }
-import ./settling { loose_rails, settled }
+import ./settling { settled }
 import ./track { Track }
 import ./tuning { Tuned }
 
@@ -37,7 +38,7 @@ pub fn Coaster.new(shape: Outline, limit: Size, has_close_calls: Bool = false) -
   claim terminates
 
   // The switch has no say in the rounding, the chains or the lowering.
-  claim identical(result.laid, settled(shape, limit))
+  claim identical(result.laid, settled(shape, limit).laid)
 
   // A chain is judged by the outline, so nothing that's done to the track later can cause one.
   claim result.laid.has_only_chains_for(shape.line)
@@ -47,7 +48,7 @@ pub fn Coaster.new(shape: Outline, limit: Size, has_close_calls: Bool = false) -
     point == shape.drawn[i] or loose_rails(shape, limit)[i]
   }
 
-  laid = settled(shape, limit)
+  laid = settled(shape, limit).laid
   Coaster {
     drawn: shape.drawn,
     laid,

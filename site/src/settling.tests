@@ -1,4 +1,5 @@
 // Kinks, corners, sprawling knots and loops, on the finished track.
+import ./attempt { loose_rails }
 import ./bends { least_radius, radius_at }
 import ./coaster { Coaster, coaster_of }
 import ./drawings { drawing_in, mountain_range, plain_l, shaky_loop, sketch_of, spiked_box, stairs }
