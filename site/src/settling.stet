@@ -2,16 +2,16 @@
 // take turns. Laying the track always comes last, since that's what keeps the rules.
 import math { tau }
 import ./attempt { Attempt }
-import ./bends { corners, harsh_bends, harshness, turn_at }
-import ./budget
+import ./bends { corners, harsh_bends }
+import ./budget { Plan }
 import ./circuit { inside_park }
 import ./energy { Point, crawl }
+import ./faults { Faults, is_all_knot }
 import ./leeway { leeway }
-import ./meters { meters, place_of, ring_of }
+import ./meters { meters, place_of }
 import ./outline { Outline }
 import ./rooms { Room, no_room, room_around }
 import ./rounding { blunted, most_sweeps, rounded_within }
-import ./track { Track }
 import ./vector { Vector }
 
 // At first, rounding has to leave each corrected crest at its height. If that leaves a bend no
@@ -39,71 +39,34 @@ const fresh_starts = [
   Start { strict_sweeps: 2000, held: :turning_points },
 ]
 
-// A knot that's moved by more than this many meters has sprawled, and another start may do better.
-// That's only worth the wait on a lap of few rails.
-const sprawl = 5.0
-const few_rails = 100
-
 // If no start is free of faults, this gives the best of them, with any corners blunted.
 pub fn settled(shape: Outline, limit: Size) -> Attempt {
   claim identical(result.shape, shape) and result.limit == limit
 
   unmended = Attempt(shape, limit)
-  var work = if shape.line.size <= few_rails { budget.mending_knot } else { budget.mending }
-  var best = unmended
-  after_turns(edit best, first_start, edit work)
+  plan = budget.plan_for(shape.line.size)
+  var work = plan.work, best = unmended
+  work -= mend(edit best, first_start, plan.share_of(work))
+
+  var least = Faults(best)
   for number, start in fresh_starts {
-    (has_loop, kink, stray) = faults(best.laid, shape)
-    if not has_loop and kink == 0.0 and (stray == 0.0 or shape.line.size > few_rails) { break }
+    if is_good_enough(least, plan) { break }
     var other = unmended
-    if kink > 0.0 and is_all_knot(shape) and start.held == :no_points {
+    if least.kink > 0.0 and is_all_knot(shape) and start.held == :no_points {
       push_from_sides(edit other, number, edit work)
     }
 
-    after_turns(edit other, start, edit work)
-    if faults(other.laid, shape) < (has_loop, kink, stray) { best = other }
+    work -= mend(edit other, start, plan.share_of(work))
+    found = Faults(other)
+    if found < least { (best, least) = (other, found) }
   }
 
   blunt_corners(edit best)
   best
 }
 
-// Whether a loop was tied, how much too tight the tightest bend is, and how far the track has
-// sprawled. Each matters more than the next.
-fn faults(laid: Track, shape: Outline) -> (Bool, F64, F64) {
-  var farthest = 0.0
-  for i, point in laid.line {
-    farthest = max(farthest, place_of(point).distance(place_of(shape.drawn[i])))
-  }
-
-  ring = ring_of(laid.points())
-  kink = harshness(ring)
-  (
-    not is_all_knot(shape) and has_new_loop(ring, ring_of(shape.drawn)),
-    kink,
-    max(0.0, farthest - sprawl),
-  )
-}
-
-// Whether a stretch that was drawn with no harsh bend has gained or lost most of a full turn.
-fn has_new_loop(ring: [Vector], drawn: [Vector]) -> Bool {
-  was_harsh = harsh_bends(drawn)
-  first = was_harsh.find(true) else 0
-  var gained = 0.0, least = 0.0, most = 0.0
-  for step in first..first + ring.size {
-    i = step % ring.size
-    gained += turn_at(ring, i) - turn_at(drawn, i)
-    if was_harsh[i] { (least, most) = (gained, gained) }
-    (least, most) = (min(least, gained), max(most, gained))
-    if most - least > 0.75 * tau { return true }
-  }
-
-  false
-}
-
-// A short stroke or a small tangle has no smooth stretch to keep.
-fn is_all_knot(shape: Outline) -> Bool {
-  shape.line.size <= few_rails and not shape.is_near_harsh.has(false)
+fn is_good_enough(found: Faults, plan: Plan) -> Bool {
+  not found.has_new_loop and found.kink == 0.0 and (found.sprawl == 0.0 or not plan.retries_sprawl)
 }
 
 // A lap that's all knot has only half its room at the side of the park, unless it moves inward
@@ -119,11 +82,9 @@ fn push_from_sides(edit attempt: Attempt, number: Int, edit work: Int) {
   _ = attempt.lay_along(pushed, edit work)
 }
 
-fn after_turns(edit attempt: Attempt, start: Start, edit work: Int) {
-  // Some work is held back for the starts after this one, which help a small lap the most.
-  held_back = work / (if attempt.laid.rails.size <= few_rails { 2 } else { 5 })
-  work -= held_back
-  var is_strict = true
+// It returns the work that it took, which can be a little more than it was allowed.
+fn mend(edit attempt: Attempt, start: Start, allowed: Int) -> Int {
+  var work = allowed, is_strict = true
   for turn in 0..most_turns {
     sweeps = if is_strict { start.strict_sweeps } else { most_sweeps }
     ring = attempt.ring()
@@ -137,7 +98,7 @@ fn after_turns(edit attempt: Attempt, start: Start, edit work: Int) {
     if is_jammed or turn + 1 == strict_turns { is_strict = false }
   }
 
-  work += held_back
+  allowed - work
 }
 
 // This has work of its own, so that a bend that couldn't be opened is at least no corner.

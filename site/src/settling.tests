@@ -9,6 +9,7 @@ import ./meters { place_of, ring_of }
 import ./notes { notes_for }
 import ./samples { Sample }
 import ./sketch { Dot, Sketch }
+import ./track { Track }
 
 fn has_harsh_bend(drawing: Sketch, limit: Limit) -> Bool {
   ring = ring_of(coaster_of(drawing, limit).laid.points())
