@@ -11,8 +11,8 @@ pub const blunting = 500_000
 // and to draw, and fresh starts help it most. So it has more work, saves more of that for them, and
 // is worth another even if it has only sprawled.
 pub table Plan | work: Int | saves_one_in: Int | retries_sprawl: Bool {
-  small_lap | 6_500_000 | 2 | true
-  large_lap | 4_000_000 | 5 | false
+  small_lap    | 6_500_000 | 2                 | true
+  large_lap    | 4_000_000 | 5                 | false
 }
 
 pub fn plan_for(points: Size) -> Plan {

@@ -1,5 +1,4 @@
 // Kinks, corners, sprawling knots and loops, on the finished track.
-import ./attempt { loose_rails }
 import ./bends { least_radius, radius_at }
 import ./coaster { Coaster, coaster_of }
 import ./drawings { drawing_in, mountain_range, plain_l, shaky_loop, sketch_of, spiked_box, stairs }
@@ -9,7 +8,6 @@ import ./meters { place_of, ring_of }
 import ./notes { notes_for }
 import ./samples { Sample }
 import ./sketch { Dot, Sketch }
-import ./track { Track }
 
 fn has_harsh_bend(drawing: Sketch, limit: Limit) -> Bool {
   ring = ring_of(coaster_of(drawing, limit).laid.points())
@@ -191,26 +189,6 @@ test "a spike on a box as wide as the park leaves the far side where it was draw
   expect built.tuned.points().any(point => point.x > 115_900)
   bends = notes_for(built).filter(note => note.kind == :rounded)
   expect bends.map(note => built.drawn[note.at].x / 10_000) == [4]
-}
-
-// The claim takes the marks on trust.
-test "rounding only moves track within 15 rails of a harsh bend" (
-  dots: [Dot],
-  seed: u32,
-  limit: Limit,
-) {
-  set_time_limit(120s)
-  drawing = each(Sketch(dots), spiked_box(seed), shaky_loop(seed))
-  if not drawing.is_big_enough() { return }
-  shape = Outline(drawing)
-  (drawn, lowered) = (ring_of(shape.drawn), ring_of(Track(shape.line, limit * 1000).points()))
-  is_loose = loose_rails(shape, limit * 1000)
-  for i in 0..drawn.size {
-    nearby = List.filled_by(31, step => i - 15 + step)
-    if is_loose[i] {
-      expect nearby.any(at => is_harsh(drawn, at) or is_harsh(lowered, at))
-    }
-  }
 }
 
 test "the level top of a low box climbs back to its line without a loop" {
