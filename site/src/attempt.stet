@@ -20,7 +20,8 @@ pub type Attempt {
   claim is_near(@laid.line, @shape.drawn) and moves_only(@is_loose, @laid.line, @shape.drawn)
 
   // Mending never moves the station up or down, and never causes a chain.
-  claim @laid.line[0].height == @shape.line[0].height and @laid.has_only_chains_for(@shape.line)
+  claim @laid.line[0].height == @shape.line[0].height
+  claim @laid.has_only_chains_for(@shape.line)
 
 // It begins as the outline with its high hills corrected.
 pub fn Attempt.new(shape: Outline, limit: Size) -> Attempt {
@@ -43,38 +44,39 @@ pub fn Attempt.ring(self) -> List<Vector> { ring_of(@laid.points()) }
 pub fn Attempt.lay_along(edit self, eased: [Vector], edit work: Int) -> Bool {
   proved require eased.size == @laid.line.size - 1
 
-  next = @relaid(lap_of(eased.map(point_of)), edit work) else return false
-  has_moved = next.points() != @laid.points()
-  @laid = next
-  has_moved
-}
-
-fn Attempt.relaid(self, eased: [Point], edit work: Int) -> Track? {
+  lap = lap_of(eased.map(point_of))
   station = @laid.line[0].height
-  var line = List.filled_by(eased.size, i => {
+  var line = List.filled_by(lap.size, i => {
     // A lowered point that goes back up is just lowered less. Any other move counts as rounding.
-    unlowered = @laid.line[i].height.clamp(eased[i].height, eased[i].height + @laid.drop_at(i))
-    height = if i == 0 or i == eased.size - 1 { station } else { max(unlowered, station) }
-    kept_near(Point { ..eased[i], height }, @shape.drawn[i])
+    unlowered = @laid.line[i].height.clamp(lap[i].height, lap[i].height + @laid.drop_at(i))
+    height = if i == 0 or i == lap.size - 1 { station } else { max(unlowered, station) }
+    kept_near(Point { ..lap[i], height }, @shape.drawn[i])
   })
 
   // Rounding changes the friction, which can tip a hill past the limit. The drawing didn't need
   // that chain, so rounding has to make up the difference. If it can't reach the hill's top, the
   // track stays as it was.
   for _ in 0..=@laid.hills.size {
+    invariant is_lap(line) and is_near(line, @shape.drawn) and line[0].height == station
+
     for i, point in line {
-      if not @is_loose[i] and point != @shape.drawn[i] { return none }
+      if not @is_loose[i] and point != @shape.drawn[i] { return false }
     }
 
     work -= budget.per_laying(line.size)
-    draft = List.filled_by(eased.size, i => line[i].height - eased[i].height)
+    draft = List.filled_by(lap.size, i => line[i].height - lap[i].height)
     next = Track(line, @limit, draft: draft)
-    tipped = next.needless_chain_for(@shape.line) else return next
+    tipped = next.needless_chain_for(@shape.line) else {
+      has_moved = next.points() != @laid.points()
+      @laid = next
+      return has_moved
+    }
+
     if work <= 0 { break }
     line = shaved(next, tipped, @shape.drawn)
   }
 
-  none
+  false
 }
 
 // The track's line, with enough taken off the top of this hill to bring it within the limit.
