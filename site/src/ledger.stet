@@ -1,13 +1,14 @@
 // The list of alterations.
 import icons { Icon }
+import ./list_state { Entry, Line }
 import ./notes { Note }
 import ./ride
 import ./unveiling
-import ./workshop { Entry }
+import ./workshop
 
 // A finger stops pointing as it lifts, and a tap doesn't always move the focus.
 fn watch(entry: Entry, rail: Size) {
-  workshop.point_at(entry)
+  list_state.point_at(entry)
   ride.watch(rail)
 }
 
@@ -22,12 +23,12 @@ pub view Ledger() {
     }
     <ol>
       if not workshop.listed.first_bends.is_empty() {
-        <li><SmallBends line={0} bends={workshop.listed.first_bends}/></li>
+        <li><SmallBends line={:top} bends={workshop.listed.first_bends}/></li>
       }
       for i, row in workshop.listed.rows key i {
         <li class={row.note.kind.name}>
           <Change note={row.note} entry={:row(i)}/>
-          if not row.bends.is_empty() { <SmallBends line={i + 1} bends={row.bends}/> }
+          if not row.bends.is_empty() { <SmallBends line={:under(i)} bends={row.bends}/> }
         </li>
       }
     </ol>
@@ -40,10 +41,10 @@ view Change(note: Note, entry: Entry) {
     class.unreached={not unveiling.has_reached(note)}
     aria-current={if ride.is_in(note) { "step" } else { none }}
     on.click={watch(entry, note.at)}
-    on.pointerenter={workshop.point_at(entry)}
-    on.pointerleave={workshop.point_at(none)}
-    on.focus={workshop.point_at(entry)}
-    on.blur={workshop.point_at(none)}
+    on.pointerenter={list_state.point_at(entry)}
+    on.pointerleave={list_state.point_at(none)}
+    on.focus={list_state.point_at(entry)}
+    on.blur={list_state.point_at(none)}
   >
     if entry is :row(i) { <span class="count">"{i + 1}"</span> }
     <strong>{note.title}</strong>
@@ -52,8 +53,8 @@ view Change(note: Note, entry: Entry) {
   </button>
 }
 
-view SmallBends(line: Int, bends: List<Note>) {
-  live is_open = workshop.open_lines.has(line)
+view SmallBends(line: Line, bends: List<Note>) {
+  live is_open = list_state.open_lines.has(line)
   live is_lit = not @is_open and bends.any(bend => ride.is_in(bend))
   count = bends.size.with_noun("small bend", "small bends")
 
@@ -62,11 +63,11 @@ view SmallBends(line: Int, bends: List<Note>) {
       class="plain line"
       aria-expanded={@is_open}
       aria-current={if @is_lit { "step" } else { none }}
-      on.click={workshop.open_or_close(line)}
+      on.click={list_state.open_or_close(line)}
     >
       <span class="chevron"><Icon name={icons.chevron_right}/></span>
       <small class="muted">
-        {if line == 0 { count } else { "Then {count}" }}
+        {if line == :top { count } else { "Then {count}" }}
       </small>
     </button>
     if @is_open {

@@ -1,7 +1,9 @@
 // The picture of the park, which is also the paper to draw on.
 import icons { Icon }
 import ./car { Bubble, Car }
+import ./list_state
 import ./markers { Glow, Markers }
+import ./notes { Note }
 import ./pen
 import ./ride
 import ./scenery { Scenery }
@@ -44,7 +46,12 @@ pub view Park() {
 }
 
 view Attraction() {
-  live lit = if workshop.pointed is some(:row(i)) { ride.passing + [i] } else { ride.passing }
+  live lit = if list_state.pointed is some(:row(i)) { ride.passing + [i] } else { ride.passing }
+  live glowing: Note? = match list_state.pointed {
+    some(:row(position)) => workshop.numbered.get(position)
+    some(:small_bend(note)) => note
+    none => none
+  }
 
   <g class="attraction">
     <g class="supports" class.unbuilt={not unveiling.is_done}>
@@ -52,7 +59,7 @@ view Attraction() {
     </g>
     <Station tuned={workshop.built.tuned}/>
     <path class="original" d={shapes.sketch_path(workshop.drawing)}/>
-    if workshop.pointed_note is some(note) { <Glow tuned={workshop.built.tuned} note={note}/> }
+    if @glowing is some(note) { <Glow tuned={workshop.built.tuned} note={note}/> }
     <GrowingTrack/>
     <Markers
       built={workshop.built}

@@ -57,9 +57,8 @@ task run_clock {
 // motion.
 pub fn restart() { go_to(0, plays: not prefers_stillness()) }
 
-// Shows a new coaster being corrected, and then ridden.
+// Shows a new coaster being corrected, before a car that has just been restarted sets off.
 pub fn unveil() {
-  restart()
   if @is_playing { unveiling.start() }
 }
 

@@ -6,8 +6,9 @@ import extra/undo
 import widgets/toasts
 import ./coaster { Coaster }
 import ./link { Design, Limit }
+import ./list_state
 import ./listing { Listing }
-import ./notes { Note, notes_for }
+import ./notes { notes_for }
 import ./outline { Outline }
 import ./ride
 import ./samples { Sample }
@@ -34,38 +35,8 @@ pub live listed = Listing(@notes)
 // The notes that have a row and a marker. Both are numbered by the position here.
 pub live numbered = @listed.rows.map(row => row.note)
 
-// The open lines of small bends, each by the number of the row above it, which is 0 for the top.
-pub var open_lines = Set<Int>()
-
-pub type Entry = row(position: Int) | small_bend(Note)
-
-// What the pointer or the focus is on in the list.
-pub var pointed: Entry? = none
-
-pub live pointed_note: Note? = match @pointed {
-  some(:row(position)) => @numbered.get(position)
-  some(:small_bend(note)) => note
-  none => none
-}
-
 live code =
   link.encode(Design { drawing: @drawing, limit: @limit, has_close_calls: @has_close_calls })
-
-pub fn point_at(entry: Entry?) { @pointed = entry }
-
-pub fn open_or_close(line: Int) {
-  if @open_lines.swap_remove(line) { stop_pointing_at_small_bend() } else { @open_lines.add(line) }
-}
-
-fn close_lines() {
-  @open_lines.clear()
-  stop_pointing_at_small_bend()
-}
-
-// A bend that's taken off the page doesn't hear the pointer or the focus leave it.
-fn stop_pointing_at_small_bend() {
-  if @pointed is some(:small_bend(_)) { @pointed = none }
-}
 
 pub fn build(take chosen: Sketch) {
   if chosen != @drawing { @history.record(@drawing) }
@@ -83,23 +54,26 @@ pub fn redo_drawing() {
 
 pub fn set_limit(meters: Limit) {
   @limit = meters
-  close_lines()
-  keep_in_address()
-  ride.restart()
+  start_over()
 }
 
 pub fn set_close_calls(has_close_calls: Bool) {
   @has_close_calls = has_close_calls
-  close_lines()
-  keep_in_address()
-  ride.restart()
+  start_over()
 }
 
+// Only a new drawing is unveiled, and not a change of its settings.
 fn present() {
-  @pointed = none
-  close_lines()
-  keep_in_address()
+  list_state.point_at(none)
+  start_over()
   ride.unveil()
+}
+
+// This follows every change to the drawing or its settings.
+fn start_over() {
+  list_state.close_lines()
+  keep_in_address()
+  ride.restart()
 }
 
 // The address is the only copy that outlasts the page, so this mustn't be put off. The router
