@@ -1,7 +1,9 @@
 import test_tabs { BrowserTab, css, open_tab }
 import ./controls { draw, open_with_close_calls, switch }
 import ./drawings { falling_hills, gentle_hill, hills_and_bump, low_box, twin_peaks }
-import ./reading { all_entries, car_spot, speed_shown, spot_in, spots_of, tally, top_of }
+import ./reading {
+  all_entries, car_spot, change_count, speed_shown, spot_in, spots_of, tally, top_of,
+}
 import ./vector { Vector }
 
 with test_tabs
@@ -16,6 +18,24 @@ test "the list gives each alteration's place and size" {
     "2 Hill lowered by 6.6 m at 152 m Its top is now 36.5 m up.",
   ]
   expect tab.texts(css(".marker text")) == ["1", "2"]
+}
+
+test "the README's example gives the list that it shows" {
+  set_time_limit(120s)
+  tab = open_tab("/#igJYADwBGABkAUoCHAJYAUADZgI6A6wAZAJYADw")
+  tab.click("Pause")
+  expect change_count(tab) == 7 and tab.value(css("#limit")) == "10"
+  expect tab.texts(css(".entry, .line")) == [
+    "1 small bend",
+    "1 Lifting chain added at 40 m The hill was 30.6 m too high.",
+    "2 Harsh bend rounded at 69 m The track moved by up to 2.6 m.",
+    "Then 1 small bend",
+    "3 Harsh bend rounded at 132 m The track moved by up to 2.8 m.",
+    "4 Hill lowered by 6.0 m at 135 m Its top is now 48.2 m up.",
+    "5 Harsh bend rounded at 173 m The track moved by up to 1.0 m.",
+  ]
+  tab.type(css("#limit"), "5")
+  expect tab.count(css("li.chained")) == 2 and tab.count(css("li.lowered")) == 0
 }
 
 test "moving the limit trades lowering for chains" {
