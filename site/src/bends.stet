@@ -19,10 +19,10 @@ const least_arm = 0.15
 // many meters. A turn of 53° at one point is then harsh, however long they are.
 pub const longest_arm = 2.3
 
-// Raising gets a stricter limit on the same trick: it may stretch a bend's two arms to this many
-// meters in all, and beyond that gets no credit for their length. `longest_arm` has to pass any
-// track that's good enough, however it came to be. By that alone, raising could stretch a gentle
-// bend into a turn of 52°, and no rounding comes after it.
+// Raising guards against long arms more strictly. It gets no credit for stretching a bend's two
+// arms past this many meters in all, or past what they were. `longest_arm` has to be lenient, since
+// it judges all track and whatever fails it is rounded. But no rounding comes after raising, which
+// by that measure could stretch a gentle bend into a turn of 52° and leave it.
 const widest_span = 2.4
 
 // A bend that only moves may still measure this much tighter, since floats aren't exact.
